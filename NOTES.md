@@ -1,0 +1,20 @@
+# Notes
+
+## Open questions
+- **What should a query of no nodes return?** SPEC.md says "any set of nodes". Read to the letter,
+  every node is a shared ancestor of the empty set, so the answer would be all the leaves. A caller
+  with an empty selection is unlikely to want that, and an empty answer would read as "unrelated".
+  So it's refused.
+- **Is a pair with no shared ancestor ambiguous?** It has no single best answer either, so an audit
+  reports it, but in a list of its own.
+
+## Rules that must always hold
+A node counts as its own ancestor.
+
+1. Each answer is an ancestor of every node that I asked about.
+2. No answer is an ancestor of another, and none is given twice.
+3. Nothing is missed: every shared ancestor is an answer or lies above one.
+4. The order of my query never matters.
+5. Trimming a set drops exactly the members that lie above another member.
+6. An ancestor is listed for one side exactly when that side has it and the other doesn't.
+7. An audit reports exactly those of my pairs that have no single best answer.
