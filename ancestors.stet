@@ -4,6 +4,7 @@ pub module
 
 import graph
 import ./src/dag { Dag, Id }
+import ./src/nearest
 
 // A hierarchy that's ready for queries. A node is any value that can be a Map's key, such as a Text
 // or an Int.
@@ -15,12 +16,19 @@ pub data Cycle<Node: Owned> { nodes: List<Node> }
 // A query named a node that isn't in the hierarchy.
 pub data UnknownNode<Node: Owned> { node: Node }
 
+// A query for shared ancestors named no nodes.
+pub data EmptyQuery {}
+
 Cycle<Node: Owned + Shown + Copy> is Shown {
   fn text(self) -> Text { "the links form a cycle through {@nodes}" }
 }
 
 UnknownNode<Node: Owned + Shown> is Shown {
   fn text(self) -> Text { "{@node} isn't in the hierarchy" }
+}
+
+EmptyQuery is Shown {
+  fn text(self) -> Text { "a query needs at least one node" }
 }
 
 // Builds a hierarchy from (child, parent) links, which may come in any order. `nodes` adds nodes
@@ -49,6 +57,13 @@ pub fn Hierarchy.depth(self, node: Node) -> Size fails UnknownNode<Node> {
   @dag.depths[@id_of(node)]
 }
 
+// The nearest common ancestors of the nodes, deepest first. A node counts as its own ancestor. The
+// list is empty if the nodes share no ancestor, and has several if no single one is best.
+pub fn Hierarchy.nearest(self, query: [Node]) -> List<Node> fails UnknownNode<Node> | EmptyQuery {
+  if query.is_empty() { fail EmptyQuery {} }
+  @nodes_of(nearest.of_nodes(@dag, @ids_of(query)))
+}
+
 // A node's id is its position in the set. This adds the node if it's new.
 fn intern<Node: Key + Copy + Owned>(edit known: Set<Node>, node: Node) -> Id {
   if known.position(node) is some(id) { return id }
@@ -59,3 +74,9 @@ fn intern<Node: Key + Copy + Owned>(edit known: Set<Node>, node: Node) -> Id {
 fn Hierarchy.id_of(self, node: Node) -> Id fails UnknownNode<Node> {
   @nodes.position(node) else fail UnknownNode<Node> { node }
 }
+
+fn Hierarchy.ids_of(self, nodes: [Node]) -> List<Id> fails UnknownNode<Node> {
+  nodes.map(node => @id_of(node))
+}
+
+fn Hierarchy.nodes_of(self, ids: [Id]) -> List<Node> { ids.map(id => @nodes.key_at(id)) }

@@ -43,3 +43,47 @@ test "a failure says what's wrong" {
   expect "{Cycle<Int> { nodes: [1, 2] }}" == "the links form a cycle through [1, 2]"
   expect "{UnknownNode<Text> { node: "kale" }}" == "kale isn't in the hierarchy"
 }
+
+test "two nodes can have one nearest ancestor, several or none" {
+  expect foods().nearest(["tomato", "lettuce"]) == ["salad"]
+  expect foods().nearest(["apple", "lettuce"]) == ["food"]
+  expect foods().nearest(["tomato", "cucumber"]) == ["fruit", "salad"]
+  expect foods().nearest(["tomato", "granite"]) == []
+}
+
+test "a node is its own ancestor" {
+  expect foods().nearest(["tomato"]) == ["tomato"]
+  expect foods().nearest(["tomato", "tomato"]) == ["tomato"]
+  expect foods().nearest(["cherry tomato", "tomato"]) == ["tomato"]
+}
+
+test "a third node can settle a tie, or move the answer up" {
+  expect foods().nearest(["tomato", "cucumber", "apple"]) == ["fruit"]
+  expect foods().nearest(["tomato", "apple", "lettuce"]) == ["food"]
+}
+
+test "a shortcut to the root doesn't make the root an answer" {
+  links = [(4, 0), (5, 0), (4, 3), (5, 3), (3, 2), (2, 1), (1, 0)]
+  expect Hierarchy<Int>.new(links).nearest([4, 5]) == [3]
+}
+
+test "answers at different depths are all found, deepest first" {
+  links = [(4, 9), (5, 9), (4, 3), (5, 3), (3, 2), (2, 1), (1, 0)]
+  expect Hierarchy<Int>.new(links).nearest([4, 5]) == [3, 9]
+}
+
+test "every node of a large query counts, wherever it falls among the climbs" {
+  size = each(62, 63, 64, 65, 125, 126, 127)
+  leaves = List.filled_by(size, leaf => leaf)
+  for odd_one in leaves {
+    var links = leaves.map(leaf => (leaf, -1))
+    links.append(leaves.filter(leaf => leaf != odd_one).map(leaf => (leaf, -2)))
+    links.append(leaves.map(leaf => (leaf, -3)))
+    expect Hierarchy<Int>.new(links, nodes: leaves).nearest(leaves) == [-1, -3]
+  }
+}
+
+test "a query that's empty or names an unknown node is refused" {
+  expect foods().nearest([]) fails EmptyQuery {}
+  expect foods().nearest(["tomato", "granite", "kale"]) fails UnknownNode { node: "kale" }
+}

@@ -27,3 +27,9 @@ pub fn Dag.new(node_count: Size, links: [(Int, Int)]) -> Dag fails graph.Cycle {
 
   Dag { parents, depths }
 }
+
+// Searches visit nodes in ascending order of this key, and return them in that order too. It puts
+// the deepest first, so a node comes after all that lie below it.
+pub type Turn = (Int, Int)
+
+pub fn Dag.turn(self, node: Id) -> Turn { (-@depths[node], node) }
