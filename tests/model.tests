@@ -1,0 +1,106 @@
+// Compares the package with a slow model that's written from the words of SPEC.md, and that knows
+// nothing of depths.
+
+import ancestors { Cycle, Hierarchy }
+import random
+
+// Each node's ancestors, itself included. The nodes are numbered from 0.
+type Model { ancestors: List<Set<Int>> }
+
+fn Model.new(size: Size, links: [(Int, Int)]) -> Model {
+  Model { ancestors: List.filled_by(size, node => ancestors_of(node, links)) }
+}
+
+fn ancestors_of(node: Int, links: [(Int, Int)]) -> Set<Int> {
+  var found = Set.of([node])
+  loop {
+    size = found.size
+    for (child, parent) in links {
+      if found.has(child) { found.add(parent) }
+    }
+
+    if found.size == size { return found }
+  }
+}
+
+fn Model.nodes(self) -> List<Int> { List.filled_by(@ancestors.size, node => node) }
+
+fn Model.most_specific(self, nodes: [Int]) -> List<Int> {
+  @nodes().filter(node => {
+    nodes.has(node) and not nodes.any(other => other != node and @ancestors[other].has(node))
+  })
+}
+
+fn Model.nearest(self, query: [Int]) -> List<Int> {
+  @most_specific(@nodes().filter(above => query.all(node => @ancestors[node].has(above))))
+}
+
+fn check_query(hierarchy: Hierarchy<Int>, model: Model, query: [Int]) {
+  answers = hierarchy.nearest(query)
+  expect answers.sorted() == model.nearest(query)
+  expect answers.map(node => -hierarchy.depth(node)).is_sorted()
+  expect hierarchy.nearest(query.reversed() + query) == answers
+}
+
+// The items whose bits are set.
+fn chosen<T: Copy + Owned>(items: [T], bits: Int) -> List<T> {
+  List.filled_by(items.size, at => at).filter(at => (bits >> at) & 1 == 1).map(at => items[at])
+}
+
+test "every query of every hierarchy of five nodes agrees with the model" {
+  nodes = [0, 1, 2, 3, 4]
+  possible = nodes.flat_map(child => nodes[..child].map(parent => (child, parent)))
+  for link_bits in 0..1 << possible.size {
+    links = chosen(possible, link_bits)
+    hierarchy = Hierarchy<Int>.new(links, nodes)
+    model = Model.new(nodes.size, links)
+    for bits in 1..1 << nodes.size { check_query(hierarchy, model, chosen(nodes, bits)) }
+  }
+}
+
+// Links in a random order. A short reach makes the hierarchy deep, and a long one makes it wide.
+fn random_links(edit rng: random.Rng, size: Size) -> List<(Int, Int)> {
+  reach = 1 + rng.below(size)
+  fewest_parents = rng.below(3)
+  var links = List<(Int, Int)>()
+  for child in 1..size {
+    for _ in 0..fewest_parents + rng.below(3) {
+      links.push((child, child - 1 - rng.below(min(reach, child))))
+    }
+  }
+
+  rng.shuffle(edit links)
+  links
+}
+
+test "queries of random hierarchies agree with the model" (seed: u32) {
+  var rng = random.new(seed)
+  size = 1 + rng.below(60)
+  links = random_links(edit rng, size)
+  model = Model.new(size, links)
+  var nodes = model.nodes()
+  rng.shuffle(edit nodes)
+  hierarchy = Hierarchy<Int>.new(links, nodes)
+  for count in [1, 2, 2, 2, 3, 3, 5, 70, 150] {
+    // The later nodes tend to be the deeper ones, and share more.
+    among = 1 + rng.below(size)
+    check_query(hierarchy, model, List.filled_by(count, _ => size - 1 - rng.below(among)))
+  }
+}
+
+type Small = Int where 0 <= it < 6
+
+test "links are refused exactly when they have a cycle" (pairs: List<(Small, Small)>) {
+  links = pairs.map(((child, parent)) => (Int(child), Int(parent)))
+  model = Model.new(6, links)
+  _ = Hierarchy<Int>.new(links) catch cycle {
+    expect not cycle.nodes.is_empty()
+    for at, node in cycle.nodes {
+      expect links.has((node, cycle.nodes[(at + 1) % cycle.nodes.size]))
+    }
+
+    return
+  }
+
+  expect links.all(((child, parent)) => not model.ancestors[parent].has(child))
+}
