@@ -64,6 +64,11 @@ pub fn Hierarchy.nearest(self, query: [Node]) -> List<Node> fails UnknownNode<No
   @nodes_of(nearest.of_nodes(@dag, @ids_of(query)))
 }
 
+// Trims a set to the members that aren't an ancestor of another member, deepest first.
+pub fn Hierarchy.most_specific(self, members: [Node]) -> List<Node> fails UnknownNode<Node> {
+  @nodes_of(nearest.most_specific(@dag, @ids_of(members)))
+}
+
 // A node's id is its position in the set. This adds the node if it's new.
 fn intern<Node: Key + Copy + Owned>(edit known: Set<Node>, node: Node) -> Id {
   if known.position(node) is some(id) { return id }

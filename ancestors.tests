@@ -87,3 +87,11 @@ test "a query that's empty or names an unknown node is refused" {
   expect foods().nearest([]) fails EmptyQuery {}
   expect foods().nearest(["tomato", "granite", "kale"]) fails UnknownNode { node: "kale" }
 }
+
+test "trimming drops the members that lie above another, and repeats" {
+  expect foods().most_specific(["food", "apple", "salad", "cherry tomato", "apple", "granite"])
+    == ["cherry tomato", "apple", "granite"]
+  expect foods().most_specific(["salad", "fruit"]) == ["fruit", "salad"]
+  expect foods().most_specific([]) == []
+  expect foods().most_specific(["kale"]) fails UnknownNode { node: "kale" }
+}

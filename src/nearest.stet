@@ -27,6 +27,9 @@ pub fn of_nodes(dag: Dag, take nodes: List<Id>) -> List<Id> {
   answers
 }
 
+// The nodes that don't lie above another of them. With one side, those are its nearest ancestors.
+pub fn most_specific(dag: Dag, take nodes: List<Id>) -> List<Id> { of_sides(dag, [nodes]) }
+
 // The most specific nodes that are, for every side, an ancestor of one of its nodes.
 fn of_sides(dag: Dag, sides: [List<Id>]) -> List<Id> {
   require 1 <= sides.size <= max_sides

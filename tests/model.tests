@@ -40,6 +40,7 @@ fn check_query(hierarchy: Hierarchy<Int>, model: Model, query: [Int]) {
   expect answers.sorted() == model.nearest(query)
   expect answers.map(node => -hierarchy.depth(node)).is_sorted()
   expect hierarchy.nearest(query.reversed() + query) == answers
+  expect hierarchy.most_specific(query).sorted() == model.most_specific(query)
 }
 
 // The items whose bits are set.
