@@ -4,11 +4,15 @@ pub module
 
 import graph
 import ./src/dag { Dag, Id }
+import ./src/difference
 import ./src/nearest
 
 // A hierarchy that's ready for queries. A node is any value that can be a Map's key, such as a Text
 // or an Int.
 pub type Hierarchy<Node: Key + Copy + Owned> { nodes: Set<Node>, dag: Dag }
+
+// The ancestors that only the left side has, and those that only the right has, deepest first.
+pub data OneSided<Node: Owned> { left: List<Node>, right: List<Node> }
 
 // The links go round in a circle. Each node is a child of the next, and the last of the first.
 pub data Cycle<Node: Owned> { nodes: List<Node> }
@@ -67,6 +71,14 @@ pub fn Hierarchy.nearest(self, query: [Node]) -> List<Node> fails UnknownNode<No
 // Trims a set to the members that aren't an ancestor of another member, deepest first.
 pub fn Hierarchy.most_specific(self, members: [Node]) -> List<Node> fails UnknownNode<Node> {
   @nodes_of(nearest.most_specific(@dag, @ids_of(members)))
+}
+
+// The ancestors that belong to only one side. A side has the ancestors of any of its nodes, which
+// include those nodes themselves.
+pub fn Hierarchy.one_sided(self, left: [Node], right: [Node]) -> OneSided<Node>
+    fails UnknownNode<Node> {
+  (left_only, right_only) = difference.between(@dag, @ids_of(left), @ids_of(right))
+  OneSided { left: @nodes_of(left_only), right: @nodes_of(right_only) }
 }
 
 // A node's id is its position in the set. This adds the node if it's new.

@@ -95,3 +95,18 @@ test "trimming drops the members that lie above another, and repeats" {
   expect foods().most_specific([]) == []
   expect foods().most_specific(["kale"]) fails UnknownNode { node: "kale" }
 }
+
+test "each side gets the ancestors that the other lacks" {
+  expect foods().one_sided(["cherry tomato"], ["lettuce"])
+    == OneSided<Text> { left: ["cherry tomato", "tomato", "fruit"], right: ["lettuce"] }
+  expect foods().one_sided(["food"], ["apple"])
+    == OneSided<Text> { left: [], right: ["apple", "fruit"] }
+  expect foods().one_sided(["apple"], ["apple"]) == OneSided<Text> { left: [], right: [] }
+  expect foods().one_sided(["apple"], ["kale"]) fails UnknownNode { node: "kale" }
+}
+
+test "a side can have several nodes, or none" {
+  expect foods().one_sided(["apple", "lettuce"], ["tomato"])
+    == OneSided<Text> { left: ["lettuce", "apple"], right: ["tomato"] }
+  expect foods().one_sided(["apple"], []).left == ["apple", "fruit", "food"]
+}

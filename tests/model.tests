@@ -35,12 +35,24 @@ fn Model.nearest(self, query: [Int]) -> List<Int> {
   @most_specific(@nodes().filter(above => query.all(node => @ancestors[node].has(above))))
 }
 
+fn Model.only_of(self, side: [Int], other: [Int]) -> List<Int> {
+  @nodes().filter(above => {
+    side.any(node => @ancestors[node].has(above))
+      and not other.any(node => @ancestors[node].has(above))
+  })
+}
+
 fn check_query(hierarchy: Hierarchy<Int>, model: Model, query: [Int]) {
   answers = hierarchy.nearest(query)
   expect answers.sorted() == model.nearest(query)
   expect answers.map(node => -hierarchy.depth(node)).is_sorted()
   expect hierarchy.nearest(query.reversed() + query) == answers
   expect hierarchy.most_specific(query).sorted() == model.most_specific(query)
+
+  (left, right) = (query[..query.size / 2], query[query.size / 2..])
+  sides = hierarchy.one_sided(left, right)
+  expect sides.left.sorted() == model.only_of(left, right)
+  expect sides.right.sorted() == model.only_of(right, left)
 }
 
 // The items whose bits are set.
