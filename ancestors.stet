@@ -14,6 +14,12 @@ pub type Hierarchy<Node: Key + Copy + Owned> { nodes: Set<Node>, dag: Dag }
 // The ancestors that only the left side has, and those that only the right has, deepest first.
 pub data OneSided<Node: Owned> { left: List<Node>, right: List<Node> }
 
+// The audited pairs that have no single best ancestor, in the order that they were given.
+pub data Audit<Node: Owned> { ambiguous: List<Ambiguity<Node>>, unrelated: List<(Node, Node)> }
+
+// A pair that has two or more nearest common ancestors.
+pub data Ambiguity<Node: Owned> { pair: (Node, Node), nearest: List<Node> }
+
 // The links go round in a circle. Each node is a child of the next, and the last of the first.
 pub data Cycle<Node: Owned> { nodes: List<Node> }
 
@@ -79,6 +85,20 @@ pub fn Hierarchy.one_sided(self, left: [Node], right: [Node]) -> OneSided<Node>
     fails UnknownNode<Node> {
   (left_only, right_only) = difference.between(@dag, @ids_of(left), @ids_of(right))
   OneSided { left: @nodes_of(left_only), right: @nodes_of(right_only) }
+}
+
+// Finds the pairs that have several nearest common ancestors, and those that have none.
+pub fn Hierarchy.audit(self, pairs: [(Node, Node)]) -> Audit<Node> fails UnknownNode<Node> {
+  var audit = Audit<Node> { ambiguous: [], unrelated: [] }
+  for pair in pairs {
+    answers = nearest.of_nodes(@dag, [@id_of(pair.0), @id_of(pair.1)])
+    if answers.is_empty() { audit.unrelated.push(pair) }
+    if answers.size > 1 {
+      audit.ambiguous.push(Ambiguity { pair, nearest: @nodes_of(answers) })
+    }
+  }
+
+  audit
 }
 
 // A node's id is its position in the set. This adds the node if it's new.

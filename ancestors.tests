@@ -110,3 +110,15 @@ test "a side can have several nodes, or none" {
     == OneSided<Text> { left: ["lettuce", "apple"], right: ["tomato"] }
   expect foods().one_sided(["apple"], []).left == ["apple", "fruit", "food"]
 }
+
+test "an audit reports the pairs with several answers, and apart from them those with none" {
+  audit = foods()
+    .audit([("tomato", "apple"), ("cucumber", "tomato"), ("granite", "food"), ("apple", "apple")])
+  expect audit.ambiguous
+    == [Ambiguity<Text> { pair: ("cucumber", "tomato"), nearest: ["fruit", "salad"] }]
+  expect audit.unrelated == [("granite", "food")]
+}
+
+test "an audit of an unknown node is refused" {
+  expect foods().audit([("tomato", "apple"), ("apple", "kale")]) fails UnknownNode { node: "kale" }
+}

@@ -55,6 +55,15 @@ fn check_query(hierarchy: Hierarchy<Int>, model: Model, query: [Int]) {
   expect sides.right.sorted() == model.only_of(right, left)
 }
 
+fn check_audit(hierarchy: Hierarchy<Int>, model: Model, pairs: [(Int, Int)]) {
+  audit = hierarchy.audit(pairs)
+  expected = pairs.map(pair => (pair, model.nearest([pair.0, pair.1])))
+  expect audit.ambiguous.map(found => (found.pair, found.nearest.sorted()))
+    == expected.filter(((_, answers)) => answers.size > 1)
+  expect audit.unrelated
+    == expected.filter(((_, answers)) => answers.is_empty()).map(((pair, _)) => pair)
+}
+
 // The items whose bits are set.
 fn chosen<T: Copy + Owned>(items: [T], bits: Int) -> List<T> {
   List.filled_by(items.size, at => at).filter(at => (bits >> at) & 1 == 1).map(at => items[at])
@@ -68,6 +77,7 @@ test "every query of every hierarchy of five nodes agrees with the model" {
     hierarchy = Hierarchy<Int>.new(links, nodes)
     model = Model.new(nodes.size, links)
     for bits in 1..1 << nodes.size { check_query(hierarchy, model, chosen(nodes, bits)) }
+    check_audit(hierarchy, model, nodes.flat_map(first => nodes.map(second => (first, second))))
   }
 }
 
@@ -99,6 +109,8 @@ test "queries of random hierarchies agree with the model" (seed: u32) {
     among = 1 + rng.below(size)
     check_query(hierarchy, model, List.filled_by(count, _ => size - 1 - rng.below(among)))
   }
+
+  check_audit(hierarchy, model, List.filled_by(10, _ => (rng.below(size), rng.below(size))))
 }
 
 type Small = Int where 0 <= it < 6
