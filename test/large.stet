@@ -1,0 +1,85 @@
+// Runs each kind of query on hierarchies of a million nodes, and prints how long it takes.
+
+import ancestors { Hierarchy }
+
+const size = 1_000_000
+
+data Wrong { what: Text }
+
+fn check<E>(what: Str, is_right: fn() -> Bool fails E) {
+  start = Clock.monotonic()
+  if not is_right() { fail Wrong { what } }
+  Console.print("{what}: {(Clock.monotonic() - start).ms()} ms")
+}
+
+fn build(shape: Str, links: [(Int, Int)]) -> Hierarchy<Int> {
+  start = Clock.monotonic()
+  hierarchy = Hierarchy<Int>.new(links)
+  Console.print("{shape}, built from {links.size} links: {(Clock.monotonic() - start).ms()} ms")
+  hierarchy
+}
+
+fn numbers(from: Int, to: Int) -> List<Int> { List.filled_by(to - from, at => from + at) }
+
+// Each level has two nodes, and both are children of both above. So the ways up double each level.
+fn check_ladder() {
+  ladder = build("a ladder", numbers(2, size).flat_map(node => {
+    first_above = node / 2 * 2 - 2
+    [(node, first_above), (node, first_above + 1)]
+  }))
+
+  // These would take hours if each climbed to the top.
+  levels = numbers(size / 2 - 100_000, size / 2)
+  check("  100,000 pairs audited", () => {
+    ladder.audit(levels.map(level => (2 * level, 2 * level + 1))).ambiguous.size == levels.size
+  })
+
+  check(
+    "  100,000 pairs trimmed",
+    () => levels.all(level => ladder.most_specific([2 * level, 2 * level - 2]) == [2 * level]),
+  )
+  check(
+    "  100,000 pairs compared",
+    () => levels.all(level => ladder.one_sided([2 * level], [2 * level + 1]).left == [2 * level]),
+  )
+
+  check("  bottom and top", () => ladder.nearest([size - 1, 0]) == [0])
+  check("  all nodes queried", () => ladder.nearest(numbers(2, size)).sorted() == [0, 1])
+  check("  all nodes trimmed", () => ladder.most_specific(numbers(0, size)) == [size - 2, size - 1])
+  check("  all nodes on one side", () => ladder.one_sided([size - 1], []).left.size == size - 1)
+}
+
+// Two nodes that share all the others as parents.
+fn check_fan() {
+  fan = build("a fan", numbers(2, size).flat_map(parent => [(0, parent), (1, parent)]))
+  check("  a million answers", () => fan.nearest([0, 1]).size == size - 2)
+}
+
+fn check_tree() {
+  tree = build("a tree", numbers(1, size).map(node => (node, (node - 1) / 4)))
+  check("  all nodes queried", () => tree.nearest(numbers(0, size)) == [0])
+  check("  all nodes trimmed", () => tree.most_specific(numbers(0, size)).size == size * 3 / 4)
+}
+
+// Two long branches that part at the root, and a node that's a child of both tips.
+fn check_fork() {
+  branches = numbers(1, size).map(node => (node, max(node - 2, 0)))
+  fork = build("a fork", branches + [(size, size - 1), (size, size - 2)])
+
+  // The other branch doesn't lie above the answer, but only one side reaches it.
+  check(
+    "  100,000 short climbs",
+    () => numbers(0, 100_000).all(_ => fork.nearest([size, size - 1]) == [size - 1]),
+  )
+
+  // This is the worst case, where every climb goes all the way.
+  check("  both tips", () => fork.nearest([size - 1, size - 2]) == [0])
+  check("  1,000 nodes queried", () => fork.nearest(numbers(size - 1000, size)) == [0])
+}
+
+fn main() {
+  check_ladder()
+  check_fan()
+  check_tree()
+  check_fork()
+}
