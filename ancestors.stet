@@ -10,6 +10,7 @@ import ./src/nearest
 // A hierarchy that's ready for queries. A node is any value that can be a Map's key, such as a Text
 // or an Int.
 pub type Hierarchy<Node: Key + Copy + Owned> { nodes: Set<Node>, dag: Dag }
+  claim @nodes.size == @dag.depths.size
 
 // The ancestors that only the left side has, and those that only the right has, deepest first.
 pub data OneSided<Node: Owned> { left: List<Node>, right: List<Node> }

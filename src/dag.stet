@@ -114,3 +114,50 @@ pub spec fn is_depth(depth: Int, parents: [Id], depths: [Size]) -> Bool {
   (every parent in parents { parent < depths.size and depths[parent] < depth })
     and (depth == 0 or any parent in parents { depths[parent] + 1 == depth })
 }
+
+// The upper node is the lower one, or an ancestor of one of its parents.
+pub spec fn Dag.reaches(self, lower: Int, upper: Int) -> Bool {
+  decreases if 0 <= lower < @depths.size { @depths[lower] } else { 0 }
+  claim if result {
+    @has(lower) and @has(upper) and (lower == upper or @depths[upper] < @depths[lower])
+  }
+
+  @has(lower) and (lower == upper or any parent in @parents[lower] { @reaches(parent, upper) })
+}
+
+pub spec fn Dag.any_reaches(self, nodes: [Id], upper: Int) -> Bool {
+  any node in nodes { @reaches(node, upper) }
+}
+
+pub spec fn Dag.has(self, node: Int) -> Bool { 0 <= node < @depths.size }
+
+pub spec fn Dag.has_all(self, nodes: [Id]) -> Bool {
+  every node in nodes { @has(node) }
+}
+
+pub spec fn Dag.comes_before(self, first: Int, second: Int) -> Bool {
+  @has(first)
+    and @has(second)
+    and (@depths[first] > @depths[second] or @depths[first] == @depths[second] and first < second)
+}
+
+// The nodes are in the order of their turns, so none is there twice.
+pub spec fn Dag.is_in_order(self, nodes: [Id]) -> Bool {
+  every j in 0..nodes.size {
+    every i in 0..j { @comes_before(nodes[i], nodes[j]) }
+  }
+}
+
+pub proof fn reaching_is_transitive(dag: Dag, lower: Int, middle: Int, upper: Int) {
+  require dag.reaches(lower, middle), dag.reaches(middle, upper)
+  decreases dag.depths[lower]
+  claim dag.reaches(lower, upper)
+
+  if lower != middle {
+    prove every parent in dag.parents[lower] {
+      if dag.reaches(parent, middle) { dag.reaches(parent, upper) }
+    } by {
+      reaching_is_transitive(dag, parent, middle, upper)
+    }
+  }
+}

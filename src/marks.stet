@@ -6,8 +6,34 @@ pub type Marks = u64
 // The position of a bit.
 pub type Mark = Int where 0 <= it < 64
 
-pub fn only(mark: Mark) -> Marks { u64(1) << mark }
+pub fn only(mark: Mark) -> Marks {
+  claim every other in 0..64 { has_bit(result, other) == (other == mark) }
 
-pub fn all_before(mark: Mark) -> Marks { only(mark) - 1 }
+  u64(1) << mark
+}
 
-pub fn has(marks: Marks, mark: Mark) -> Bool { marks & only(mark) != 0 }
+pub fn all_before(mark: Mark) -> Marks {
+  claim every other in 0..64 { has_bit(result, other) == (other < mark) }
+
+  only(mark) - 1
+}
+
+pub fn has(marks: Marks, mark: Mark) -> Bool {
+  claim result == has_bit(marks, mark)
+
+  marks & only(mark) != 0
+}
+
+pub fn has_all(marks: Marks, wanted: Marks) -> Bool {
+  claim result == every mark in 0..64 {
+    if has_bit(wanted, mark) { has_bit(marks, mark) }
+  }
+
+  marks & wanted == wanted
+}
+
+pub proof fn union_has_both(a: Marks, b: Marks) {
+  claim every mark in 0..64 {
+    has_bit(a | b, mark) == (has_bit(a, mark) or has_bit(b, mark))
+  }
+}
