@@ -1,7 +1,7 @@
 // The search for the ancestors that only one of two sides has.
 
 import ./dag { Dag, Id }
-import ./frontier { Frontier }
+import ./frontier { Frontier, marks_are_final, visit_keeps_track }
 import ./marks
 
 const left_side = 0
@@ -10,6 +10,7 @@ const right_side = 1
 // The ancestors of a left node and of no right one, and then the other way round.
 pub fn between(dag: Dag, left: [Id], right: [Id]) -> (List<Id>, List<Id>) {
   proved require dag.has_all(left) and dag.has_all(right)
+  claim lists_only(dag, result.0, left, right) and lists_only(dag, result.1, right, left)
 
   var frontier = Frontier.new()
   frontier.add(dag, left, marks.only(left_side))
@@ -19,18 +20,51 @@ pub fn between(dag: Dag, left: [Id], right: [Id]) -> (List<Id>, List<Id>) {
   var left_only = List<Id>(), right_only = List<Id>()
   while not frontier.agrees_on(dag, left_side, right_side) {
     invariant frontier.fits(dag)
+    invariant frontier.tracks(dag, left_side, left) and frontier.tracks(dag, right_side, right)
+    invariant lists_so_far(dag, frontier, left_only, left, right)
+    invariant lists_so_far(dag, frontier, right_only, right, left)
 
     waiting = frontier.size()
     for visits in 0..waiting {
       invariant frontier.fits(dag) and frontier.size() >= waiting - visits
+      invariant frontier.tracks(dag, left_side, left) and frontier.tracks(dag, right_side, right)
+      invariant lists_so_far(dag, frontier, left_only, left, right)
+      invariant lists_so_far(dag, frontier, right_only, right, left)
 
+      spec before = frontier
       (node, held) = frontier.pop(dag)
+      spec popped = frontier
       (is_left, is_right) = (marks.has(held, left_side), marks.has(held, right_side))
       if is_left and not is_right { left_only.push(node) }
       if is_right and not is_left { right_only.push(node) }
       frontier.add(dag, dag.parents[node], held)
+
+      proof {
+        marks_are_final(dag, before, popped, node, held, left_side, left)
+        marks_are_final(dag, before, popped, node, held, right_side, right)
+        visit_keeps_track(dag, before, popped, frontier, node, held, held, left_side, left, false)
+        visit_keeps_track(dag, before, popped, frontier, node, held, held, right_side, right, false)
+      }
     }
   }
 
   (left_only, right_only)
+}
+
+// The list has, in order, just the ancestors of one side that the other lacks.
+pub spec fn lists_only(dag: Dag, listed: [Id], side: [Id], other: [Id]) -> Bool {
+  dag.has_all(listed) and dag.is_in_order(listed) and every node in 0..dag.depths.size {
+    (any found in listed { found == node })
+      == (dag.any_reaches(side, node) and not dag.any_reaches(other, node))
+  }
+}
+
+// The same, among the nodes whose turns have passed.
+spec fn lists_so_far(dag: Dag, frontier: Frontier, listed: [Id], side: [Id], other: [Id]) -> Bool {
+  dag.has_all(listed) and dag.is_in_order(listed) and every node in 0..dag.depths.size {
+    (any found in listed { found == node })
+      == (not frontier.is_ahead(dag, node)
+        and dag.any_reaches(side, node)
+        and not dag.any_reaches(other, node))
+  }
 }

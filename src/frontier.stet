@@ -22,24 +22,10 @@ pub fn Frontier.size(self) -> Size { @waiting.size }
 // Adds marks to each of the nodes, which may be waiting already.
 pub fn Frontier.add(edit self, dag: Dag, nodes: [Id], added: Marks) {
   proved require @fits(dag) and every node in nodes { @is_ahead(dag, node) }
-  claim @fits(dag) and @latest == old @latest and @size() >= (old self).size()
-  claim every mark in 0..64 {
-    every upper in 0..dag.depths.size {
-      @carries(dag, mark, upper)
-        == ((old self).carries(dag, mark, upper)
-          or has_bit(added, mark) and dag.any_reaches(nodes, upper))
-    }
-  }
+  claim (old self).gained(dag, nodes, added, self)
 
   for at, node in nodes {
-    invariant @fits(dag) and @latest == old @latest and @size() >= (old self).size()
-    invariant every mark in 0..64 {
-      every upper in 0..dag.depths.size {
-        @carries(dag, mark, upper)
-          == ((old self).carries(dag, mark, upper)
-            or has_bit(added, mark) and dag.any_reaches(nodes[..at], upper))
-      }
-    }
+    invariant (old self).gained(dag, nodes[..at], added, self)
 
     @add_one(dag, node, added)
   }
@@ -47,14 +33,7 @@ pub fn Frontier.add(edit self, dag: Dag, nodes: [Id], added: Marks) {
 
 fn Frontier.add_one(edit self, dag: Dag, node: Id, added: Marks) {
   proved require @fits(dag) and @is_ahead(dag, node)
-  claim @fits(dag) and @latest == old @latest and @size() >= (old self).size()
-  claim every mark in 0..64 {
-    every upper in 0..dag.depths.size {
-      @carries(dag, mark, upper)
-        == ((old self).carries(dag, mark, upper)
-          or has_bit(added, mark) and dag.reaches(node, upper))
-    }
-  }
+  claim (old self).gained(dag, [node], added, self)
 
   turn = dag.turn(node)
   held = @waiting.get(turn) else 0
@@ -65,15 +44,7 @@ fn Frontier.add_one(edit self, dag: Dag, node: Id, added: Marks) {
 // Removes the node whose turn is next.
 pub fn Frontier.pop(edit self, _dag: Dag) -> (Id, Marks) {
   proved require @fits(_dag) and @size() > 0
-  claim @fits(_dag) and @latest == result.0 and @size() == (old self).size() - 1
-  claim (old self).is_ahead(_dag, result.0)
-  claim every mark in 0..64 {
-    every upper in 0.._dag.depths.size {
-      (old self).carries(_dag, mark, upper)
-        == (@carries(_dag, mark, upper)
-          or has_bit(result.1, mark) and _dag.reaches(result.0, upper))
-    }
-  }
+  claim (old self).gave(_dag, result.0, result.1, self)
 
   entry = @waiting.pop_first() else panic("a search only visits a node that's waiting")
   @latest = proof_only(entry.key.1)
@@ -153,5 +124,99 @@ pub spec fn Frontier.fits(self, dag: Dag) -> Bool {
 pub spec fn Frontier.carries(self, dag: Dag, mark: Int, upper: Int) -> Bool {
   any entry in @waiting.entries() {
     has_bit(entry.value, mark) and dag.reaches(entry.key.1, upper)
+  }
+}
+
+// What `add` does: the marks set out from the nodes, and all others stay on their way.
+pub spec fn Frontier.gained(self, dag: Dag, nodes: [Id], added: Marks, after: Frontier) -> Bool {
+  after.fits(dag)
+    and after.latest == @latest
+    and after.waiting.size >= @waiting.size
+    and every mark in 0..64 {
+      every upper in 0..dag.depths.size {
+        after.carries(dag, mark, upper)
+          == (@carries(dag, mark, upper) or has_bit(added, mark) and dag.any_reaches(nodes, upper))
+      }
+    }
+}
+
+// What `pop` does: the search moves on to the node, and only that node's marks are taken away.
+pub spec fn Frontier.gave(self, dag: Dag, node: Id, held: Marks, after: Frontier) -> Bool {
+  @is_ahead(dag, node)
+    and after.fits(dag)
+    and after.latest == node
+    and after.waiting.size == @waiting.size - 1
+    and every mark in 0..64 {
+      every upper in 0..dag.depths.size {
+        @carries(dag, mark, upper)
+          == (after.carries(dag, mark, upper) or has_bit(held, mark) and dag.reaches(node, upper))
+      }
+    }
+}
+
+// The mark is on its way to just those ancestors of the nodes whose turns are still to come.
+pub spec fn Frontier.tracks(self, dag: Dag, mark: Int, nodes: [Id]) -> Bool {
+  every upper in 0..dag.depths.size {
+    @carries(dag, mark, upper) == (@is_ahead(dag, upper) and dag.any_reaches(nodes, upper))
+  }
+}
+
+// A node's marks are final when it's visited, and the nodes that were passed over have none.
+pub proof fn marks_are_final(
+  dag: Dag,
+  before: Frontier,
+  popped: Frontier,
+  node: Id,
+  held: Marks,
+  mark: Int,
+  nodes: [Id],
+) {
+  require 0 <= mark < 64, before.tracks(dag, mark, nodes), before.gave(dag, node, held, popped)
+  claim has_bit(held, mark) == dag.any_reaches(nodes, node)
+  claim every upper in 0..dag.depths.size {
+    if before.is_ahead(dag, upper) and dag.comes_before(upper, node) {
+      not dag.any_reaches(nodes, upper)
+    }
+  }
+
+  prove every upper in 0..dag.depths.size {
+    if popped.carries(dag, mark, upper) { dag.comes_before(node, upper) }
+  }
+
+  prove dag.reaches(node, node)
+  prove before.carries(dag, mark, node) == has_bit(held, mark)
+}
+
+// A visit keeps track of a mark by passing it to the node's parents. It may also start the mark at
+// that node, which is then one of those that it tracks.
+pub proof fn visit_keeps_track(
+  dag: Dag,
+  before: Frontier,
+  popped: Frontier,
+  after: Frontier,
+  node: Id,
+  held: Marks,
+  passed: Marks,
+  mark: Int,
+  nodes: [Id],
+  is_started: Bool,
+) {
+  require 0 <= mark < 64, before.tracks(dag, mark, nodes), before.gave(dag, node, held, popped)
+  require popped.gained(dag, dag.parents[node], passed, after)
+  require has_bit(passed, mark) == (has_bit(held, mark) or is_started)
+  claim after.tracks(dag, mark, if is_started { nodes + [node] } else { nodes })
+
+  prove every upper in 0..dag.depths.size {
+    if popped.carries(dag, mark, upper) { dag.comes_before(node, upper) }
+  }
+
+  prove every upper in 0..dag.depths.size {
+    dag.any_reaches(dag.parents[node], upper)
+      == (dag.reaches(node, upper) and dag.comes_before(node, upper))
+  }
+
+  prove every upper in 0..dag.depths.size {
+    dag.any_reaches(nodes + [node], upper)
+      == (dag.any_reaches(nodes, upper) or dag.reaches(node, upper))
   }
 }
