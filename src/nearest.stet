@@ -1,38 +1,69 @@
 // The search for the nearest shared ancestors.
 
-import ./dag { Dag, Id }
-import ./frontier { Frontier }
-import ./marks
+import ./dag { Dag, Id, reaching_is_transitive }
+import ./frontier { Frontier, marks_are_final, visit_keeps_track }
+import ./marks { Marks }
 
 // The last mark is for the nodes that lie above an answer, and the others are for sides.
 const superseded = 63
 const max_sides = superseded
 
 // The most specific nodes that are ancestors of all these nodes.
-pub fn of_nodes(dag: Dag, take nodes: List<Id>) -> List<Id> {
-  require nodes.size > 0
-  proved require dag.has_all(nodes)
+pub fn of_nodes(dag: Dag, query: [Id]) -> List<Id> {
+  require query.size > 0
+  proved require dag.has_all(query)
+  claim are_unrelated(dag, result) and stand_for(dag, result, query)
 
   // Answers only move up as nodes are added, so starting from the deepest keeps the climbs short.
-  nodes.sort_by(node => dag.turn(node))
+  nodes = query.sorted_by(node => dag.turn(node))
 
   // One climb has too few marks for a large query. The answers so far stand in for the nodes that
   // are done, since their ancestors are exactly the ones that those nodes share.
-  var answers: List<Id> = [nodes[0]]
-  for start in 1..nodes.size by max_sides - 1 {
-    invariant dag.has_all(answers)
+  var answers: List<Id> = [nodes[0]], done = 1
+  while done < nodes.size {
+    invariant 1 <= done <= nodes.size
+      and are_unrelated(dag, answers)
+      and stand_for(dag, answers, nodes[..done])
 
-    var sides: List<List<Id>> = [answers]
-    for node in nodes[start..min(start + max_sides - 1, nodes.size)] { sides.push([node]) }
-    answers = of_sides(dag, sides)
+    batch = nodes[done..].first_items(max_sides - 1)
+    answers = with_batch(dag, answers, batch)
+    done += batch.size
   }
 
   answers
 }
 
+fn with_batch(dag: Dag, answers: [Id], batch: [Id]) -> List<Id> {
+  require batch.size < max_sides
+  proved require dag.has_all(answers) and dag.has_all(batch)
+  claim are_unrelated(dag, result)
+  claim every upper in 0..dag.depths.size {
+    dag.any_reaches(result, upper)
+      == (dag.any_reaches(answers, upper) and every node in batch { dag.reaches(node, upper) })
+  }
+
+  var sides: List<List<Id>> = [answers]
+  for at, node in batch {
+    invariant sides.size == at + 1 and every nodes in sides { dag.has_all(nodes) }
+    invariant every upper in 0..dag.depths.size {
+      is_shared(dag, sides, upper)
+        == (dag.any_reaches(answers, upper)
+          and every done in batch[..at] { dag.reaches(done, upper) })
+    }
+
+    sides.push([node])
+  }
+
+  of_sides(dag, sides)
+}
+
 // The nodes that don't lie above another of them. With one side, those are its nearest ancestors.
-pub fn most_specific(dag: Dag, take nodes: List<Id>) -> List<Id> {
+pub fn most_specific(dag: Dag, nodes: [Id]) -> List<Id> {
   proved require dag.has_all(nodes)
+  claim are_unrelated(dag, result)
+  claim every upper in 0..dag.depths.size {
+    dag.any_reaches(result, upper) == dag.any_reaches(nodes, upper)
+  }
 
   of_sides(dag, [nodes])
 }
@@ -41,11 +72,16 @@ pub fn most_specific(dag: Dag, take nodes: List<Id>) -> List<Id> {
 fn of_sides(dag: Dag, sides: [List<Id>]) -> List<Id> {
   require 1 <= sides.size <= max_sides
   proved require every nodes in sides { dag.has_all(nodes) }
-  claim dag.has_all(result)
+  claim are_unrelated(dag, result)
+  claim every upper in 0..dag.depths.size {
+    dag.any_reaches(result, upper) == is_shared(dag, sides, upper)
+  }
 
   var frontier = Frontier.new()
   for side, nodes in sides {
     invariant frontier.fits(dag) and frontier.latest == -1
+    invariant every mark in 0..side { frontier.tracks(dag, mark, sides[mark]) }
+    invariant every mark in side..64 { frontier.tracks(dag, mark, []) }
 
     frontier.add(dag, nodes, marks.only(side))
   }
@@ -54,19 +90,131 @@ fn of_sides(dag: Dag, sides: [List<Id>]) -> List<Id> {
   every_side = marks.all_before(sides.size)
   var answers = List<Id>()
   while marks.has_all(frontier.marks_apart_from(dag, superseded), every_side) {
-    invariant frontier.fits(dag) and dag.has_all(answers)
+    invariant is_on_course(dag, sides, frontier, answers)
 
     waiting = frontier.size()
     for visits in 0..waiting {
-      invariant frontier.fits(dag) and frontier.size() >= waiting - visits and dag.has_all(answers)
+      invariant is_on_course(dag, sides, frontier, answers) and frontier.size() >= waiting - visits
 
-      (node, held) = frontier.pop(dag)
-      is_answer = marks.has_all(held, every_side) and not marks.has(held, superseded)
-      if is_answer { answers.push(node) }
-      passed_up = if is_answer { held | marks.only(superseded) } else { held }
-      frontier.add(dag, dag.parents[node], passed_up)
+      visit(dag, proof_only(sides), every_side, edit frontier, edit answers)
     }
   }
 
   answers
+}
+
+// Visits the next node, which is an answer if every side has reached it and no answer lies below
+// it.
+fn visit(
+  dag: Dag,
+  sides: ProofOnly<List<List<Id>>>,
+  every_side: Marks,
+  edit frontier: Frontier,
+  edit answers: List<Id>,
+) {
+  proved require 1 <= sides.size <= max_sides and frontier.size() > 0
+  proved require every mark in 0..64 { has_bit(every_side, mark) == (mark < sides.size) }
+  proved require is_on_course(dag, sides, frontier, answers)
+  claim is_on_course(dag, sides, frontier, answers)
+  claim frontier.size() >= (old frontier).size() - 1
+
+  (node, held) = frontier.pop(dag)
+  spec popped = frontier
+  is_answer = marks.has_all(held, every_side) and not marks.has(held, superseded)
+  if is_answer { answers.push(node) }
+  passed_up = if is_answer { held | marks.only(superseded) } else { held }
+  frontier.add(dag, dag.parents[node], passed_up)
+
+  proof {
+    marks.union_has_both(held, marks.only(superseded))
+    prove every side in 0..sides.size {
+      has_bit(held, side) == dag.any_reaches(sides[side], node)
+    } by {
+      marks_are_final(dag, old frontier, popped, node, held, side, sides[side])
+    }
+
+    marks_are_final(dag, old frontier, popped, node, held, 0, sides[0])
+    marks_are_final(dag, old frontier, popped, node, held, superseded, old answers)
+    prove is_answer == (is_shared(dag, sides, node) and not dag.any_reaches(old answers, node))
+    prove every side in 0..sides.size { frontier.tracks(dag, side, sides[side]) } by {
+      visit_keeps_track(
+        dag,
+        old frontier,
+        popped,
+        frontier,
+        node,
+        held,
+        passed_up,
+        side,
+        sides[side],
+        false,
+      )
+    }
+
+    visit_keeps_track(
+      dag,
+      old frontier,
+      popped,
+      frontier,
+      node,
+      held,
+      passed_up,
+      superseded,
+      old answers,
+      is_answer,
+    )
+    prove frontier.tracks(dag, superseded, answers)
+    sharing_goes_up(dag, sides, node)
+    prove dag.reaches(node, node)
+    prove are_unrelated(dag, answers)
+  }
+}
+
+// The nodes are in order, and none is an ancestor of another.
+pub spec fn are_unrelated(dag: Dag, nodes: [Id]) -> Bool {
+  dag.has_all(nodes) and dag.is_in_order(nodes) and every lower in nodes {
+    every upper in nodes { lower == upper or not dag.reaches(lower, upper) }
+  }
+}
+
+// The answers' ancestors are just those that all the query's nodes share.
+pub spec fn stand_for(dag: Dag, answers: [Id], query: [Id]) -> Bool {
+  every upper in 0..dag.depths.size {
+    dag.any_reaches(answers, upper) == every node in query { dag.reaches(node, upper) }
+  }
+}
+
+spec fn is_shared(dag: Dag, sides: [List<Id>], upper: Int) -> Bool {
+  every side in 0..sides.size { dag.any_reaches(sides[side], upper) }
+}
+
+// What holds between visits. The answers so far account for every shared node that's been passed.
+spec fn is_on_course(dag: Dag, sides: [List<Id>], frontier: Frontier, answers: [Id]) -> Bool {
+  frontier.fits(dag)
+    and (every side in 0..sides.size { frontier.tracks(dag, side, sides[side]) })
+    and frontier.tracks(dag, superseded, answers)
+    and are_unrelated(dag, answers)
+    and (every answer in answers { not frontier.is_ahead(dag, answer) })
+    and (every upper in 0..dag.depths.size {
+      if dag.any_reaches(answers, upper) { is_shared(dag, sides, upper) }
+    })
+    and every upper in 0..dag.depths.size {
+      if is_shared(dag, sides, upper) and not frontier.is_ahead(dag, upper) {
+        dag.any_reaches(answers, upper)
+      }
+    }
+}
+
+proof fn sharing_goes_up(dag: Dag, sides: [List<Id>], node: Id) {
+  claim every upper in 0..dag.depths.size {
+    if is_shared(dag, sides, node) and dag.reaches(node, upper) { is_shared(dag, sides, upper) }
+  }
+
+  prove every upper in 0..dag.depths.size {
+    every lower in 0..dag.depths.size {
+      if dag.reaches(lower, node) and dag.reaches(node, upper) { dag.reaches(lower, upper) }
+    }
+  } by {
+    reaching_is_transitive(dag, lower, node, upper)
+  }
 }
