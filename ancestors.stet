@@ -46,8 +46,32 @@ EmptyQuery is Shown {
 // that may have no links.
 pub fn Hierarchy.new(links: [(Node, Node)], nodes: [Node] = []) -> Hierarchy<Node>
     fails Cycle<Node> {
+  // It has the nodes and the links that it was given, and no others.
+  claim if succeeds {
+    every node: Node {
+      result.has(node)
+        == (nodes.has(node) or any link in links { link.0 == node or link.1 == node })
+    }
+  }
+
+  claim if succeeds {
+    every child: Node {
+      every parent: Node { result.has_link(child, parent) == links.has((child, parent)) }
+    }
+  }
+
   var known = Set.of(nodes), numbered = List<(Int, Int)>()
-  for (child, parent) in links {
+  for at, (child, parent) in links {
+    invariant every node: Node {
+      known.has(node)
+        == (nodes.has(node) or any link in links[..at] { link.0 == node or link.1 == node })
+    }
+
+    invariant numbered.size == at and every done in 0..at {
+      known.position(links[done].0) == numbered[done].0
+        and known.position(links[done].1) == numbered[done].1
+    }
+
     child_id = intern(edit known, child)
     parent_id = intern(edit known, parent)
     numbered.push((child_id, parent_id))
@@ -71,12 +95,25 @@ pub fn Hierarchy.depth(self, node: Node) -> Size fails UnknownNode<Node> {
 // The nearest common ancestors of the nodes, deepest first. A node counts as its own ancestor. The
 // list is empty if the nodes share no ancestor, and has several if no single one is best.
 pub fn Hierarchy.nearest(self, query: [Node]) -> List<Node> fails UnknownNode<Node> | EmptyQuery {
+  claim succeeds == (query.size > 0 and @has_all(query))
+  claim if succeeds { @are_nearest(result, query) and @is_in_order(result) }
+
   if query.is_empty() { fail EmptyQuery {} }
   @nodes_of(nearest.of_nodes(@dag, @ids_of(query)))
 }
 
 // Trims a set to the members that aren't an ancestor of another member, deepest first.
 pub fn Hierarchy.most_specific(self, members: [Node]) -> List<Node> fails UnknownNode<Node> {
+  claim succeeds == @has_all(members)
+  claim if succeeds { @is_in_order(result) }
+  claim if succeeds {
+    every node: Node {
+      result.has(node)
+        == (members.has(node)
+          and every other in members { other == node or not @is_ancestor(node, other) })
+    }
+  }
+
   @nodes_of(nearest.most_specific(@dag, @ids_of(members)))
 }
 
@@ -84,6 +121,22 @@ pub fn Hierarchy.most_specific(self, members: [Node]) -> List<Node> fails Unknow
 // include those nodes themselves.
 pub fn Hierarchy.one_sided(self, left: [Node], right: [Node]) -> OneSided<Node>
     fails UnknownNode<Node> {
+  claim succeeds == (@has_all(left) and @has_all(right))
+  claim if succeeds { @is_in_order(result.left) and @is_in_order(result.right) }
+  claim if succeeds {
+    every node: Node {
+      result.left.has(node)
+        == (@is_ancestor_of_any(node, left) and not @is_ancestor_of_any(node, right))
+    }
+  }
+
+  claim if succeeds {
+    every node: Node {
+      result.right.has(node)
+        == (@is_ancestor_of_any(node, right) and not @is_ancestor_of_any(node, left))
+    }
+  }
+
   (left_only, right_only) = difference.between(@dag, @ids_of(left), @ids_of(right))
   OneSided { left: @nodes_of(left_only), right: @nodes_of(right_only) }
 }
@@ -104,6 +157,12 @@ pub fn Hierarchy.audit(self, pairs: [(Node, Node)]) -> Audit<Node> fails Unknown
 
 // A node's id is its position in the set. This adds the node if it's new.
 fn intern<Node: Key + Copy + Owned>(edit known: Set<Node>, node: Node) -> Id {
+  claim known.position(node) == result
+  claim every other: Node {
+    (other == node and not (old known).has(node))
+      or known.position(other) == (old known).position(other)
+  }
+
   if known.position(node) is some(id) { return id }
   known.add(node)
   known.size - 1
@@ -114,7 +173,70 @@ fn Hierarchy.id_of(self, node: Node) -> Id fails UnknownNode<Node> {
 }
 
 fn Hierarchy.ids_of(self, nodes: [Node]) -> List<Id> fails UnknownNode<Node> {
+  claim succeeds == @has_all(nodes)
+  claim if succeeds { @are_ids(result, nodes) and @dag.has_all(result) }
+
   nodes.map(node => @id_of(node))
 }
 
-fn Hierarchy.nodes_of(self, ids: [Id]) -> List<Node> { ids.map(id => @nodes.key_at(id)) }
+fn Hierarchy.nodes_of(self, ids: [Id]) -> List<Node> {
+  proved require @dag.has_all(ids)
+  claim @are_ids(ids, result)
+  claim if @dag.is_in_order(ids) { @is_in_order(result) }
+
+  ids.map(id => @nodes.key_at(id))
+}
+
+// The claims are written in these words, which are never compiled.
+
+pub spec fn Hierarchy.has_link(self, child: Node, parent: Node) -> Bool {
+  @nodes.position(child) is some(lower)
+    and @nodes.position(parent) is some(upper)
+    and any id in @dag.parents[lower] { id == upper }
+}
+
+pub spec fn Hierarchy.is_ancestor(self, ancestor: Node, node: Node) -> Bool {
+  @nodes.position(node) is some(lower)
+    and @nodes.position(ancestor) is some(upper)
+    and @dag.reaches(lower, upper)
+}
+
+pub spec fn Hierarchy.has_all(self, nodes: [Node]) -> Bool {
+  every node in nodes { @nodes.has(node) }
+}
+
+pub spec fn Hierarchy.is_shared(self, ancestor: Node, nodes: [Node]) -> Bool {
+  every node in nodes { @is_ancestor(ancestor, node) }
+}
+
+pub spec fn Hierarchy.is_ancestor_of_any(self, ancestor: Node, nodes: [Node]) -> Bool {
+  any node in nodes { @is_ancestor(ancestor, node) }
+}
+
+// The three rules for the answers to a query.
+pub spec fn Hierarchy.are_nearest(self, answers: [Node], query: [Node]) -> Bool {
+  (every answer in answers { @is_shared(answer, query) })
+    and (every i in 0..answers.size {
+      every j in 0..answers.size { i == j or not @is_ancestor(answers[i], answers[j]) }
+    })
+    and every ancestor: Node {
+      if @is_shared(ancestor, query) { @is_ancestor_of_any(ancestor, answers) }
+    }
+}
+
+// Deepest first, and at one depth in the order that `new` met them. No node is there twice.
+pub spec fn Hierarchy.is_in_order(self, nodes: [Node]) -> Bool {
+  every j in 0..nodes.size {
+    every i in 0..j { @comes_before(nodes[i], nodes[j]) }
+  }
+}
+
+pub spec fn Hierarchy.comes_before(self, first: Node, second: Node) -> Bool {
+  @nodes.position(first) is some(a)
+    and @nodes.position(second) is some(b)
+    and @dag.comes_before(a, b)
+}
+
+spec fn Hierarchy.are_ids(self, ids: [Id], nodes: [Node]) -> Bool {
+  ids.size == nodes.size and every i in 0..ids.size { @nodes.position(nodes[i]) == ids[i] }
+}

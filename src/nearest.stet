@@ -61,11 +61,38 @@ fn with_batch(dag: Dag, answers: [Id], batch: [Id]) -> List<Id> {
 pub fn most_specific(dag: Dag, nodes: [Id]) -> List<Id> {
   proved require dag.has_all(nodes)
   claim are_unrelated(dag, result)
-  claim every upper in 0..dag.depths.size {
-    dag.any_reaches(result, upper) == dag.any_reaches(nodes, upper)
+  claim every node: Id {
+    result.has(node)
+      == (nodes.has(node)
+        and every other in nodes { other == node or not dag.reaches(other, node) })
   }
 
-  of_sides(dag, [nodes])
+  kept = of_sides(dag, [nodes])
+  proof {
+    prove every upper in 0..dag.depths.size {
+      dag.any_reaches(kept, upper) == dag.any_reaches(nodes, upper)
+    }
+
+    prove every node in kept { dag.any_reaches(nodes, node) }
+    prove every node in nodes { dag.any_reaches(kept, node) }
+    prove every node in kept {
+      every other in nodes {
+        every below in kept {
+          if dag.reaches(below, other) and dag.reaches(other, node) { other == node }
+        }
+      }
+    } by {
+      reaching_is_transitive(dag, below, other, node)
+    }
+
+    prove every node in kept {
+      every other in nodes { other == node or not dag.reaches(other, node) }
+    }
+
+    prove every node in kept { nodes.has(node) }
+  }
+
+  kept
 }
 
 // The most specific nodes that are, for every side, an ancestor of one of its nodes.
