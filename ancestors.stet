@@ -2,8 +2,10 @@
 
 pub module
 
+part laws
+
 import graph
-import ./src/dag { Dag, Id }
+import ./src/dag { Dag, Id, reaching_is_transitive }
 import ./src/difference
 import ./src/nearest
 
@@ -99,7 +101,7 @@ pub fn Hierarchy.nearest(self, query: [Node]) -> List<Node> fails UnknownNode<No
   claim if succeeds { @are_nearest(result, query) and @is_in_order(result) }
 
   if query.is_empty() { fail EmptyQuery {} }
-  @nodes_of(nearest.of_nodes(@dag, @ids_of(query)))
+  @answer(query)
 }
 
 // Trims a set to the members that aren't an ancestor of another member, deepest first.
@@ -143,16 +145,44 @@ pub fn Hierarchy.one_sided(self, left: [Node], right: [Node]) -> OneSided<Node>
 
 // Finds the pairs that have several nearest common ancestors, and those that have none.
 pub fn Hierarchy.audit(self, pairs: [(Node, Node)]) -> Audit<Node> fails UnknownNode<Node> {
+  claim succeeds == every pair in pairs { @has_all([pair.0, pair.1]) }
+  claim if succeeds {
+    result.unrelated == pairs.filter(pair => not @are_related(pair))
+  }
+
+  claim if succeeds {
+    result.ambiguous.map(found => found.pair) == pairs.filter(pair => @is_ambiguous(pair))
+  }
+
+  claim if succeeds {
+    every found in result.ambiguous { @are_nearest(found.nearest, [found.pair.0, found.pair.1]) }
+  }
+
   var audit = Audit<Node> { ambiguous: [], unrelated: [] }
-  for pair in pairs {
-    answers = nearest.of_nodes(@dag, [@id_of(pair.0), @id_of(pair.1)])
-    if answers.is_empty() { audit.unrelated.push(pair) }
-    if answers.size > 1 {
-      audit.ambiguous.push(Ambiguity { pair, nearest: @nodes_of(answers) })
+  for at, pair in pairs {
+    invariant every done in pairs[..at] { @has_all([done.0, done.1]) }
+    invariant audit.unrelated == pairs[..at].filter(done => not @are_related(done))
+    invariant audit.ambiguous.map(found => found.pair)
+      == pairs[..at].filter(done => @is_ambiguous(done))
+    invariant every found in audit.ambiguous {
+      @are_nearest(found.nearest, [found.pair.0, found.pair.1])
     }
+
+    answers = @answer([pair.0, pair.1])
+    proof answers_tell_ambiguity(self, pair, answers)
+    if answers.is_empty() { audit.unrelated.push(pair) }
+    if answers.size > 1 { audit.ambiguous.push(Ambiguity { pair, nearest: answers }) }
   }
 
   audit
+}
+
+fn Hierarchy.answer(self, query: [Node]) -> List<Node> fails UnknownNode<Node> {
+  require query.size > 0
+  claim succeeds == @has_all(query)
+  claim if succeeds { @are_nearest(result, query) and @is_in_order(result) }
+
+  @nodes_of(nearest.of_nodes(@dag, @ids_of(query)))
 }
 
 // A node's id is its position in the set. This adds the node if it's new.
@@ -195,6 +225,7 @@ pub spec fn Hierarchy.has_link(self, child: Node, parent: Node) -> Bool {
     and any id in @dag.parents[lower] { id == upper }
 }
 
+// `ancestors_follow_links`, in laws.stet, shows that this means what it says.
 pub spec fn Hierarchy.is_ancestor(self, ancestor: Node, node: Node) -> Bool {
   @nodes.position(node) is some(lower)
     and @nodes.position(ancestor) is some(upper)
@@ -222,6 +253,21 @@ pub spec fn Hierarchy.are_nearest(self, answers: [Node], query: [Node]) -> Bool 
     and every ancestor: Node {
       if @is_shared(ancestor, query) { @is_ancestor_of_any(ancestor, answers) }
     }
+}
+
+pub spec fn Hierarchy.are_related(self, pair: (Node, Node)) -> Bool {
+  any ancestor: Node { @is_shared(ancestor, [pair.0, pair.1]) }
+}
+
+// The pair shares ancestors, but none of those has all the others above it.
+pub spec fn Hierarchy.is_ambiguous(self, pair: (Node, Node)) -> Bool {
+  @are_related(pair) and not any best: Node { @is_best(best, [pair.0, pair.1]) }
+}
+
+pub spec fn Hierarchy.is_best(self, best: Node, query: [Node]) -> Bool {
+  @is_shared(best, query) and every other: Node {
+    if @is_shared(other, query) { @is_ancestor(other, best) }
+  }
 }
 
 // Deepest first, and at one depth in the order that `new` met them. No node is there twice.

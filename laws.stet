@@ -1,0 +1,117 @@
+// Proofs about the package as a whole. None of this is compiled.
+
+part of ancestors
+
+// A node's ancestors are itself and its parents' ancestors. No cycle could make that circular.
+pub proof fn ancestors_follow_links<Node: Key + Copy + Owned>(
+  hierarchy: Hierarchy<Node>,
+  ancestor: Node,
+  node: Node,
+) {
+  require hierarchy.has(node)
+  claim hierarchy.is_ancestor(ancestor, node)
+    == (ancestor == node or any parent: Node {
+      hierarchy.has_link(node, parent) and hierarchy.is_ancestor(ancestor, parent)
+    })
+
+  claim not (hierarchy.has_link(node, ancestor) and hierarchy.is_ancestor(node, ancestor))
+
+  if hierarchy.nodes.position(node) is some(lower) {
+    prove every id in hierarchy.dag.parents[lower] {
+      hierarchy.nodes.position(hierarchy.nodes.key_at(id)) == id
+        and hierarchy.has_link(node, hierarchy.nodes.key_at(id))
+    }
+  }
+}
+
+// The rules allow only one list of answers for a set of nodes, however that set is written.
+pub proof fn order_never_matters<Node: Key + Copy + Owned>(
+  hierarchy: Hierarchy<Node>,
+  first: [Node],
+  second: [Node],
+  answers: [Node],
+  others: [Node],
+) {
+  require first.all(node => second.has(node)), second.all(node => first.has(node))
+  require hierarchy.are_nearest(answers, first), hierarchy.is_in_order(answers)
+  require hierarchy.are_nearest(others, second), hierarchy.is_in_order(others)
+  claim answers == others
+
+  prove every ancestor: Node {
+    hierarchy.is_shared(ancestor, first) == hierarchy.is_shared(ancestor, second)
+  }
+
+  prove every answer in answers { others.has(answer) } by {
+    answers_are_unique(hierarchy, first, answers, others, answer)
+  }
+
+  prove every other in others { answers.has(other) } by {
+    answers_are_unique(hierarchy, first, others, answers, other)
+  }
+
+  same_members_sorted(answers, others, (a, b) => hierarchy.comes_before(a, b))
+}
+
+// The three rules leave no choice of answers.
+proof fn answers_are_unique<Node: Key + Copy + Owned>(
+  hierarchy: Hierarchy<Node>,
+  query: [Node],
+  answers: [Node],
+  others: [Node],
+  answer: Node,
+) {
+  require hierarchy.are_nearest(answers, query),
+    hierarchy.are_nearest(others, query),
+    answers.has(answer)
+  claim others.has(answer)
+
+  prove hierarchy.is_ancestor_of_any(answer, others)
+
+  if others.first_where(other => hierarchy.is_ancestor(answer, other)) is some(other) {
+    prove hierarchy.is_ancestor_of_any(other, answers)
+    if answers.first_where(below => hierarchy.is_ancestor(other, below)) is some(below) {
+      ancestry_is_transitive(hierarchy, answer, other, below)
+      prove below == answer
+      prove other == answer
+    }
+  }
+}
+
+proof fn answers_tell_ambiguity<Node: Key + Copy + Owned>(
+  hierarchy: Hierarchy<Node>,
+  pair: (Node, Node),
+  answers: [Node],
+) {
+  require hierarchy.are_nearest(answers, [pair.0, pair.1])
+  claim hierarchy.are_related(pair) == (answers.size > 0)
+  claim hierarchy.is_ambiguous(pair) == (answers.size > 1)
+
+  query = [pair.0, pair.1]
+  if answers.size > 0 { prove hierarchy.is_shared(answers[0], query) }
+  if answers.size == 1 { prove hierarchy.is_best(answers[0], query) }
+  if answers.size > 1 {
+    prove every best: Node { not hierarchy.is_best(best, query) } by {
+      if answers.first_where(below => hierarchy.is_ancestor(best, below)) is some(below) {
+        ancestry_is_transitive(hierarchy, answers[0], best, below)
+        ancestry_is_transitive(hierarchy, answers[1], best, below)
+      }
+    }
+  }
+}
+
+proof fn ancestry_is_transitive<Node: Key + Copy + Owned>(
+  hierarchy: Hierarchy<Node>,
+  upper: Node,
+  middle: Node,
+  lower: Node,
+) {
+  require hierarchy.is_ancestor(upper, middle), hierarchy.is_ancestor(middle, lower)
+  claim hierarchy.is_ancestor(upper, lower)
+
+  nodes = hierarchy.nodes
+  if nodes.position(lower) is some(a)
+      and nodes.position(middle) is some(b)
+      and nodes.position(upper) is some(c) {
+    reaching_is_transitive(hierarchy.dag, a, b, c)
+  }
+}
