@@ -160,13 +160,9 @@ pub fn Hierarchy.audit(self, pairs: [(Node, Node)]) -> Audit<Node> fails Unknown
 
   var audit = Audit<Node> { ambiguous: [], unrelated: [] }
   for at, pair in pairs {
-    invariant every done in pairs[..at] { @has_all([done.0, done.1]) }
     invariant audit.unrelated == pairs[..at].filter(done => not @are_related(done))
     invariant audit.ambiguous.map(found => found.pair)
       == pairs[..at].filter(done => @is_ambiguous(done))
-    invariant every found in audit.ambiguous {
-      @are_nearest(found.nearest, [found.pair.0, found.pair.1])
-    }
 
     answers = @answer([pair.0, pair.1])
     proof answers_tell_ambiguity(self, pair, answers)

@@ -37,14 +37,12 @@ pub proof fn order_never_matters<Node: Key + Copy + Owned>(
   require hierarchy.are_nearest(others, second), hierarchy.is_in_order(others)
   claim answers == others
 
-  prove every ancestor: Node {
-    hierarchy.is_shared(ancestor, first) == hierarchy.is_shared(ancestor, second)
-  }
-
+  // Each list has all of the other's nodes, and both are in order.
   prove every answer in answers { others.has(answer) } by {
     answers_are_unique(hierarchy, first, answers, others, answer)
   }
 
+  // The same holds the other way round.
   prove every other in others { answers.has(other) } by {
     answers_are_unique(hierarchy, first, others, answers, other)
   }
@@ -65,18 +63,15 @@ proof fn answers_are_unique<Node: Key + Copy + Owned>(
     answers.has(answer)
   claim others.has(answer)
 
-  prove hierarchy.is_ancestor_of_any(answer, others)
-
+  // The answer lies above one of the others, which lies above an answer. So all three are one node.
   if others.first_where(other => hierarchy.is_ancestor(answer, other)) is some(other) {
-    prove hierarchy.is_ancestor_of_any(other, answers)
     if answers.first_where(below => hierarchy.is_ancestor(other, below)) is some(below) {
       ancestry_is_transitive(hierarchy, answer, other, below)
-      prove below == answer
-      prove other == answer
     }
   }
 }
 
+// Counting a pair's answers tells whether it has a single best ancestor.
 proof fn answers_tell_ambiguity<Node: Key + Copy + Owned>(
   hierarchy: Hierarchy<Node>,
   pair: (Node, Node),
@@ -88,11 +83,11 @@ proof fn answers_tell_ambiguity<Node: Key + Copy + Owned>(
 
   query = [pair.0, pair.1]
   if answers.size > 0 { prove hierarchy.is_shared(answers[0], query) }
-  if answers.size == 1 { prove hierarchy.is_best(answers[0], query) }
+
+  // A best ancestor would lie above some answer, and so every other answer would too.
   if answers.size > 1 {
     prove every best: Node { not hierarchy.is_best(best, query) } by {
       if answers.first_where(below => hierarchy.is_ancestor(best, below)) is some(below) {
-        ancestry_is_transitive(hierarchy, answers[0], best, below)
         ancestry_is_transitive(hierarchy, answers[1], best, below)
       }
     }

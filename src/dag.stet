@@ -26,17 +26,7 @@ pub fn Dag.new(node_count: Size, links: [(Int, Int)]) -> Dag fails graph.Cycle {
   parents_first = edges.reverse_toposort()
 
   var parents = List.filled(node_count, List<Id>())
-  for at, (child, parent) in links {
-    invariant parents.size == node_count and lists_links(parents, links[..at])
-
-    parents[child].push(Id(parent))
-  }
-
-  prove every at in 0..parents_first.size {
-    every parent in parents[parents_first[at]] {
-      any earlier in 0..at { parents_first[earlier] == parent }
-    }
-  }
+  for (child, parent) in links { parents[child].push(Id(parent)) }
 
   Dag { depths: find_depths(parents, parents_first), parents }
 }
@@ -60,19 +50,9 @@ fn find_depths(parents: [List<Id>], order: [u32]) -> List<Size> {
 
   var depths = List.filled(parents.size, Size(0))
   for at, node in order {
-    invariant depths.size == parents.size
     invariant every done in 0..at { is_depth(depths[order[done]], parents[order[done]], depths) }
 
-    depth = depth_below(parents[node], depths)
-    prove every done in 0..at {
-      if order[done] == node { depths[node] == depth }
-    }
-
-    prove every done in 0..at + 1 {
-      if parents[order[done]].has(Id(node)) { depths[node] == depth }
-    }
-
-    depths[node] = depth
+    depths[node] = depth_below(parents[node], depths)
   }
 
   depths
@@ -82,11 +62,7 @@ fn depth_below(parents: [Id], depths: [Size]) -> Size {
   claim is_depth(result, parents, depths)
 
   var depth: Size = 0
-  for at, parent in parents {
-    invariant is_depth(depth, parents[..at], depths)
-
-    depth = max(depth, depths[parent] + 1)
-  }
+  for parent in parents { depth = max(depth, depths[parent] + 1) }
 
   depth
 }

@@ -19,9 +19,10 @@ pub fn between(dag: Dag, left: [Id], right: [Id]) -> (List<Id>, List<Id>) {
   // Once both sides have reached every waiting node, they share all that's above.
   var left_only = List<Id>(), right_only = List<Id>()
   while not frontier.agrees_on(dag, left_side, right_side) {
-    invariant frontier.fits(dag)
     invariant frontier.tracks(dag, left_side, left) and frontier.tracks(dag, right_side, right)
     invariant lists_so_far(dag, frontier, left_only, left, right)
+
+    // The right side's list is kept in the same way.
     invariant lists_so_far(dag, frontier, right_only, right, left)
 
     waiting = frontier.size()

@@ -24,11 +24,7 @@ pub fn Frontier.add(edit self, dag: Dag, nodes: [Id], added: Marks) {
   proved require @fits(dag) and every node in nodes { @is_ahead(dag, node) }
   claim (old self).gained(dag, nodes, added, self)
 
-  for at, node in nodes {
-    invariant (old self).gained(dag, nodes[..at], added, self)
-
-    @add_one(dag, node, added)
-  }
+  for node in nodes { @add_one(dag, node, added) }
 }
 
 fn Frontier.add_one(edit self, dag: Dag, node: Id, added: Marks) {
@@ -37,11 +33,10 @@ fn Frontier.add_one(edit self, dag: Dag, node: Id, added: Marks) {
 
   turn = dag.turn(node)
   held = @waiting.get(turn) else 0
-  proof marks.union_has_both(held, added)
   _ = @waiting.put(turn, held | added)
 }
 
-// Removes the node whose turn is next.
+// Removes the node whose turn is next. Here and below, `_dag` is only for the claims.
 pub fn Frontier.pop(edit self, _dag: Dag) -> (Id, Marks) {
   proved require @fits(_dag) and @size() > 0
   claim (old self).gave(_dag, result.0, result.1, self)
@@ -70,14 +65,12 @@ pub fn Frontier.marks_apart_from(self, _dag: Dag, excluded: Mark) -> Marks {
     spec done = @waiting.size - _rest.entries().size
 
     invariant 0 <= done <= @waiting.size and _rest.entries() == @waiting.entries()[done..]
-    invariant if done == 0 { union == 0 }
     invariant every seen in @waiting.entries()[..done] {
       every mark in 0..64 {
         if has_bit(seen.value, mark) and not has_bit(seen.value, excluded) { has_bit(union, mark) }
       }
     }
 
-    proof marks.union_has_both(union, entry.value)
     if not marks.has(entry.value, excluded) { union |= entry.value }
   }
 
@@ -182,9 +175,6 @@ pub proof fn marks_are_final(
   prove every upper in 0..dag.depths.size {
     if popped.carries(dag, mark, upper) { dag.comes_before(node, upper) }
   }
-
-  prove dag.reaches(node, node)
-  prove before.carries(dag, mark, node) == has_bit(held, mark)
 }
 
 // A visit keeps track of a mark by passing it to the node's parents. It may also start the mark at
@@ -207,16 +197,7 @@ pub proof fn visit_keeps_track(
   claim after.tracks(dag, mark, if is_started { nodes + [node] } else { nodes })
 
   prove every upper in 0..dag.depths.size {
-    if popped.carries(dag, mark, upper) { dag.comes_before(node, upper) }
-  }
-
-  prove every upper in 0..dag.depths.size {
     dag.any_reaches(dag.parents[node], upper)
       == (dag.reaches(node, upper) and dag.comes_before(node, upper))
-  }
-
-  prove every upper in 0..dag.depths.size {
-    dag.any_reaches(nodes + [node], upper)
-      == (dag.any_reaches(nodes, upper) or dag.reaches(node, upper))
   }
 }

@@ -31,9 +31,3 @@ pub fn has_all(marks: Marks, wanted: Marks) -> Bool {
 
   marks & wanted == wanted
 }
-
-pub proof fn union_has_both(a: Marks, b: Marks) {
-  claim every mark in 0..64 {
-    has_bit(a | b, mark) == (has_bit(a, mark) or has_bit(b, mark))
-  }
-}

@@ -33,6 +33,7 @@ pub fn of_nodes(dag: Dag, query: [Id]) -> List<Id> {
   answers
 }
 
+// Narrows the answers so far to the nearest ancestors that a batch of nodes shares with them.
 fn with_batch(dag: Dag, answers: [Id], batch: [Id]) -> List<Id> {
   require batch.size < max_sides
   proved require dag.has_all(answers) and dag.has_all(batch)
@@ -44,7 +45,6 @@ fn with_batch(dag: Dag, answers: [Id], batch: [Id]) -> List<Id> {
 
   var sides: List<List<Id>> = [answers]
   for at, node in batch {
-    invariant sides.size == at + 1 and every nodes in sides { dag.has_all(nodes) }
     invariant every upper in 0..dag.depths.size {
       is_shared(dag, sides, upper)
         == (dag.any_reaches(answers, upper)
@@ -68,11 +68,9 @@ pub fn most_specific(dag: Dag, nodes: [Id]) -> List<Id> {
   }
 
   kept = of_sides(dag, [nodes])
-  proof {
-    prove every upper in 0..dag.depths.size {
-      dag.any_reaches(kept, upper) == dag.any_reaches(nodes, upper)
-    }
 
+  // A kept node lies above a member, which lies above a kept node. So all three are one node.
+  proof {
     prove every node in kept { dag.any_reaches(nodes, node) }
     prove every node in nodes { dag.any_reaches(kept, node) }
     prove every node in kept {
@@ -84,12 +82,6 @@ pub fn most_specific(dag: Dag, nodes: [Id]) -> List<Id> {
     } by {
       reaching_is_transitive(dag, below, other, node)
     }
-
-    prove every node in kept {
-      every other in nodes { other == node or not dag.reaches(other, node) }
-    }
-
-    prove every node in kept { nodes.has(node) }
   }
 
   kept
@@ -149,51 +141,34 @@ fn visit(
   spec popped = frontier
   is_answer = marks.has_all(held, every_side) and not marks.has(held, superseded)
   if is_answer { answers.push(node) }
-  passed_up = if is_answer { held | marks.only(superseded) } else { held }
-  frontier.add(dag, dag.parents[node], passed_up)
+  passed = if is_answer { held | marks.only(superseded) } else { held }
+  frontier.add(dag, dag.parents[node], passed)
 
   proof {
-    marks.union_has_both(held, marks.only(superseded))
+    before = old frontier
+    found = old answers
+
+    // The node's marks tell the truth, so it's an answer exactly when it should be.
     prove every side in 0..sides.size {
       has_bit(held, side) == dag.any_reaches(sides[side], node)
     } by {
-      marks_are_final(dag, old frontier, popped, node, held, side, sides[side])
+      marks_are_final(dag, before, popped, node, held, side, sides[side])
     }
 
-    marks_are_final(dag, old frontier, popped, node, held, 0, sides[0])
-    marks_are_final(dag, old frontier, popped, node, held, superseded, old answers)
-    prove is_answer == (is_shared(dag, sides, node) and not dag.any_reaches(old answers, node))
+    marks_are_final(dag, before, popped, node, held, 0, sides[0])
+    marks_are_final(dag, before, popped, node, held, superseded, found)
+    prove is_answer == (is_shared(dag, sides, node) and not dag.any_reaches(found, node))
+
+    // Its parents take over its marks, and if it's an answer, all that's above it is superseded.
     prove every side in 0..sides.size { frontier.tracks(dag, side, sides[side]) } by {
-      visit_keeps_track(
-        dag,
-        old frontier,
-        popped,
-        frontier,
-        node,
-        held,
-        passed_up,
-        side,
-        sides[side],
-        false,
-      )
+      visit_keeps_track(dag, before, popped, frontier, node, held, passed, side, sides[side], false)
     }
 
     visit_keeps_track(
-      dag,
-      old frontier,
-      popped,
-      frontier,
-      node,
-      held,
-      passed_up,
-      superseded,
-      old answers,
-      is_answer,
+      dag, before, popped, frontier, node, held, passed, superseded, found, is_answer,
     )
-    prove frontier.tracks(dag, superseded, answers)
     sharing_goes_up(dag, sides, node)
     prove dag.reaches(node, node)
-    prove are_unrelated(dag, answers)
   }
 }
 
