@@ -122,3 +122,17 @@ test "an audit reports the pairs with several answers, and apart from them those
 test "an audit of an unknown node is refused" {
   expect foods().audit([("tomato", "apple"), ("apple", "kale")]) fails UnknownNode { node: "kale" }
 }
+
+data Subject { scheme: Text, code: Int }
+
+test "a node can be a record" {
+  root = Subject { scheme: "dewey", code: 500 }
+  (first, second) = (Subject { ..root, code: 510 }, Subject { ..root, code: 520 })
+  expect Hierarchy<Subject>.new([(first, root), (second, root)]).nearest([first, second]) == [root]
+}
+
+test "answers of equal depth come in the order that they were first named" {
+  links = [(1, 8), (1, 7), (2, 7), (2, 8)]
+  expect Hierarchy<Int>.new(links).nearest([2, 1]) == [8, 7]
+  expect Hierarchy<Int>.new(links, nodes: [7]).nearest([2, 1]) == [7, 8]
+}

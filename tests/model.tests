@@ -104,6 +104,12 @@ test "queries of random hierarchies agree with the model" (seed: u32) {
   var nodes = model.nodes()
   rng.shuffle(edit nodes)
   hierarchy = Hierarchy<Int>.new(links, nodes)
+  for node in nodes {
+    parents = links.filter(link => link.0 == node).map(link => link.1)
+    expect hierarchy.depth(node)
+      == (parents.map(parent => hierarchy.depth(parent) + 1).max() else 0)
+  }
+
   for count in [1, 2, 2, 2, 3, 3, 5, 70, 150] {
     // The later nodes tend to be the deeper ones, and share more.
     among = 1 + rng.below(size)
