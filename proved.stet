@@ -18,21 +18,25 @@ pub fn same_answers<Node: Key + Copy + Owned>(
   answers == others
 }
 
-// Generic code is proved for the types that it's used with, so these use the laws with two.
-pub fn laws_for_text(hierarchy: Hierarchy<Text>, ancestor: Text, node: Text) -> Bool {
-  proved require hierarchy.has(node)
-  claim if succeeds { result }
-
-  // This step is what has the law proved for Text.
-  proof ancestors_follow_links(hierarchy, ancestor, node)
-  same_answers(hierarchy, [ancestor, node], [node, ancestor])
+// Generic code is only proved for the types that it's used with. README.md promises Text and Int,
+// so these use every public call and law with both. A new one has to be added to `use_all`.
+pub fn use_all_with_text(links: [(Text, Text)], first: Text, second: Text) {
+  use_all(links, first, second)
 }
 
-pub fn laws_for_int(hierarchy: Hierarchy<Int>, ancestor: Int, node: Int) -> Bool {
-  proved require hierarchy.has(node)
-  claim if succeeds { result }
+pub fn use_all_with_int(links: [(Int, Int)], first: Int, second: Int) {
+  use_all(links, first, second)
+}
 
-  // This step is what has the law proved for Int.
-  proof ancestors_follow_links(hierarchy, ancestor, node)
-  same_answers(hierarchy, [ancestor, node], [node, ancestor])
+fn use_all<Node: Key + Copy + Owned>(links: [(Node, Node)], first: Node, second: Node) {
+  hierarchy = Hierarchy<Node>.new(links, nodes: [first])
+  _ = hierarchy.has(second)
+  _ = hierarchy.depth(second)
+  _ = hierarchy.most_specific([first, second])
+  _ = hierarchy.one_sided([first], [second])
+  _ = hierarchy.audit([(first, second)])
+  _ = same_answers(hierarchy, [first, second], [second, first])
+
+  // This step is what has the law proved for the type.
+  proof ancestors_follow_links(hierarchy, second, first)
 }
