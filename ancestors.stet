@@ -98,6 +98,7 @@ pub fn Hierarchy.depth(self, node: Node) -> Size fails UnknownNode<Node> {
 // list is empty if the nodes share no ancestor, and has several if no single one is best.
 pub fn Hierarchy.nearest(self, query: [Node]) -> List<Node> fails UnknownNode<Node> | EmptyQuery {
   claim succeeds == (query.size > 0 and @has_all(query))
+  claim if fails UnknownNode(unknown) { @is_first_unknown(unknown.node, query) }
   claim if succeeds { @are_nearest(result, query) and @is_in_order(result) }
 
   if query.is_empty() { fail EmptyQuery {} }
@@ -107,6 +108,7 @@ pub fn Hierarchy.nearest(self, query: [Node]) -> List<Node> fails UnknownNode<No
 // Trims a set to the members that aren't an ancestor of another member, deepest first.
 pub fn Hierarchy.most_specific(self, members: [Node]) -> List<Node> fails UnknownNode<Node> {
   claim succeeds == @has_all(members)
+  claim if fails UnknownNode(unknown) { @is_first_unknown(unknown.node, members) }
   claim if succeeds { @is_in_order(result) }
   claim if succeeds {
     every node: Node {
@@ -124,6 +126,7 @@ pub fn Hierarchy.most_specific(self, members: [Node]) -> List<Node> fails Unknow
 pub fn Hierarchy.one_sided(self, left: [Node], right: [Node]) -> OneSided<Node>
     fails UnknownNode<Node> {
   claim succeeds == (@has_all(left) and @has_all(right))
+  claim if fails UnknownNode(unknown) { @is_first_unknown(unknown.node, left + right) }
   claim if succeeds { @is_in_order(result.left) and @is_in_order(result.right) }
   claim if succeeds {
     every node: Node {
@@ -146,6 +149,13 @@ pub fn Hierarchy.one_sided(self, left: [Node], right: [Node]) -> OneSided<Node>
 // Finds the pairs that have several nearest common ancestors, and those that have none.
 pub fn Hierarchy.audit(self, pairs: [(Node, Node)]) -> Audit<Node> fails UnknownNode<Node> {
   claim succeeds == every pair in pairs { @has_all([pair.0, pair.1]) }
+  claim if fails UnknownNode(unknown) {
+    any at, pair in pairs {
+      @is_first_unknown(unknown.node, [pair.0, pair.1])
+        and every earlier in pairs[..at] { @has_all([earlier.0, earlier.1]) }
+    }
+  }
+
   claim if succeeds {
     result.unrelated == pairs.filter(pair => not @are_related(pair))
   }
@@ -176,6 +186,7 @@ pub fn Hierarchy.audit(self, pairs: [(Node, Node)]) -> Audit<Node> fails Unknown
 fn Hierarchy.answer(self, query: [Node]) -> List<Node> fails UnknownNode<Node> {
   require query.size > 0
   claim succeeds == @has_all(query)
+  claim if fails UnknownNode(unknown) { @is_first_unknown(unknown.node, query) }
   claim if succeeds { @are_nearest(result, query) and @is_in_order(result) }
 
   @nodes_of(nearest.of_nodes(@dag, @ids_of(query)))
@@ -200,6 +211,7 @@ fn Hierarchy.id_of(self, node: Node) -> Id fails UnknownNode<Node> {
 
 fn Hierarchy.ids_of(self, nodes: [Node]) -> List<Id> fails UnknownNode<Node> {
   claim succeeds == @has_all(nodes)
+  claim if fails UnknownNode(unknown) { @is_first_unknown(unknown.node, nodes) }
   claim if succeeds { @are_ids(result, nodes) and @dag.has_all(result) }
 
   nodes.map(node => @id_of(node))
@@ -230,6 +242,11 @@ pub spec fn Hierarchy.is_ancestor(self, ancestor: Node, node: Node) -> Bool {
 
 pub spec fn Hierarchy.has_all(self, nodes: [Node]) -> Bool {
   every node in nodes { @nodes.has(node) }
+}
+
+// The node is the first of those given that the hierarchy lacks.
+pub spec fn Hierarchy.is_first_unknown(self, node: Node, given: [Node]) -> Bool {
+  not @nodes.has(node) and any at in 0..given.size { given[at] == node and @has_all(given[..at]) }
 }
 
 pub spec fn Hierarchy.is_shared(self, ancestor: Node, nodes: [Node]) -> Bool {

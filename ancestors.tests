@@ -123,6 +123,17 @@ test "an audit of an unknown node is refused" {
   expect foods().audit([("tomato", "apple"), ("apple", "kale")]) fails UnknownNode { node: "kale" }
 }
 
+test "a failure names the first unknown node that was given" {
+  (first, second) = each(("kale", "okra"), ("okra", "kale"))
+  expect foods().nearest(["apple", first, second]) fails UnknownNode { node: first }
+  expect foods().most_specific(["apple", first, second]) fails UnknownNode { node: first }
+  expect foods().one_sided(["apple", first], [second]) fails UnknownNode { node: first }
+  expect foods().one_sided([first, second], []) fails UnknownNode { node: first }
+  expect foods().one_sided(["apple"], [first, second]) fails UnknownNode { node: first }
+  expect foods().audit([(first, second)]) fails UnknownNode { node: first }
+  expect foods().audit([("apple", first), (second, "apple")]) fails UnknownNode { node: first }
+}
+
 data Subject { scheme: Text, code: Int }
 
 test "a node can be a record" {
