@@ -91,6 +91,14 @@ pub fn Hierarchy.has(self, node: Node) -> Bool { @nodes.has(node) }
 
 // The number of links on the longest way from the node up to a root, which has depth 0.
 pub fn Hierarchy.depth(self, node: Node) -> Size fails UnknownNode<Node> {
+  claim succeeds == @has(node)
+  claim if fails UnknownNode(unknown) { unknown.node == node }
+  claim if succeeds {
+    @can_climb(node, result) and not @can_climb(node, result + 1)
+  }
+
+  proof depth_limits_climbs(self, node, @depth_of(node))
+  proof depth_limits_climbs(self, node, @depth_of(node) + 1)
   @dag.depths[@id_of(node)]
 }
 
@@ -165,7 +173,9 @@ pub fn Hierarchy.audit(self, pairs: [(Node, Node)]) -> Audit<Node> fails Unknown
   }
 
   claim if succeeds {
-    every found in result.ambiguous { @are_nearest(found.nearest, [found.pair.0, found.pair.1]) }
+    every found in result.ambiguous {
+      @are_nearest(found.nearest, [found.pair.0, found.pair.1]) and @is_in_order(found.nearest)
+    }
   }
 
   var audit = Audit<Node> { ambiguous: [], unrelated: [] }
@@ -240,6 +250,13 @@ pub spec fn Hierarchy.is_ancestor(self, ancestor: Node, node: Node) -> Bool {
     and @dag.reaches(lower, upper)
 }
 
+// Some way up from the node has this many links.
+pub spec fn Hierarchy.can_climb(self, node: Node, links: Int) -> Bool {
+  decreases max(links, 0)
+
+  links <= 0 or any parent: Node { @has_link(node, parent) and @can_climb(parent, links - 1) }
+}
+
 pub spec fn Hierarchy.has_all(self, nodes: [Node]) -> Bool {
   every node in nodes { @nodes.has(node) }
 }
@@ -294,6 +311,10 @@ pub spec fn Hierarchy.comes_before(self, first: Node, second: Node) -> Bool {
   @nodes.position(first) is some(a)
     and @nodes.position(second) is some(b)
     and @dag.comes_before(a, b)
+}
+
+spec fn Hierarchy.depth_of(self, node: Node) -> Int {
+  if @nodes.position(node) is some(id) { @dag.depths[id] } else { 0 }
 }
 
 spec fn Hierarchy.are_ids(self, ids: [Id], nodes: [Node]) -> Bool {

@@ -27,6 +27,11 @@ test "a depth is the longest way up to a root" {
   expect steps.depth(4) fails UnknownNode { node: 4 }
 }
 
+test "a depth has no small limit" {
+  chain = Hierarchy<Int>.new(List.filled_by(70_000, node => (node + 1, node)))
+  for node in [255, 256, 65_535, 65_536, 70_000] { expect chain.depth(node) == node }
+}
+
 test "a link may be given twice" {
   expect Hierarchy<Int>.new([(1, 0), (1, 0)], nodes: [1, 1]).depth(1) == 1
 }

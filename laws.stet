@@ -24,6 +24,16 @@ pub proof fn ancestors_follow_links<Node: Key + Copy + Owned>(
   }
 }
 
+// The order that the claims speak of is deepest first, by the numbers that `depth` returns.
+pub proof fn deeper_comes_first<Node: Key + Copy + Owned>(
+  hierarchy: Hierarchy<Node>,
+  first: Node,
+  second: Node,
+) {
+  require hierarchy.comes_before(first, second)
+  claim first != second and hierarchy.depth(first) >= hierarchy.depth(second)
+}
+
 // The rules allow only one list of answers for a set of nodes, however that set is written.
 pub proof fn order_never_matters<Node: Key + Copy + Owned>(
   hierarchy: Hierarchy<Node>,
@@ -48,6 +58,29 @@ pub proof fn order_never_matters<Node: Key + Copy + Owned>(
   }
 
   same_members_sorted(answers, others, (a, b) => hierarchy.comes_before(a, b))
+}
+
+// A node's stored depth is the length of its longest way up.
+proof fn depth_limits_climbs<Node: Key + Copy + Owned>(
+  hierarchy: Hierarchy<Node>,
+  node: Node,
+  links: Int,
+) {
+  decreases max(links, 0)
+  claim hierarchy.can_climb(node, links) == (links <= hierarchy.depth_of(node))
+
+  if links > 0 and hierarchy.nodes.position(node) is some(lower) {
+    prove every parent: Node {
+      hierarchy.can_climb(parent, links - 1) == (links - 1 <= hierarchy.depth_of(parent))
+    } by {
+      depth_limits_climbs(hierarchy, parent, links - 1)
+    }
+
+    prove every id in hierarchy.dag.parents[lower] {
+      hierarchy.nodes.position(hierarchy.nodes.key_at(id)) == id
+        and hierarchy.has_link(node, hierarchy.nodes.key_at(id))
+    }
+  }
 }
 
 // The three rules leave no choice of answers.

@@ -1,6 +1,6 @@
 // This file is only here for its proofs, and the package's users can't import it.
 
-import ./ancestors { Hierarchy, ancestors_follow_links, order_never_matters }
+import ./ancestors { Hierarchy, ancestors_follow_links, deeper_comes_first, order_never_matters }
 
 // Two real queries of the same nodes get the same list, whatever their order and their repeats.
 pub fn same_answers<Node: Key + Copy + Owned>(
@@ -37,6 +37,9 @@ fn use_all<Node: Key + Copy + Owned>(links: [(Node, Node)], first: Node, second:
   _ = hierarchy.audit([(first, second)])
   _ = same_answers(hierarchy, [first, second], [second, first])
 
-  // This step is what has the law proved for the type.
-  proof ancestors_follow_links(hierarchy, second, first)
+  // These steps are what have the laws proved for the type.
+  proof {
+    ancestors_follow_links(hierarchy, second, first)
+    if hierarchy.comes_before(first, second) { deeper_comes_first(hierarchy, first, second) }
+  }
 }

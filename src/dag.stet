@@ -8,10 +8,8 @@ pub type Id = Size
 
 pub type Dag { pub readonly parents: List<List<Id>>, pub readonly depths: List<Size> }
   claim @parents.size == @depths.size
-  // A parent is shallower than its child, so there's no cycle.
-  claim every node in 0..@parents.size {
-    every parent in @parents[node] { parent < @depths.size and @depths[parent] < @depths[node] }
-  }
+  // A node is one deeper than its deepest parent, so there's no cycle.
+  claim every node in 0..@parents.size { is_depth(@depths[node], @parents[node], @depths) }
 
 // Builds the graph from (child, parent) pairs.
 pub fn Dag.new(node_count: Size, links: [(Int, Int)]) -> Dag fails graph.Cycle {

@@ -43,6 +43,7 @@ fn check_ladder() {
     () => levels.all(level => ladder.one_sided([2 * level], [2 * level + 1]).left == [2 * level]),
   )
 
+  check("  all depths", () => numbers(0, size).all(node => ladder.depth(node) == node / 2))
   check("  bottom and top", () => ladder.nearest([size - 1, 0]) == [0])
   check("  all nodes queried", () => ladder.nearest(numbers(2, size)).sorted() == [0, 1])
   check("  all nodes trimmed", () => ladder.most_specific(numbers(0, size)) == [size - 2, size - 1])
