@@ -119,6 +119,25 @@ test "queries of random hierarchies agree with the model" (seed: u32) {
   check_audit(hierarchy, model, List.filled_by(10, _ => (rng.below(size), rng.below(size))))
 }
 
+test "every list comes deepest first, and then in the order that `new` met its nodes" (seed: u32) {
+  var rng = random.new(seed)
+  size = 2 + rng.below(30)
+  links = random_links(edit rng, size)
+  listed = List.filled_by(1 + rng.below(5), _ => rng.below(size))
+  met = listed + links.flat_map(((child, parent)) => [child, parent])
+  hierarchy = Hierarchy<Int>.new(links, nodes: listed)
+
+  picked = List.filled_by(8, _ => met[rng.below(met.size)])
+  pairs = picked.flat_map(first => picked.map(second => (first, second)))
+  sides = hierarchy.one_sided(picked[..4], picked[4..])
+  var lists: List<List<Int>> = [hierarchy.most_specific(picked), sides.left, sides.right]
+  lists.append(pairs.map(pair => hierarchy.nearest([pair.0, pair.1])))
+  lists.append(hierarchy.audit(pairs).ambiguous.map(found => found.nearest))
+  for list in lists {
+    expect list.map(node => (-hierarchy.depth(node), met.find(node) else -1)).is_sorted()
+  }
+}
+
 type Small = Int where 0 <= it < 6
 
 test "links are refused exactly when they have a cycle" (pairs: List<(Small, Small)>) {
