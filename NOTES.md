@@ -28,4 +28,4 @@ A node counts as its own ancestor.
 - Trimming an empty set gives an empty list, and an empty side has no ancestors.
 - An audit reports a pair each time that it's given.
 - A hierarchy can't be changed once it's built.
-- More than 2^30 nodes or links is a panic in `new`. The limit is that of Stet's graph library.
+- More than 2^32 - 1 nodes is a panic in `new`. The limit is that of Stet's Set.

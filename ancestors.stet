@@ -4,8 +4,8 @@ pub module
 
 part laws
 
-import graph
 import ./src/dag { Dag, Id, reaching_is_transitive }
+import ./src/depths
 import ./src/difference
 import ./src/nearest
 
@@ -48,6 +48,12 @@ EmptyQuery is Shown {
 // that may have no links.
 pub fn Hierarchy.new(links: [(Node, Node)], nodes: [Node] = []) -> Hierarchy<Node>
     fails Cycle<Node> {
+  // It fails exactly when the links have a cycle, and then names one.
+  claim if fails Cycle(cycle) { is_cycle(cycle.nodes, links) }
+  claim if succeeds {
+    every ring: List<Node> { not is_cycle(ring, links) }
+  }
+
   // It has the nodes and the links that it was given, and no others.
   claim if succeeds {
     every node: Node {
@@ -79,11 +85,16 @@ pub fn Hierarchy.new(links: [(Node, Node)], nodes: [Node] = []) -> Hierarchy<Nod
     numbered.push((child_id, parent_id))
   }
 
-  dag = Dag.new(known.size, numbered) catch graph.Cycle(cycle) {
+  dag = Dag.new(known.size, numbered) catch depths.Cycle(cycle) {
     fail Cycle<Node> { nodes: cycle.nodes.map(id => known.key_at(id)) }
   }
 
-  Hierarchy { nodes: known, dag }
+  hierarchy = Hierarchy { nodes: known, dag }
+  prove every ring: List<Node> { not is_cycle(ring, links) } by {
+    no_cycle_is_kept(hierarchy, links, ring)
+  }
+
+  hierarchy
 }
 
 // Whether the node is in the hierarchy, and so can be asked about.
@@ -236,6 +247,16 @@ fn Hierarchy.nodes_of(self, ids: [Id]) -> List<Node> {
 }
 
 // The claims are written in these words, which are never compiled.
+
+// Each node is a child of the next, and the last of the first. None is there twice.
+pub spec fn is_cycle<Node: Key + Copy + Owned>(nodes: [Node], links: [(Node, Node)]) -> Bool {
+  nodes.size > 0
+    and (every at in 1..nodes.size { links.has((nodes[at - 1], nodes[at])) })
+    and links.has((nodes[nodes.size - 1], nodes[0]))
+    and every j in 0..nodes.size {
+      every i in 0..j { nodes[i] != nodes[j] }
+    }
+}
 
 pub spec fn Hierarchy.has_link(self, child: Node, parent: Node) -> Bool {
   @nodes.position(child) is some(lower)

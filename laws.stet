@@ -60,6 +60,26 @@ pub proof fn order_never_matters<Node: Key + Copy + Owned>(
   same_members_sorted(answers, others, (a, b) => hierarchy.comes_before(a, b))
 }
 
+// Each link leads to a shallower node, so the last of a cycle couldn't lead back to the first.
+proof fn no_cycle_is_kept<Node: Key + Copy + Owned>(
+  hierarchy: Hierarchy<Node>,
+  links: [(Node, Node)],
+  nodes: [Node],
+) {
+  require every link in links { hierarchy.has_link(link.0, link.1) }
+  claim not is_cycle(nodes, links)
+
+  if is_cycle(nodes, links) {
+    prove every at in 1..nodes.size {
+      hierarchy.depth_of(nodes[at]) < hierarchy.depth_of(nodes[at - 1])
+    }
+
+    prove every at in 0..nodes.size {
+      hierarchy.depth_of(nodes[at]) <= hierarchy.depth_of(nodes[0])
+    }
+  }
+}
+
 // A node's stored depth is the length of its longest way up.
 proof fn depth_limits_climbs<Node: Key + Copy + Owned>(
   hierarchy: Hierarchy<Node>,

@@ -1,7 +1,7 @@
 // The hierarchy with numbers in place of its nodes' names: a graph with no cycles, in which each
 // node knows its parents and its depth.
 
-import graph
+import ./depths { Cycle, find_depths, is_depth }
 
 // Nodes are numbered from 0.
 pub type Id = Size
@@ -12,57 +12,17 @@ pub type Dag { pub readonly parents: List<List<Id>>, pub readonly depths: List<S
   claim every node in 0..@parents.size { is_depth(@depths[node], @parents[node], @depths) }
 
 // Builds the graph from (child, parent) pairs.
-pub fn Dag.new(node_count: Size, links: [(Int, Int)]) -> Dag fails graph.Cycle {
+pub fn Dag.new(node_count: Size, links: [(Int, Int)]) -> Dag fails Cycle {
   proved require every link in links { 0 <= link.0 < node_count and 0 <= link.1 < node_count }
+  claim if fails Cycle(cycle) { is_cycle_of(cycle.nodes, links) }
   claim if succeeds {
     result.parents.size == node_count and lists_links(result.parents, links)
   }
 
-  edges = graph.Graph.from_edges(node_count, links)
-    else panic("a hierarchy holds at most 2^30 nodes and 2^30 links")
-
-  parents_first = edges.reverse_toposort()
-
   var parents = List.filled(node_count, List<Id>())
   for (child, parent) in links { parents[child].push(Id(parent)) }
 
-  Dag { depths: find_depths(parents, parents_first), parents }
-}
-
-// A depth is the longest way up to a root. By the shortest, a parent could be deeper than its
-// child, and a search that goes by depth would come to it too soon.
-fn find_depths(parents: [List<Id>], order: [u32]) -> List<Size> {
-  proved require every node in order { node < parents.size }
-  proved require every node in 0..parents.size {
-    any at in 0..order.size { order[at] == node }
-  }
-
-  proved require every at in 0..order.size {
-    every parent in parents[order[at]] {
-      any earlier in 0..at { order[earlier] == parent }
-    }
-  }
-
-  claim result.size == parents.size
-  claim every node in 0..parents.size { is_depth(result[node], parents[node], result) }
-
-  var depths = List.filled(parents.size, Size(0))
-  for at, node in order {
-    invariant every done in 0..at { is_depth(depths[order[done]], parents[order[done]], depths) }
-
-    depths[node] = depth_below(parents[node], depths)
-  }
-
-  depths
-}
-
-fn depth_below(parents: [Id], depths: [Size]) -> Size {
-  claim is_depth(result, parents, depths)
-
-  var depth: Size = 0
-  for parent in parents { depth = max(depth, depths[parent] + 1) }
-
-  depth
+  Dag { depths: find_depths(parents), parents }
 }
 
 // Searches visit nodes in ascending order of this key, and return them in that order too. It puts
@@ -83,10 +43,14 @@ pub spec fn lists_links(parents: [List<Id>], links: [(Int, Int)]) -> Bool {
     }
 }
 
-// The depth is one more than the deepest parent's, or 0 if there are none.
-pub spec fn is_depth(depth: Int, parents: [Id], depths: [Size]) -> Bool {
-  (every parent in parents { parent < depths.size and depths[parent] < depth })
-    and (depth == 0 or any parent in parents { depths[parent] + 1 == depth })
+// Each node is linked to the next, and the last to the first. None is there twice.
+pub spec fn is_cycle_of(nodes: [Id], links: [(Int, Int)]) -> Bool {
+  nodes.size > 0
+    and (every at in 1..nodes.size { links.has((nodes[at - 1], nodes[at])) })
+    and links.has((nodes[nodes.size - 1], nodes[0]))
+    and every j in 0..nodes.size {
+      every i in 0..j { nodes[i] != nodes[j] }
+    }
 }
 
 // The upper node is the lower one, or an ancestor of one of its parents.

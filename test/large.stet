@@ -78,9 +78,24 @@ fn check_fork() {
   check("  1,000 nodes queried", () => fork.nearest(numbers(size - 1000, size)) == [0])
 }
 
+// Each node is a child of the next, so the search for depths has all of them open at once.
+fn check_ring() {
+  links = numbers(1, size).map(node => (node - 1, node))
+  chain = build("a chain", links)
+  check("  its foot's depth", () => chain.depth(0) == size - 1)
+  check("  closed into a ring", () => {
+    _ = Hierarchy<Int>.new(links + [(size - 1, 1)]) catch cycle {
+      return cycle.nodes == numbers(1, size)
+    }
+
+    false
+  })
+}
+
 fn main() {
   check_ladder()
   check_fan()
   check_tree()
   check_fork()
+  check_ring()
 }

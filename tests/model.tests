@@ -138,13 +138,11 @@ test "every list comes deepest first, and then in the order that `new` met its n
   }
 }
 
-type Small = Int where 0 <= it < 6
-
-test "links are refused exactly when they have a cycle" (pairs: List<(Small, Small)>) {
-  links = pairs.map(((child, parent)) => (Int(child), Int(parent)))
-  model = Model.new(6, links)
+// The nodes are numbered below `size`.
+fn check_cycles(size: Size, links: [(Int, Int)]) {
+  model = Model.new(size, links)
   _ = Hierarchy<Int>.new(links) catch cycle {
-    expect not cycle.nodes.is_empty()
+    expect not cycle.nodes.is_empty() and Set.of(cycle.nodes).size == cycle.nodes.size
     for at, node in cycle.nodes {
       expect links.has((node, cycle.nodes[(at + 1) % cycle.nodes.size]))
     }
@@ -153,4 +151,16 @@ test "links are refused exactly when they have a cycle" (pairs: List<(Small, Sma
   }
 
   expect links.all(((child, parent)) => not model.ancestors[parent].has(child))
+}
+
+type Small = Int where 0 <= it < 6
+
+test "links are refused exactly when they have a cycle" (pairs: List<(Small, Small)>) {
+  check_cycles(6, pairs.map(((child, parent)) => (Int(child), Int(parent))))
+}
+
+test "every way to link four different nodes is refused just if it has a cycle" {
+  nodes = [0, 1, 2, 3]
+  possible = nodes.flat_map(child => nodes.filter(n => n != child).map(parent => (child, parent)))
+  for link_bits in 0..1 << possible.size { check_cycles(nodes.size, chosen(possible, link_bits)) }
 }
