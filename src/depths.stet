@@ -58,6 +58,13 @@ fn climb_from(
   var path: List<Step> = [Step { node: start }]
   progress[start] = :open(0)
   while not path.is_empty() {
+    // Each pass opens a node, finishes one, or checks one more parent of the node on top.
+    decreases (
+      progress.count(state => state is :unseen),
+      path.size,
+      if path.last() is some(step) { parents[step.node].size - step.checked } else { 0 },
+    )
+
     invariant are_depths_so_far(parents, progress, depths) and is_path(path, parents, progress)
     invariant progress[start] is not :unseen
     invariant every node in 0..parents.size {

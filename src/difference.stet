@@ -19,6 +19,7 @@ pub fn between(dag: Dag, left: [Id], right: [Id]) -> (List<Id>, List<Id>) {
   // Once both sides have reached every waiting node, they share all that's above.
   var left_only = List<Id>(), right_only = List<Id>()
   while not frontier.agrees_on(dag, left_side, right_side) {
+    decreases frontier.turns_left(dag)
     invariant frontier.tracks(dag, left_side, left) and frontier.tracks(dag, right_side, right)
     invariant lists_so_far(dag, frontier, left_only, left, right)
 
@@ -26,8 +27,10 @@ pub fn between(dag: Dag, left: [Id], right: [Id]) -> (List<Id>, List<Id>) {
     invariant lists_so_far(dag, frontier, right_only, right, left)
 
     waiting = frontier.size()
+    spec turns_left = frontier.turns_left(dag)
     for visits in 0..waiting {
       invariant frontier.fits(dag) and frontier.size() >= waiting - visits
+      invariant frontier.turns_left(dag) <= turns_left - visits
       invariant frontier.tracks(dag, left_side, left) and frontier.tracks(dag, right_side, right)
       invariant lists_so_far(dag, frontier, left_only, left, right)
       invariant lists_so_far(dag, frontier, right_only, right, left)

@@ -40,9 +40,11 @@ fn Frontier.add_one(edit self, dag: Dag, node: Id, added: Marks) {
 pub fn Frontier.pop(edit self, _dag: Dag) -> (Id, Marks) {
   proved require @fits(_dag) and @size() > 0
   claim (old self).gave(_dag, result.0, result.1, self)
+  claim @turns_left(_dag) < (old self).turns_left(_dag)
 
   entry = @waiting.pop_first() else panic("a search only visits a node that's waiting")
   @latest = proof_only(entry.key.1)
+  proof a_visit_uses_a_turn(_dag, old self, self, _dag.depths.size)
   (Id(entry.key.1), entry.value)
 }
 
@@ -79,6 +81,7 @@ pub fn Frontier.marks_apart_from(self, _dag: Dag, excluded: Mark) -> Marks {
 
 // Whether every waiting node has both marks or neither.
 pub fn Frontier.agrees_on(self, _dag: Dag, first: Mark, second: Mark) -> Bool {
+  claim if @size() == 0 { result }
   claim if result {
     every upper in 0.._dag.depths.size {
       @carries(_dag, first, upper) == @carries(_dag, second, upper)
@@ -104,6 +107,11 @@ pub spec fn Frontier.is_empty(self) -> Bool { @waiting.entries().size == 0 }
 // The search hasn't yet passed the node's turn.
 pub spec fn Frontier.is_ahead(self, dag: Dag, node: Int) -> Bool {
   dag.has(node) and (@latest == -1 or dag.comes_before(@latest, node))
+}
+
+// How many nodes' turns are still to come. Each visit lowers it, which is why a search ends.
+pub spec fn Frontier.turns_left(self, dag: Dag) -> Int {
+  range_list(0, dag.depths.size).count(node => @is_ahead(dag, node))
 }
 
 // Each waiting node is one of this graph's, whose turn is still to come.
@@ -200,4 +208,14 @@ pub proof fn visit_keeps_track(
     dag.any_reaches(dag.parents[node], upper)
       == (dag.reaches(node, upper) and dag.comes_before(node, upper))
   }
+}
+
+// The visited node's turn has passed, and no other turn comes back.
+proof fn a_visit_uses_a_turn(dag: Dag, before: Frontier, after: Frontier, size: Int) {
+  require size >= 0, before.is_ahead(dag, after.latest)
+  decreases size
+  claim range_list(0, size).count(node => after.is_ahead(dag, node)) + Int(after.latest < size)
+    <= range_list(0, size).count(node => before.is_ahead(dag, node))
+
+  if size > 0 { a_visit_uses_a_turn(dag, before, after, size - 1) }
 }

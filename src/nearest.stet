@@ -109,11 +109,14 @@ fn of_sides(dag: Dag, sides: [List<Id>]) -> List<Id> {
   every_side = marks.all_before(sides.size)
   var answers = List<Id>()
   while marks.has_all(frontier.marks_apart_from(dag, superseded), every_side) {
+    decreases frontier.turns_left(dag)
     invariant is_on_course(dag, sides, frontier, answers)
 
     waiting = frontier.size()
+    spec turns_left = frontier.turns_left(dag)
     for visits in 0..waiting {
       invariant is_on_course(dag, sides, frontier, answers) and frontier.size() >= waiting - visits
+      invariant frontier.turns_left(dag) <= turns_left - visits
 
       visit(dag, proof_only(sides), every_side, edit frontier, edit answers)
     }
@@ -136,6 +139,7 @@ fn visit(
   proved require is_on_course(dag, sides, frontier, answers)
   claim is_on_course(dag, sides, frontier, answers)
   claim frontier.size() >= (old frontier).size() - 1
+  claim frontier.turns_left(dag) < (old frontier).turns_left(dag)
 
   (node, held) = frontier.pop(dag)
   spec popped = frontier
