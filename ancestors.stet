@@ -49,6 +49,7 @@ EmptyQuery is Shown {
 pub fn Hierarchy.new(links: [(Node, Node)], nodes: [Node] = []) -> Hierarchy<Node>
     fails Cycle<Node> {
   claim terminates
+  claim never panics
 
   // It fails exactly when the links have a cycle, and then names one.
   claim if fails Cycle(cycle) { is_cycle(cycle.nodes, links) }
@@ -105,6 +106,7 @@ pub fn Hierarchy.has(self, node: Node) -> Bool { @nodes.has(node) }
 // The number of links on the longest way from the node up to a root, which has depth 0.
 pub fn Hierarchy.depth(self, node: Node) -> Size fails UnknownNode<Node> {
   claim terminates
+  claim never panics
   claim succeeds == @has(node)
   claim if fails UnknownNode(unknown) { unknown.node == node }
   claim if succeeds {
@@ -120,6 +122,7 @@ pub fn Hierarchy.depth(self, node: Node) -> Size fails UnknownNode<Node> {
 // list is empty if the nodes share no ancestor, and has several if no single one is best.
 pub fn Hierarchy.nearest(self, query: [Node]) -> List<Node> fails UnknownNode<Node> | EmptyQuery {
   claim terminates
+  claim never panics
   claim succeeds == (query.size > 0 and @has_all(query))
   claim if fails UnknownNode(unknown) { @is_first_unknown(unknown.node, query) }
   claim if succeeds { @are_nearest(result, query) and @is_in_order(result) }
@@ -131,6 +134,7 @@ pub fn Hierarchy.nearest(self, query: [Node]) -> List<Node> fails UnknownNode<No
 // Trims a set to the members that aren't an ancestor of another member, deepest first.
 pub fn Hierarchy.most_specific(self, members: [Node]) -> List<Node> fails UnknownNode<Node> {
   claim terminates
+  claim never panics
   claim succeeds == @has_all(members)
   claim if fails UnknownNode(unknown) { @is_first_unknown(unknown.node, members) }
   claim if succeeds { @is_in_order(result) }
@@ -150,6 +154,7 @@ pub fn Hierarchy.most_specific(self, members: [Node]) -> List<Node> fails Unknow
 pub fn Hierarchy.one_sided(self, left: [Node], right: [Node]) -> OneSided<Node>
     fails UnknownNode<Node> {
   claim terminates
+  claim never panics
   claim succeeds == (@has_all(left) and @has_all(right))
   claim if fails UnknownNode(unknown) { @is_first_unknown(unknown.node, left + right) }
   claim if succeeds { @is_in_order(result.left) and @is_in_order(result.right) }
@@ -174,6 +179,7 @@ pub fn Hierarchy.one_sided(self, left: [Node], right: [Node]) -> OneSided<Node>
 // Finds the pairs that have several nearest common ancestors, and those that have none.
 pub fn Hierarchy.audit(self, pairs: [(Node, Node)]) -> Audit<Node> fails UnknownNode<Node> {
   claim terminates
+  claim never panics
   claim succeeds == every pair in pairs { @has_all([pair.0, pair.1]) }
   claim if fails UnknownNode(unknown) {
     any at, pair in pairs {

@@ -6,15 +6,23 @@ import ./depths { Cycle, find_depths, is_depth }
 // Nodes are numbered from 0.
 pub type Id = Size
 
+// The most that a Set holds.
+pub const max_nodes = (1 << 32) - 1
+
 pub type Dag { pub readonly parents: List<List<Id>>, pub readonly depths: List<Size> }
-  claim @parents.size == @depths.size
+  claim @parents.size == @depths.size and @depths.size <= max_nodes
   // A node is one deeper than its deepest parent, so there's no cycle.
   claim every node in 0..@parents.size { is_depth(@depths[node], @parents[node], @depths) }
 
 // Builds the graph from (child, parent) pairs.
 pub fn Dag.new(node_count: Size, links: [(Int, Int)]) -> Dag fails Cycle {
+  proved require node_count <= max_nodes
   proved require every link in links { 0 <= link.0 < node_count and 0 <= link.1 < node_count }
   claim if fails Cycle(cycle) { is_cycle_of(cycle.nodes, links) }
+  claim if fails Cycle(cycle) {
+    every node in cycle.nodes { node < node_count }
+  }
+
   claim if succeeds {
     result.parents.size == node_count and lists_links(result.parents, links)
   }

@@ -93,6 +93,7 @@ fn climb_from(
 }
 
 fn depth_below(parents: [Id], depths: [Size]) -> Size {
+  proved require every parent in parents { parent < depths.size and depths[parent] < depths.size }
   claim is_depth(result, parents, depths)
 
   var depth: Size = 0
@@ -124,11 +125,12 @@ pub spec fn are_nodes(parents: [List<Id>]) -> Bool {
   }
 }
 
-// A node that's done has the right depth, and its parents are done too.
+// A node that's done has the right depth, and its parents are done too. So no depth can overflow.
 spec fn are_depths_so_far(parents: [List<Id>], progress: [Progress], depths: [Size]) -> Bool {
   progress.size == parents.size and depths.size == parents.size and every node in 0..parents.size {
     if progress[node] is :done {
       is_depth(depths[node], parents[node], depths)
+        and depths[node] < progress.count(state => state is :done)
         and every parent in parents[node] { progress[parent] is :done }
     }
   }

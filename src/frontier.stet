@@ -4,7 +4,7 @@
 // final. That's what lets a search stop before it has seen the rest of the hierarchy.
 
 import sorted { SortedMap }
-import ./dag { Dag, Id, Turn }
+import ./dag { Dag, Id, Turn, max_nodes }
 import ./marks { Mark, Marks }
 
 // `latest` is the node that was visited last, or -1.
@@ -23,11 +23,16 @@ pub fn Frontier.size(self) -> Size { @waiting.size }
 pub fn Frontier.add(edit self, dag: Dag, nodes: [Id], added: Marks) {
   proved require @fits(dag) and every node in nodes { @is_ahead(dag, node) }
   claim (old self).gained(dag, nodes, added, self)
+  claim never panics
 
-  for node in nodes { @add_one(dag, node, added) }
+  for node in nodes {
+    proof no_node_waits_twice(dag, self)
+    @add_one(dag, node, added)
+  }
 }
 
 fn Frontier.add_one(edit self, dag: Dag, node: Id, added: Marks) {
+  require @waiting.size <= max_nodes  // So the map has room.
   proved require @fits(dag) and @is_ahead(dag, node)
   claim (old self).gained(dag, [node], added, self)
 
@@ -218,4 +223,12 @@ proof fn a_visit_uses_a_turn(dag: Dag, before: Frontier, after: Frontier, size: 
     <= range_list(0, size).count(node => before.is_ahead(dag, node))
 
   if size > 0 { a_visit_uses_a_turn(dag, before, after, size - 1) }
+}
+
+proof fn no_node_waits_twice(dag: Dag, frontier: Frontier) {
+  require frontier.fits(dag)
+  claim frontier.waiting.size <= dag.depths.size
+
+  frontier.waiting.size_counts_entries()
+  pigeonhole_in_range(frontier.waiting.entries(), entry => entry.key.1, 0, dag.depths.size)
 }
