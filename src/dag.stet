@@ -75,6 +75,14 @@ pub spec fn Dag.any_reaches(self, nodes: [Id], upper: Int) -> Bool {
   any node in nodes { @reaches(node, upper) }
 }
 
+pub spec fn Dag.is_shared(self, sides: [List<Id>], upper: Int) -> Bool {
+  every side in 0..sides.size { @any_reaches(sides[side], upper) }
+}
+
+pub spec fn Dag.has_link(self, child: Int, parent: Int) -> Bool {
+  @has(child) and any upper in @parents[child] { upper == parent }
+}
+
 pub spec fn Dag.has(self, node: Int) -> Bool { 0 <= node < @depths.size }
 
 pub spec fn Dag.has_all(self, nodes: [Id]) -> Bool {

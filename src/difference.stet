@@ -1,6 +1,7 @@
 // The search for the ancestors that only one of two sides has.
 
 import ./dag { Dag, Id }
+import ./early { grew_from, is_early_for, marks_undecided, round_is_early, visit_keeps_sources }
 import ./frontier { Frontier, marks_are_final, visit_keeps_track }
 import ./marks
 
@@ -11,7 +12,9 @@ const right_side = 1
 pub fn between(dag: Dag, left: [Id], right: [Id]) -> (List<Id>, List<Id>) {
   proved require dag.has_all(left) and dag.has_all(right)
   claim lists_only(dag, result.0, left, right) and lists_only(dag, result.1, right, left)
+  claim is_early(dag, [left, right], Frontier.pop.calls.size)
 
+  spec sides: List<List<Id>> = [left, right]
   var frontier = Frontier.new()
   frontier.add(dag, left, marks.only(left_side))
   frontier.add(dag, right, marks.only(right_side))
@@ -25,8 +28,19 @@ pub fn between(dag: Dag, left: [Id], right: [Id]) -> (List<Id>, List<Id>) {
 
     // The right side's list is kept in the same way.
     invariant lists_so_far(dag, frontier, right_only, right, left)
+    invariant is_on_schedule(dag, sides, frontier) and is_early(dag, sides, frontier.visited.size)
+    invariant Frontier.pop.calls.size == frontier.visited.size
 
     waiting = frontier.size()
+    spec visits_by_end = frontier.visited.size + waiting
+    prove is_early(dag, sides, visits_by_end) by {
+      if frontier.holds_without(dag, left_side, right_side) {
+        round_is_early(dag, sides, frontier, left_side, right_side)
+      } else {
+        round_is_early(dag, sides, frontier, right_side, left_side)
+      }
+    }
+
     spec turns_left = frontier.turns_left(dag)
     for visits in 0..waiting {
       invariant frontier.fits(dag) and frontier.size() >= waiting - visits
@@ -34,6 +48,8 @@ pub fn between(dag: Dag, left: [Id], right: [Id]) -> (List<Id>, List<Id>) {
       invariant frontier.tracks(dag, left_side, left) and frontier.tracks(dag, right_side, right)
       invariant lists_so_far(dag, frontier, left_only, left, right)
       invariant lists_so_far(dag, frontier, right_only, right, left)
+      invariant is_on_schedule(dag, sides, frontier)
+      invariant Frontier.pop.calls.size == frontier.visited.size == visits_by_end - waiting + visits
 
       spec before = frontier
       (node, held) = frontier.pop(dag)
@@ -48,6 +64,7 @@ pub fn between(dag: Dag, left: [Id], right: [Id]) -> (List<Id>, List<Id>) {
         marks_are_final(dag, before, popped, node, held, right_side, right)
         visit_keeps_track(dag, before, popped, frontier, node, held, held, left_side, left, false)
         visit_keeps_track(dag, before, popped, frontier, node, held, held, right_side, right, false)
+        visit_keeps_sources(dag, sides, before, popped, frontier, node, held)
       }
     }
   }
@@ -71,4 +88,16 @@ spec fn lists_so_far(dag: Dag, frontier: Frontier, listed: [Id], side: [Id], oth
         and dag.any_reaches(side, node)
         and not dag.any_reaches(other, node))
   }
+}
+
+// This search can only stop once both sides allow it.
+pub spec fn is_early(dag: Dag, sides: [List<Id>], visits: Int) -> Bool {
+  is_early_for(dag, sides, left_side, visits) or is_early_for(dag, sides, right_side, visits)
+}
+
+// A node only keeps the search going if it's undecided.
+spec fn is_on_schedule(dag: Dag, sides: [List<Id>], frontier: Frontier) -> Bool {
+  grew_from(dag, sides, frontier)
+    and marks_undecided(dag, sides, frontier, left_side, right_side)
+    and marks_undecided(dag, sides, frontier, right_side, left_side)
 }

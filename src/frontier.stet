@@ -8,13 +8,17 @@ import ./dag { Dag, Id, Turn, max_nodes }
 import ./marks { Mark, Marks }
 
 // `latest` is the node that was visited last, or -1.
-pub type Frontier { waiting: SortedMap<Turn, Marks>, pub readonly latest: ProofOnly<Int> }
+pub type Frontier {
+  waiting: SortedMap<Turn, Marks>,
+  pub readonly latest: ProofOnly<Int>,
+  pub readonly visited: ProofOnly<List<Id>>,
+}
   claim @waiting.is_valid()
 
 pub fn Frontier.new() -> Frontier {
-  claim result.latest == -1 and result.is_empty()
+  claim result.latest == -1 and result.visited.size == 0 and result.is_empty()
 
-  Frontier { waiting: SortedMap.new(), latest: proof_only(-1) }
+  Frontier { waiting: SortedMap.new(), latest: proof_only(-1), visited: proof_only([]) }
 }
 
 pub fn Frontier.size(self) -> Size { @waiting.size }
@@ -23,6 +27,7 @@ pub fn Frontier.size(self) -> Size { @waiting.size }
 pub fn Frontier.add(edit self, dag: Dag, nodes: [Id], added: Marks) {
   proved require @fits(dag) and every node in nodes { @is_ahead(dag, node) }
   claim (old self).gained(dag, nodes, added, self)
+  claim (old self).queued(dag, nodes, added, self)
   claim never panics
 
   for node in nodes {
@@ -35,6 +40,7 @@ fn Frontier.add_one(edit self, dag: Dag, node: Id, added: Marks) {
   require @waiting.size <= max_nodes  // So the map has room.
   proved require @fits(dag) and @is_ahead(dag, node)
   claim (old self).gained(dag, [node], added, self)
+  claim (old self).queued(dag, [node], added, self)
 
   turn = dag.turn(node)
   held = @waiting.get(turn) else 0
@@ -45,10 +51,12 @@ fn Frontier.add_one(edit self, dag: Dag, node: Id, added: Marks) {
 pub fn Frontier.pop(edit self, _dag: Dag) -> (Id, Marks) {
   proved require @fits(_dag) and @size() > 0
   claim (old self).gave(_dag, result.0, result.1, self)
+  claim (old self).dequeued(_dag, result.0, self)
   claim @turns_left(_dag) < (old self).turns_left(_dag)
 
   entry = @waiting.pop_first() else panic("a search only visits a node that's waiting")
   @latest = proof_only(entry.key.1)
+  @visited = proof_only(@visited + [Id(entry.key.1)])
   proof a_visit_uses_a_turn(_dag, old self, self, _dag.depths.size)
   (Id(entry.key.1), entry.value)
 }
@@ -59,6 +67,12 @@ pub fn Frontier.pop(edit self, _dag: Dag) -> (Id, Marks) {
 // All the marks of the waiting nodes that lack one mark.
 pub fn Frontier.marks_apart_from(self, _dag: Dag, excluded: Mark) -> Marks {
   claim if @size() == 0 { result == 0 }
+  claim if @fits(_dag) {
+    every mark in 0..64 {
+      if has_bit(result, mark) { @holds_without(_dag, mark, excluded) }
+    }
+  }
+
   claim every mark in 0..64 {
     every upper in 0.._dag.depths.size {
       if @carries(_dag, mark, upper) and not @carries(_dag, excluded, upper) {
@@ -78,21 +92,35 @@ pub fn Frontier.marks_apart_from(self, _dag: Dag, excluded: Mark) -> Marks {
       }
     }
 
+    invariant every mark in 0..64 {
+      if has_bit(union, mark) {
+        any seen in @waiting.entries() {
+          has_bit(seen.value, mark) and not has_bit(seen.value, excluded)
+        }
+      }
+    }
+
     if not marks.has(entry.value, excluded) { union |= entry.value }
   }
 
+  proof entries_tell_marks(_dag, self)
   union
 }
 
 // Whether every waiting node has both marks or neither.
 pub fn Frontier.agrees_on(self, _dag: Dag, first: Mark, second: Mark) -> Bool {
   claim if @size() == 0 { result }
+  claim if @fits(_dag) and not result {
+    @holds_without(_dag, first, second) or @holds_without(_dag, second, first)
+  }
+
   claim if result {
     every upper in 0.._dag.depths.size {
       @carries(_dag, first, upper) == @carries(_dag, second, upper)
     }
   }
 
+  proof entries_tell_marks(_dag, self)
   for entry in @waiting.iter() {
     spec done = @waiting.size - _rest.entries().size
 
@@ -108,6 +136,19 @@ pub fn Frontier.agrees_on(self, _dag: Dag, first: Mark, second: Mark) -> Bool {
 }
 
 pub spec fn Frontier.is_empty(self) -> Bool { @waiting.entries().size == 0 }
+
+pub spec fn Frontier.is_waiting(self, node: Int) -> Bool {
+  any entry in @waiting.entries() { entry.key.1 == node }
+}
+
+// The node is waiting, and the mark has already come to it.
+pub spec fn Frontier.holds(self, node: Int, mark: Int) -> Bool {
+  any entry in @waiting.entries() { entry.key.1 == node and has_bit(entry.value, mark) }
+}
+
+pub spec fn Frontier.holds_without(self, dag: Dag, mark: Int, other: Int) -> Bool {
+  any node in 0..dag.depths.size { @holds(node, mark) and not @holds(node, other) }
+}
 
 // The search hasn't yet passed the node's turn.
 pub spec fn Frontier.is_ahead(self, dag: Dag, node: Int) -> Bool {
@@ -156,6 +197,29 @@ pub spec fn Frontier.gave(self, dag: Dag, node: Id, held: Marks, after: Frontier
       every upper in 0..dag.depths.size {
         @carries(dag, mark, upper)
           == (after.carries(dag, mark, upper) or has_bit(held, mark) and dag.reaches(node, upper))
+      }
+    }
+}
+
+// What `add` does to the queue: just those nodes join it, and just they get the marks.
+pub spec fn Frontier.queued(self, dag: Dag, nodes: [Id], added: Marks, after: Frontier) -> Bool {
+  after.latest == @latest and after.visited == @visited and every node in 0..dag.depths.size {
+    is_added = any member in nodes { member == node }
+    after.is_waiting(node) == (@is_waiting(node) or is_added) and every mark in 0..64 {
+      after.holds(node, mark) == (@holds(node, mark) or is_added and has_bit(added, mark))
+    }
+  }
+}
+
+// What `pop` does to the queue: just that node leaves it.
+pub spec fn Frontier.dequeued(self, dag: Dag, node: Id, after: Frontier) -> Bool {
+  @is_waiting(node)
+    and @is_ahead(dag, node)
+    and after.latest == node
+    and after.visited == @visited + [node]
+    and every other in 0..dag.depths.size {
+      after.is_waiting(other) == (@is_waiting(other) and other != node) and every mark in 0..64 {
+        after.holds(other, mark) == (@holds(other, mark) and other != node)
       }
     }
 }
@@ -225,10 +289,39 @@ proof fn a_visit_uses_a_turn(dag: Dag, before: Frontier, after: Frontier, size: 
   if size > 0 { a_visit_uses_a_turn(dag, before, after, size - 1) }
 }
 
+// A node has only one entry, which has all of its marks.
+proof fn entries_tell_marks(dag: Dag, frontier: Frontier) {
+  claim if frontier.fits(dag) {
+    every entry in frontier.waiting.entries() {
+      every mark in 0..64 {
+        frontier.holds(entry.key.1, mark) == has_bit(entry.value, mark)
+      }
+    }
+  }
+
+  frontier.waiting.is_ascending_when_valid()
+}
+
 proof fn no_node_waits_twice(dag: Dag, frontier: Frontier) {
   require frontier.fits(dag)
   claim frontier.waiting.size <= dag.depths.size
 
   frontier.waiting.size_counts_entries()
   pigeonhole_in_range(frontier.waiting.entries(), entry => entry.key.1, 0, dag.depths.size)
+}
+
+// No node is both visited and waiting, or either of them twice.
+pub proof fn visits_and_waits_fit(dag: Dag, frontier: Frontier, region: [Int]) {
+  require frontier.fits(dag), dag.is_in_order(frontier.visited)
+  require every node in frontier.visited { not frontier.is_ahead(dag, node) and region.has(node) }
+  require every node in 0..dag.depths.size {
+    if frontier.is_waiting(node) { region.has(node) }
+  }
+
+  claim frontier.visited.size + frontier.size() <= region.size
+
+  frontier.waiting.size_counts_entries()
+  visited = frontier.visited.map(node => Int(node))
+  waiting = frontier.waiting.entries().map(entry => entry.key.1)
+  pigeonhole(visited + waiting, node => node, region)
 }

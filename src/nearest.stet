@@ -1,6 +1,7 @@
 // The search for the nearest shared ancestors.
 
 import ./dag { Dag, Id, reaching_is_transitive }
+import ./early { grew_from, is_early_for, marks_undecided, round_is_early, visit_keeps_sources }
 import ./frontier { Frontier, marks_are_final, visit_keeps_track }
 import ./marks { Marks }
 
@@ -46,7 +47,7 @@ fn with_batch(dag: Dag, answers: [Id], batch: [Id]) -> List<Id> {
   var sides: List<List<Id>> = [answers]
   for at, node in batch {
     invariant every upper in 0..dag.depths.size {
-      is_shared(dag, sides, upper)
+      dag.is_shared(sides, upper)
         == (dag.any_reaches(answers, upper)
           and every done in batch[..at] { dag.reaches(done, upper) })
     }
@@ -93,14 +94,19 @@ fn of_sides(dag: Dag, sides: [List<Id>]) -> List<Id> {
   proved require every nodes in sides { dag.has_all(nodes) }
   claim are_unrelated(dag, result)
   claim every upper in 0..dag.depths.size {
-    dag.any_reaches(result, upper) == is_shared(dag, sides, upper)
+    dag.any_reaches(result, upper) == dag.is_shared(sides, upper)
   }
+
+  // It stops early, as soon as any one side allows.
+  claim every side in 0..sides.size { is_early_for(dag, sides, side, Frontier.pop.calls.size) }
 
   var frontier = Frontier.new()
   for side, nodes in sides {
     invariant frontier.fits(dag) and frontier.latest == -1
     invariant every mark in 0..side { frontier.tracks(dag, mark, sides[mark]) }
     invariant every mark in side..64 { frontier.tracks(dag, mark, []) }
+    invariant frontier.visited.size == 0 and is_on_schedule(dag, sides, frontier)
+    invariant every node in 0..dag.depths.size { not frontier.holds(node, superseded) }
 
     frontier.add(dag, nodes, marks.only(side))
   }
@@ -110,13 +116,22 @@ fn of_sides(dag: Dag, sides: [List<Id>]) -> List<Id> {
   var answers = List<Id>()
   while marks.has_all(frontier.marks_apart_from(dag, superseded), every_side) {
     decreases frontier.turns_left(dag)
-    invariant is_on_course(dag, sides, frontier, answers)
+    invariant is_on_course(dag, sides, frontier, answers) and is_on_schedule(dag, sides, frontier)
+    invariant Frontier.pop.calls.size == frontier.visited.size
+    invariant every side in 0..sides.size { is_early_for(dag, sides, side, frontier.visited.size) }
 
     waiting = frontier.size()
+    spec visits_by_end = frontier.visited.size + waiting
+    prove every side in 0..sides.size { is_early_for(dag, sides, side, visits_by_end) } by {
+      round_is_early(dag, sides, frontier, side, superseded)
+    }
+
     spec turns_left = frontier.turns_left(dag)
     for visits in 0..waiting {
       invariant is_on_course(dag, sides, frontier, answers) and frontier.size() >= waiting - visits
       invariant frontier.turns_left(dag) <= turns_left - visits
+      invariant is_on_schedule(dag, sides, frontier)
+      invariant Frontier.pop.calls.size == frontier.visited.size == visits_by_end - waiting + visits
 
       visit(dag, proof_only(sides), every_side, edit frontier, edit answers)
     }
@@ -137,7 +152,10 @@ fn visit(
   proved require 1 <= sides.size <= max_sides and frontier.size() > 0
   proved require every mark in 0..64 { has_bit(every_side, mark) == (mark < sides.size) }
   proved require is_on_course(dag, sides, frontier, answers)
+  proved require is_on_schedule(dag, sides, frontier)
   claim is_on_course(dag, sides, frontier, answers)
+  claim is_on_schedule(dag, sides, frontier)
+  claim Frontier.pop.calls.size == 1 and frontier.visited.size == (old frontier).visited.size + 1
   claim frontier.size() >= (old frontier).size() - 1
   claim frontier.turns_left(dag) < (old frontier).turns_left(dag)
 
@@ -161,7 +179,7 @@ fn visit(
 
     marks_are_final(dag, before, popped, node, held, 0, sides[0])
     marks_are_final(dag, before, popped, node, held, superseded, found)
-    prove is_answer == (is_shared(dag, sides, node) and not dag.any_reaches(found, node))
+    prove is_answer == (dag.is_shared(sides, node) and not dag.any_reaches(found, node))
 
     // Its parents take over its marks, and if it's an answer, all that's above it is superseded.
     prove every side in 0..sides.size { frontier.tracks(dag, side, sides[side]) } by {
@@ -173,6 +191,7 @@ fn visit(
     )
     sharing_goes_up(dag, sides, node)
     prove dag.reaches(node, node)
+    visit_keeps_sources(dag, sides, before, popped, frontier, node, passed)
   }
 }
 
@@ -190,10 +209,6 @@ pub spec fn stand_for(dag: Dag, answers: [Id], query: [Id]) -> Bool {
   }
 }
 
-spec fn is_shared(dag: Dag, sides: [List<Id>], upper: Int) -> Bool {
-  every side in 0..sides.size { dag.any_reaches(sides[side], upper) }
-}
-
 // What holds between visits. The answers so far account for every shared node that's been passed.
 spec fn is_on_course(dag: Dag, sides: [List<Id>], frontier: Frontier, answers: [Id]) -> Bool {
   frontier.fits(dag)
@@ -202,18 +217,24 @@ spec fn is_on_course(dag: Dag, sides: [List<Id>], frontier: Frontier, answers: [
     and are_unrelated(dag, answers)
     and (every answer in answers { not frontier.is_ahead(dag, answer) })
     and (every upper in 0..dag.depths.size {
-      if dag.any_reaches(answers, upper) { is_shared(dag, sides, upper) }
+      if dag.any_reaches(answers, upper) { dag.is_shared(sides, upper) }
     })
     and every upper in 0..dag.depths.size {
-      if is_shared(dag, sides, upper) and not frontier.is_ahead(dag, upper) {
+      if dag.is_shared(sides, upper) and not frontier.is_ahead(dag, upper) {
         dag.any_reaches(answers, upper)
       }
     }
 }
 
+// What else holds between visits. A node only keeps the search going if it's undecided.
+spec fn is_on_schedule(dag: Dag, sides: [List<Id>], frontier: Frontier) -> Bool {
+  grew_from(dag, sides, frontier)
+    and every side in 0..sides.size { marks_undecided(dag, sides, frontier, side, superseded) }
+}
+
 proof fn sharing_goes_up(dag: Dag, sides: [List<Id>], node: Id) {
   claim every upper in 0..dag.depths.size {
-    if is_shared(dag, sides, node) and dag.reaches(node, upper) { is_shared(dag, sides, upper) }
+    if dag.is_shared(sides, node) and dag.reaches(node, upper) { dag.is_shared(sides, upper) }
   }
 
   prove every upper in 0..dag.depths.size {
