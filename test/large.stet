@@ -1,14 +1,28 @@
-// Runs each kind of query on hierarchies of a million nodes, and prints how long it takes.
+// Runs each kind of query on hierarchies of a million nodes, and prints how long it takes. It
+// fails if one takes far more CPU time than it should.
 
 import ancestors { Hierarchy }
+import tasks
 
 const size = 1_000_000
 
-data Wrong { what: Text }
+// Each is about 50 times what the slowest check that has it takes.
+const for_long_climbs = 20s
+const for_short_climbs = 2s
 
-fn check<E>(what: Str, is_right: fn() -> Bool fails E) {
+data Wrong { what: Text }
+data TooSlow { what: Text }
+
+fn check<E: Copy>(what: Str, is_right: fn() -> Bool fails E, limit: Duration = for_long_climbs) {
   start = Clock.monotonic()
-  if not is_right() { fail Wrong { what } }
+  was_right = tasks.isolated(
+    limits: tasks.Limits { cpu: :total(limit) },
+    () => is_right(),
+  ) catch tasks.StopReport(_) {
+    fail TooSlow { what }
+  }
+
+  if not was_right { fail Wrong { what } }
   Console.print("{what}: {(Clock.monotonic() - start).ms()} ms")
 }
 
@@ -30,17 +44,21 @@ fn check_ladder() {
 
   // These would take hours if each climbed to the top.
   levels = numbers(size / 2 - 100_000, size / 2)
-  check("  100,000 pairs audited", () => {
-    ladder.audit(levels.map(level => (2 * level, 2 * level + 1))).ambiguous.size == levels.size
-  })
-
+  siblings = levels.map(level => (2 * level, 2 * level + 1))
+  check(
+    "  100,000 pairs audited",
+    () => ladder.audit(siblings).ambiguous.size == levels.size,
+    for_short_climbs,
+  )
   check(
     "  100,000 pairs trimmed",
     () => levels.all(level => ladder.most_specific([2 * level, 2 * level - 2]) == [2 * level]),
+    for_short_climbs,
   )
   check(
     "  100,000 pairs compared",
     () => levels.all(level => ladder.one_sided([2 * level], [2 * level + 1]).left == [2 * level]),
+    for_short_climbs,
   )
 
   check("  all depths", () => numbers(0, size).all(node => ladder.depth(node) == node / 2))
@@ -71,6 +89,7 @@ fn check_fork() {
   check(
     "  100,000 short climbs",
     () => numbers(0, 100_000).all(_ => fork.nearest([size, size - 1]) == [size - 1]),
+    for_short_climbs,
   )
 
   // This is the worst case, where every climb goes all the way.
