@@ -101,7 +101,12 @@ pub fn Hierarchy.new(links: [(Node, Node)], nodes: [Node] = []) -> Hierarchy<Nod
 }
 
 // Whether the node is in the hierarchy, and so can be asked about.
-pub fn Hierarchy.has(self, node: Node) -> Bool { @nodes.has(node) }
+pub fn Hierarchy.has(self, node: Node) -> Bool {
+  claim terminates
+  claim never panics
+
+  @nodes.has(node)
+}
 
 // The number of links on the longest way from the node up to a root, which has depth 0.
 pub fn Hierarchy.depth(self, node: Node) -> Size fails UnknownNode<Node> {

@@ -47,6 +47,7 @@ test "a cycle is refused, and named without the nodes that lead to it" {
 test "a failure says what's wrong" {
   expect "{Cycle<Int> { nodes: [1, 2] }}" == "the links form a cycle through [1, 2]"
   expect "{UnknownNode<Text> { node: "kale" }}" == "kale isn't in the hierarchy"
+  expect "{EmptyQuery {}}" == "a query needs at least one node"
 }
 
 test "two nodes can have one nearest ancestor, several or none" {
