@@ -118,7 +118,10 @@ pub fn Hierarchy.depth(self, node: Node) -> Size fails UnknownNode<Node> {
     @can_climb(node, result) and not @can_climb(node, result + 1)
   }
 
+  // Some way up is as long as the stored depth.
   proof depth_limits_climbs(self, node, @depth_of(node))
+
+  // And none is longer.
   proof depth_limits_climbs(self, node, @depth_of(node) + 1)
   @dag.depths[@id_of(node)]
 }

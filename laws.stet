@@ -54,6 +54,7 @@ pub proof fn order_never_matters<Node: Key + Copy + Owned>(
 
   // The same holds the other way round.
   prove every other in others { answers.has(other) } by {
+    // The two lists swap places here.
     answers_are_unique(hierarchy, first, others, answers, other)
   }
 
@@ -72,10 +73,6 @@ proof fn no_cycle_is_kept<Node: Key + Copy + Owned>(
   if is_cycle(nodes, links) {
     prove every at in 1..nodes.size {
       hierarchy.depth_of(nodes[at]) < hierarchy.depth_of(nodes[at - 1])
-    }
-
-    prove every at in 0..nodes.size {
-      hierarchy.depth_of(nodes[at]) <= hierarchy.depth_of(nodes[0])
     }
   }
 }

@@ -25,6 +25,7 @@ pub fn find_depths(parents: [List<Id>]) -> List<Size> fails Cycle {
   var progress = List.filled(parents.size, Progress.unseen)
   var depths = List.filled(parents.size, Size(0))
   for start in 0..parents.size {
+    // Between climbs, no node is open.
     invariant are_depths_so_far(parents, progress, depths) and is_path([], parents, progress)
     invariant every node in 0..start { progress[node] is :done }
 
@@ -67,9 +68,6 @@ fn climb_from(
 
     invariant are_depths_so_far(parents, progress, depths) and is_path(path, parents, progress)
     invariant progress[start] is not :unseen
-    invariant every node in 0..parents.size {
-      if (old progress)[node] is :done { progress[node] is :done }
-    }
 
     top = path.size - 1
     Step { node, checked } = path[top]

@@ -298,15 +298,12 @@ proof fn entries_tell_marks(dag: Dag, frontier: Frontier) {
       }
     }
   }
-
-  frontier.waiting.is_ascending_when_valid()
 }
 
 proof fn no_node_waits_twice(dag: Dag, frontier: Frontier) {
   require frontier.fits(dag)
   claim frontier.waiting.size <= dag.depths.size
 
-  frontier.waiting.size_counts_entries()
   pigeonhole_in_range(frontier.waiting.entries(), entry => entry.key.1, 0, dag.depths.size)
 }
 
@@ -320,7 +317,6 @@ pub proof fn visits_and_waits_fit(dag: Dag, frontier: Frontier, region: [Int]) {
 
   claim frontier.visited.size + frontier.size() <= region.size
 
-  frontier.waiting.size_counts_entries()
   visited = frontier.visited.map(node => Int(node))
   waiting = frontier.waiting.entries().map(entry => entry.key.1)
   pigeonhole(visited + waiting, node => node, region)
