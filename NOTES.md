@@ -18,14 +18,19 @@ A node counts as its own ancestor.
 5. Trimming a set drops exactly the members that lie above another member.
 6. An ancestor is listed for one side exactly when that side has it and the other doesn't.
 7. An audit reports exactly those of my pairs that have no single best answer.
+8. My links are refused exactly when they have a cycle, and the failure names a real one.
+9. A node's depth is the number of links on its longest way up.
+10. Every call ends without a panic, and a search stops early, however much lies above its answer.
 
 ## Other rules that a user would notice
 - A link from a node to itself is a cycle, and is refused. A link or a node may be given twice.
 - If there are several cycles, the failure names one, which may not be the shortest.
 - Answers of equal depth come in the order that `new` first met them: `nodes`, and then the links,
   child before parent.
-- One unknown node refuses a whole call, even an audit. The failure names the first that was given.
+- One unknown node refuses a whole call, even an audit. The failure names the first that was given,
+  and a left side comes before a right one.
 - Trimming an empty set gives an empty list, and an empty side has no ancestors.
 - An audit reports a pair each time that it's given.
 - A hierarchy can't be changed once it's built.
-- More than 2^32 - 1 nodes is a panic in `new`. The limit is that of Stet's Set.
+- A hierarchy holds at most 2^32 - 1 nodes, which is the limit of Stet's Set. Giving `new` more is
+  like running out of memory.
