@@ -132,6 +132,7 @@ pub fn Hierarchy.nearest(self, query: [Node]) -> List<Node> fails UnknownNode<No
   claim terminates
   claim never panics
   claim succeeds == (query.size > 0 and @has_all(query))
+  claim if fails EmptyQuery(_) { query.size == 0 }
   claim if fails UnknownNode(unknown) { @is_first_unknown(unknown.node, query) }
   claim if succeeds { @are_nearest(result, query) and @is_in_order(result) }
 
