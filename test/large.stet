@@ -80,6 +80,20 @@ fn check_tree() {
   check("  all nodes trimmed", () => tree.most_specific(numbers(0, size)).size == size * 3 / 4)
 }
 
+// A catalog that gives each entry's whole path, so the few upper links are each given many times.
+fn check_paths() {
+  catalog = build("a catalog of paths", numbers(11, size).flat_map(entry => {
+    section = 1 + entry % 10
+    [(entry, section), (section, 0)]
+  }))
+
+  check(
+    "  100,000 pairs queried",
+    () => numbers(11, 100_011).all(entry => catalog.nearest([entry, entry + 1]) == [0]),
+    for_short_climbs,
+  )
+}
+
 // Two long branches that part at the root, and a node that's a child of both tips.
 fn check_fork() {
   branches = numbers(1, size).map(node => (node, max(node - 2, 0)))
@@ -115,6 +129,7 @@ fn main() {
   check_ladder()
   check_fan()
   check_tree()
+  check_paths()
   check_fork()
   check_ring()
 }
