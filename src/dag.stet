@@ -13,6 +13,8 @@ pub type Dag { pub readonly parents: List<List<Id>>, pub readonly depths: List<S
   claim @parents.size == @depths.size and @depths.size <= max_nodes
   // A node is one deeper than its deepest parent, so there's no cycle.
   claim every node in 0..@parents.size { is_depth(@depths[node], @parents[node], @depths) }
+  // No parent is listed twice, so a visit costs the same however often its links were given.
+  claim every listed in @parents { listed.all_distinct(parent => parent) }
 
 // Builds the graph from (child, parent) pairs.
 pub fn Dag.new(node_count: Size, links: [(Int, Int)]) -> Dag fails Cycle {
