@@ -32,6 +32,11 @@ pub fn Dag.new(node_count: Size, links: [(Int, Int)]) -> Dag fails Cycle {
   var parents = List.filled(node_count, List<Id>())
   for (child, parent) in links { parents[child].push(Id(parent)) }
 
+  for edit listed in parents {
+    listed.sort()
+    listed.dedup()
+  }
+
   Dag { depths: find_depths(parents), parents }
 }
 
