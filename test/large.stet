@@ -106,9 +106,10 @@ fn check_fork() {
     for_short_climbs,
   )
 
-  // This is the worst case, where every climb goes all the way.
+  // Here every climb goes all the way.
   check("  both tips", () => fork.nearest([size - 1, size - 2]) == [0])
   check("  1,000 nodes queried", () => fork.nearest(numbers(size - 1000, size)) == [0])
+  check("  all nodes queried", () => fork.nearest(numbers(0, size)) == [0])
 }
 
 // Each node is a child of the next, so the search for depths has all of them open at once.
