@@ -2,6 +2,7 @@
 // fails if one takes far more CPU time than it should.
 
 import ancestors { Hierarchy }
+import random
 import tasks
 
 const size = 1_000_000
@@ -112,6 +113,38 @@ fn check_fork() {
   check("  all nodes queried", () => fork.nearest(numbers(0, size)) == [0])
 }
 
+// Branches that only meet at the roots. Each has `width` nodes on every level, whose parents are
+// drawn from the level above.
+fn random_branches(edit rng: random.Rng, count: Int, width: Int, roots: [Int]) -> List<(Int, Int)> {
+  most_parents = 1 + rng.below(3)
+  level_size = count * width
+  var links = numbers(0, level_size).flat_map(top => roots.map(root => (top, root)))
+  for node in level_size..size {
+    first_above = node / width * width - level_size
+    for _ in 0..=rng.below(most_parents) { links.push((node, first_above + rng.below(width))) }
+  }
+
+  links
+}
+
+// A large query mustn't cost a long climb for every few of its nodes.
+fn check_large_queries(edit rng: random.Rng, root_count: Int) {
+  (count, width) = (2 + rng.below(5), 1 + rng.below(8))
+  roots = numbers(-root_count, 0)
+
+  // This one node settles the tie between the roots.
+  odd_one = size
+  hierarchy = build(
+    "{count} branches of width {width} under {root_count.with_noun("root", "roots")}",
+    random_branches(edit rng, count, width, roots) + [(odd_one, -1)],
+  )
+
+  drawn = List.filled_by(size / 2, _ => rng.below(size))
+  tips = List.filled_by(size / 2, at => size - 1 - at % count * width)
+  check("  random nodes queried", () => hierarchy.nearest(drawn) == roots)
+  check("  the tips, over and over", () => hierarchy.nearest(tips + [odd_one]) == [-1])
+}
+
 // Each node is a child of the next, so the search for depths has all of them open at once.
 fn check_ring() {
   links = numbers(1, size).map(node => (node - 1, node))
@@ -133,4 +166,7 @@ fn main() {
   check_paths()
   check_fork()
   check_ring()
+
+  var rng = random.new(1)
+  for root_count in [1, 2, 8, 64, 200] { check_large_queries(edit rng, root_count) }
 }
