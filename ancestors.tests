@@ -89,6 +89,25 @@ test "every node of a large query counts, wherever it falls among the climbs" {
   }
 }
 
+test "a node that a sample would miss still counts, whichever of many tied answers it lacks" {
+  roots = List.filled_by(each(2, 63, 64, 127), at => -1 - at)
+  (first, second, odd_one) = (0, 1, 2)
+  query = List.filled_by(1000, at => if at % 2 == 0 { first } else { second }) + [odd_one]
+  for lacked in roots {
+    others = roots.filter(root => root != lacked)
+    links =
+      roots.flat_map(root => [(first, root), (second, root)]) + others.map(root => (odd_one, root))
+    expect Hierarchy<Int>.new(links).nearest(query) == others
+  }
+}
+
+test "a large query in which every node rules out an answer of its own" {
+  leaves = List.filled_by(600, leaf => leaf)
+  roots = List.filled_by(leaves.size + 1, at => -1 - at)
+  links = leaves.flat_map(leaf => roots.filter(root => root != -1 - leaf).map(root => (leaf, root)))
+  expect Hierarchy<Int>.new(links).nearest(leaves) == [-601]
+}
+
 test "a query that's empty or names an unknown node is refused" {
   expect foods().nearest([]) fails EmptyQuery {}
   expect foods().nearest(["tomato", "granite", "kale"]) fails UnknownNode { node: "kale" }

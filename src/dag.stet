@@ -82,6 +82,10 @@ pub spec fn Dag.any_reaches(self, nodes: [Id], upper: Int) -> Bool {
   any node in nodes { @reaches(node, upper) }
 }
 
+pub spec fn Dag.reaches_all(self, lower: Int, uppers: [Id]) -> Bool {
+  every upper in uppers { @reaches(lower, upper) }
+}
+
 pub spec fn Dag.is_shared(self, sides: [List<Id>], upper: Int) -> Bool {
   every side in 0..sides.size { @any_reaches(sides[side], upper) }
 }

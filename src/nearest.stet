@@ -1,16 +1,72 @@
 // The search for the nearest shared ancestors.
 
+import random
 import ./dag { Dag, Id, reaching_is_transitive }
 import ./early { grew_from, is_early_for, marks_undecided, round_is_early, visit_keeps_sources }
 import ./frontier { Frontier, marks_are_final, visit_keeps_track }
+import ./lacking
 import ./marks { Marks }
 
 // The last mark is for the nodes that lie above an answer, and the others are for sides.
 const superseded = 63
 const max_sides = superseded
 
+// One side of each climb is for the answers so far.
+const batch_size = max_sides - 1
+
+// Thinning a query out costs about as much as eight climbs, so it doesn't pay for one this short.
+const short_query = 8 * batch_size
+
 // The most specific nodes that are ancestors of all these nodes.
 pub fn of_nodes(dag: Dag, query: [Id]) -> List<Id> {
+  require query.size > 0
+  proved require dag.has_all(query)
+  claim are_unrelated(dag, result) and stand_for(dag, result, query)
+
+  if query.size <= short_query { return in_batches(dag, query) }
+  in_batches(dag, thin_out(dag, query))
+}
+
+// A query with the same answers, which is usually far shorter. A node that lies below all of a
+// sample's answers can't change them, and most nodes do.
+fn thin_out(dag: Dag, query: [Id]) -> List<Id> {
+  require query.size > 0
+  proved require dag.has_all(query)
+  claim result.size > 0 and dag.has_all(result) and share_alike(dag, result, query)
+
+  // Evenly spaced nodes could all be on one branch. The seed only affects the time that this takes.
+  var rng = random.new(0), sample = List<Id>(), rest = copy query
+  while rest.size > short_query {
+    decreases rest.size
+    invariant (every node in sample { query.has(node) }) and every node in rest { query.has(node) }
+    invariant every node in query { rest.has(node) or adds_nothing(dag, node, sample) }
+
+    for _ in 0..batch_size {
+      invariant every node in query { rest.has(node) or adds_nothing(dag, node, sample) }
+
+      sample.push(rest[rng.below(rest.size)])
+    }
+
+    answers = in_batches(dag, sample)
+
+    // With so many answers, it would take more passes to check the nodes than to climb from them.
+    if answers.size > rest.size { break }
+    checked = rest.size
+    rest = lacking.any_of(dag, answers, rest)
+    prove every node in query {
+      if dag.reaches_all(node, answers) { adds_nothing(dag, node, sample) }
+    } by {
+      below_answers_adds_nothing(dag, node, sample, answers)
+    }
+
+    // Where most nodes matter, another sample wouldn't help.
+    if rest.size > checked / 2 { break }
+  }
+
+  sample + rest
+}
+
+fn in_batches(dag: Dag, query: [Id]) -> List<Id> {
   require query.size > 0
   proved require dag.has_all(query)
   claim are_unrelated(dag, result) and stand_for(dag, result, query)
@@ -26,7 +82,7 @@ pub fn of_nodes(dag: Dag, query: [Id]) -> List<Id> {
       and are_unrelated(dag, answers)
       and stand_for(dag, answers, nodes[..done])
 
-    batch = nodes[done..].first_items(max_sides - 1)
+    batch = nodes[done..].first_items(batch_size)
     answers = with_batch(dag, answers, batch)
     done += batch.size
   }
@@ -209,6 +265,21 @@ pub spec fn stand_for(dag: Dag, answers: [Id], query: [Id]) -> Bool {
   }
 }
 
+// The two queries have the same shared ancestors.
+spec fn share_alike(dag: Dag, first: [Id], second: [Id]) -> Bool {
+  every upper in 0..dag.depths.size {
+    (every node in first { dag.reaches(node, upper) })
+      == every node in second { dag.reaches(node, upper) }
+  }
+}
+
+// The node has every ancestor that the others share.
+spec fn adds_nothing(dag: Dag, node: Id, others: [Id]) -> Bool {
+  every upper in 0..dag.depths.size {
+    if (every other in others { dag.reaches(other, upper) }) { dag.reaches(node, upper) }
+  }
+}
+
 // What holds between visits. The answers so far account for every shared node that's been passed.
 spec fn is_on_course(dag: Dag, sides: [List<Id>], frontier: Frontier, answers: [Id]) -> Bool {
   frontier.fits(dag)
@@ -243,5 +314,18 @@ proof fn sharing_goes_up(dag: Dag, sides: [List<Id>], node: Id) {
     }
   } by {
     reaching_is_transitive(dag, lower, node, upper)
+  }
+}
+
+proof fn below_answers_adds_nothing(dag: Dag, node: Id, others: [Id], answers: [Id]) {
+  require stand_for(dag, answers, others), dag.reaches_all(node, answers)
+  claim adds_nothing(dag, node, others)
+
+  prove every answer in answers {
+    every upper in 0..dag.depths.size {
+      if dag.reaches(answer, upper) { dag.reaches(node, upper) }
+    }
+  } by {
+    reaching_is_transitive(dag, node, answer, upper)
   }
 }

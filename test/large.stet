@@ -61,6 +61,13 @@ fn check_ladder() {
     () => levels.all(level => ladder.one_sided([2 * level], [2 * level + 1]).left == [2 * level]),
     for_short_climbs,
   )
+  check(
+    "  100 large queries of nearby nodes",
+    () => levels[..100].all(
+      level => ladder.nearest(numbers(2 * level - 1000, 2 * level)).size == 2
+    ),
+    for_short_climbs,
+  )
 
   check("  all depths", () => numbers(0, size).all(node => ladder.depth(node) == node / 2))
   check("  bottom and top", () => ladder.nearest([size - 1, 0]) == [0])

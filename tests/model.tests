@@ -110,7 +110,7 @@ test "queries of random hierarchies agree with the model" (seed: u32) {
       == (parents.map(parent => hierarchy.depth(parent) + 1).max() else 0)
   }
 
-  for count in [1, 2, 2, 2, 3, 3, 5, 70, 150] {
+  for count in [1, 2, 2, 2, 3, 3, 5, 70, 150, 600] {
     // The later nodes tend to be the deeper ones, and share more.
     among = 1 + rng.below(size)
     check_query(hierarchy, model, List.filled_by(count, _ => size - 1 - rng.below(among)))
