@@ -71,6 +71,18 @@ pub fn Hierarchy.new(links: [(Node, Node)], nodes: [Node] = []) -> Hierarchy<Nod
     }
   }
 
+  // Nodes of equal depth will be listed in the order that they were first named.
+  claim if succeeds {
+    every first: Node {
+      every second: Node {
+        if result.comes_before(first, second)
+            and result.depth_of(first) == result.depth_of(second) {
+          first_mention(first, links, nodes) < first_mention(second, links, nodes)
+        }
+      }
+    }
+  }
+
   var known = Set.of(nodes), numbered = List<(Int, Int)>()
   for at, (child, parent) in links {
     invariant every node: Node {
@@ -83,7 +95,10 @@ pub fn Hierarchy.new(links: [(Node, Node)], nodes: [Node] = []) -> Hierarchy<Nod
         and known.position(links[done].1) == numbered[done].1
     }
 
+    invariant is_as_named(known, links, nodes, nodes.size + 2 * at)
+
     child_id = intern(edit known, child)
+    prove is_as_named(known, links, nodes, nodes.size + 2 * at + 1)
     parent_id = intern(edit known, parent)
     numbered.push((child_id, parent_id))
   }
@@ -238,6 +253,7 @@ fn Hierarchy.answer(self, query: [Node]) -> List<Node> fails UnknownNode<Node> {
 // A node's id is its position in the set. This adds the node if it's new.
 fn intern<Node: Key + Copy + Owned>(edit known: Set<Node>, node: Node) -> Id {
   claim known.position(node) == result
+  claim (old known).has(node) or result == (old known).size
   claim every other: Node {
     (other == node and not (old known).has(node))
       or known.position(other) == (old known).position(other)
@@ -278,6 +294,37 @@ pub spec fn is_cycle<Node: Key + Copy + Owned>(nodes: [Node], links: [(Node, Nod
     and every j in 0..nodes.size {
       every i in 0..j { nodes[i] != nodes[j] }
     }
+}
+
+// How many names come before the node's first: those in `nodes`, and then each child and its
+// parent.
+pub spec fn first_mention<Node: Key + Copy + Owned>(
+  node: Node,
+  links: [(Node, Node)],
+  nodes: [Node],
+) -> Int {
+  if nodes.find(node) is some(listed) { return listed }
+  at = links.find_where(link => link.0 == node or link.1 == node)
+    else return nodes.size + 2 * links.size
+  nodes.size + 2 * at + Int(links[at].0 != node)
+}
+
+// The set has only nodes from the first `count` names, in the order of their first mentions.
+spec fn is_as_named<Node: Key + Copy + Owned>(
+  known: Set<Node>,
+  links: [(Node, Node)],
+  nodes: [Node],
+  count: Int,
+) -> Bool {
+  every later: Node {
+    if known.position(later) is some(b) {
+      first_mention(later, links, nodes) < count and every earlier: Node {
+        if known.position(earlier) is some(a) and a < b {
+          first_mention(earlier, links, nodes) < first_mention(later, links, nodes)
+        }
+      }
+    }
+  }
 }
 
 pub spec fn Hierarchy.has_link(self, child: Node, parent: Node) -> Bool {
