@@ -7,6 +7,10 @@
   So it's refused.
 - **Is a pair with no shared ancestor ambiguous?** It has no single best answer either, so an audit
   reports it, but in a list of its own.
+- **Do the slow cases under "Speed" in README.md matter?** SPEC.md asks for depths to stop a search
+  early, and a depth can't show whether a far shallower node is an ancestor. An index of ancestry
+  could, at a cost in memory and building time. The others need a node with a huge number of
+  parents, or a huge query with a great many ties. So all are left as they are.
 
 ## Rules that must always hold
 A node counts as its own ancestor.
@@ -20,10 +24,12 @@ A node counts as its own ancestor.
 7. An audit reports exactly those of my pairs that have no single best answer.
 8. My links are refused exactly when they have a cycle, and the failure names a real one.
 9. A node's depth is the number of links on its longest way up.
-10. Every call ends without a panic, and a search stops early, however much lies above its answer.
+10. Every call ends without a panic. A search stops early, however much lies above the shallowest
+    node that's still in question.
 
 ## Other rules that a user would notice
-- A link from a node to itself is a cycle, and is refused. A link or a node may be given twice.
+- A link from a node to itself is a cycle, and is refused. A link or a node may be given twice,
+  and repeating a link doesn't slow a query.
 - If there are several cycles, the failure names one, which may not be the shortest.
 - Answers of equal depth come in the order that `new` first met them: `nodes`, and then the links,
   child before parent.

@@ -7,7 +7,7 @@ import tasks
 
 const size = 1_000_000
 
-// Each is about 50 times what the slowest check that has it takes.
+// Each is 30 to 50 times what the slowest check that has it takes.
 const for_long_climbs = 20s
 const for_short_climbs = 2s
 
