@@ -17,7 +17,6 @@ pub fn any_of(dag: Dag, ancestors: [Id], nodes: [Id]) -> List<Id> {
   region = ancestors_up_to(dag, nodes, least_depth)
   var lacking = Set<Id>(), done = 0
   while done < ancestors.size {
-    invariant 0 <= done <= ancestors.size
     invariant every node in nodes {
       lacking.has(node) or dag.reaches_all(node, ancestors[..done])
     }
@@ -61,11 +60,7 @@ fn pass_down(dag: Dag, wanted: [Id], region: [Id]) -> Map<Id, Marks> {
   claim every node: Id { are_earned(dag, wanted, node, result.get(node) else 0) }
 
   var held = Map<Id, Marks>()
-  for mark, ancestor in wanted {
-    invariant every other: Id { are_earned(dag, wanted, other, held.get(other) else 0) }
-
-    held[ancestor] = marks.only(mark)
-  }
+  for mark, ancestor in wanted { held[ancestor] = marks.only(mark) }
 
   for node in region {
     invariant every other: Id { are_earned(dag, wanted, other, held.get(other) else 0) }

@@ -41,11 +41,7 @@ fn thin_out(dag: Dag, query: [Id]) -> List<Id> {
     invariant (every node in sample { query.has(node) }) and every node in rest { query.has(node) }
     invariant every node in query { rest.has(node) or adds_nothing(dag, node, sample) }
 
-    for _ in 0..batch_size {
-      invariant every node in query { rest.has(node) or adds_nothing(dag, node, sample) }
-
-      sample.push(rest[rng.below(rest.size)])
-    }
+    for _ in 0..batch_size { sample.push(rest[rng.below(rest.size)]) }
 
     answers = in_batches(dag, sample)
 
