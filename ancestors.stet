@@ -7,12 +7,13 @@ part laws
 import ./src/dag { Dag, Id, reaching_is_transitive }
 import ./src/depths
 import ./src/difference
+import ./src/names { Names }
 import ./src/nearest
 
 // A hierarchy that's ready for queries. A node is any value that can be a Map's key, such as a Text
 // or an Int.
-pub type Hierarchy<Node: Key + Copy + Owned> { nodes: Set<Node>, dag: Dag }
-  claim @nodes.size == @dag.depths.size
+pub type Hierarchy<Node: Key + Copy + Owned> { names: Names<Node>, dag: Dag }
+  claim @names.id_count() == @dag.depths.size
 
 // The ancestors that only the left side has, and those that only the right has, deepest first.
 pub data OneSided<Node: Owned> { left: List<Node>, right: List<Node> }
@@ -83,31 +84,32 @@ pub fn Hierarchy.new(links: [(Node, Node)], nodes: [Node] = []) -> Hierarchy<Nod
     }
   }
 
-  var known = Set.of(nodes), numbered = List<(Int, Int)>()
+  var known = Names<Node>.new(), numbered = List<(Int, Int)>()
+  for node in nodes { _ = known.meet(node) }
+
   for at, (child, parent) in links {
     invariant every node: Node {
-      known.has(node)
+      (known.id(node) is not none)
         == (nodes.has(node) or any link in links[..at] { link.0 == node or link.1 == node })
     }
 
     invariant numbered.size == at and every done in 0..at {
-      known.position(links[done].0) == numbered[done].0
-        and known.position(links[done].1) == numbered[done].1
+      known.id(links[done].0) == numbered[done].0 and known.id(links[done].1) == numbered[done].1
     }
 
     invariant is_as_named(known, links, nodes, nodes.size + 2 * at)
 
-    child_id = intern(edit known, child)
+    child_id = known.meet(child)
     prove is_as_named(known, links, nodes, nodes.size + 2 * at + 1)
-    parent_id = intern(edit known, parent)
+    parent_id = known.meet(parent)
     numbered.push((child_id, parent_id))
   }
 
-  dag = Dag.new(known.size, numbered) catch depths.Cycle(cycle) {
-    fail Cycle<Node> { nodes: cycle.nodes.map(id => known.key_at(id)) }
+  dag = Dag.new(known.id_count(), numbered) catch depths.Cycle(cycle) {
+    fail Cycle<Node> { nodes: cycle.nodes.map(id => known.node(id)) }
   }
 
-  hierarchy = Hierarchy { nodes: known, dag }
+  hierarchy = Hierarchy { names: known, dag }
   prove every ring: List<Node> { not is_cycle(ring, links) } by {
     no_cycle_is_kept(hierarchy, links, ring)
   }
@@ -120,7 +122,7 @@ pub fn Hierarchy.has(self, node: Node) -> Bool {
   claim terminates
   claim never panics
 
-  @nodes.has(node)
+  @names.id(node) is not none
 }
 
 // The number of links on the longest way from the node up to a root, which has depth 0.
@@ -250,22 +252,8 @@ fn Hierarchy.answer(self, query: [Node]) -> List<Node> fails UnknownNode<Node> {
   @nodes_of(nearest.of_nodes(@dag, @ids_of(query)))
 }
 
-// A node's id is its position in the set. This adds the node if it's new.
-fn intern<Node: Key + Copy + Owned>(edit known: Set<Node>, node: Node) -> Id {
-  claim known.position(node) == result
-  claim (old known).has(node) or result == (old known).size
-  claim every other: Node {
-    (other == node and not (old known).has(node))
-      or known.position(other) == (old known).position(other)
-  }
-
-  if known.position(node) is some(id) { return id }
-  known.add(node)
-  known.size - 1
-}
-
 fn Hierarchy.id_of(self, node: Node) -> Id fails UnknownNode<Node> {
-  @nodes.position(node) else fail UnknownNode<Node> { node }
+  @names.id(node) else fail UnknownNode<Node> { node }
 }
 
 fn Hierarchy.ids_of(self, nodes: [Node]) -> List<Id> fails UnknownNode<Node> {
@@ -276,12 +264,12 @@ fn Hierarchy.ids_of(self, nodes: [Node]) -> List<Id> fails UnknownNode<Node> {
   nodes.map(node => @id_of(node))
 }
 
-fn Hierarchy.nodes_of(self, ids: [Id]) -> List<Node> {
+// Every answer passes through here, which puts it in order. A search breaks ties in depth by id.
+fn Hierarchy.nodes_of(self, take ids: List<Id>) -> List<Node> {
   proved require @dag.has_all(ids)
-  claim @are_ids(ids, result)
-  claim if @dag.is_in_order(ids) { @is_in_order(result) }
 
-  ids.map(id => @nodes.key_at(id))
+  ids.sort_by(id => (-@dag.depths[id], @names.rank(id)))
+  ids.map(id => @names.node(id))
 }
 
 // The claims are written in these words, which are never compiled.
@@ -311,15 +299,15 @@ pub spec fn first_mention<Node: Key + Copy + Owned>(
 
 // The set has only nodes from the first `count` names, in the order of their first mentions.
 spec fn is_as_named<Node: Key + Copy + Owned>(
-  known: Set<Node>,
+  known: Names<Node>,
   links: [(Node, Node)],
   nodes: [Node],
   count: Int,
 ) -> Bool {
   every later: Node {
-    if known.position(later) is some(b) {
+    if known.id(later) is some(b) {
       first_mention(later, links, nodes) < count and every earlier: Node {
-        if known.position(earlier) is some(a) and a < b {
+        if known.id(earlier) is some(a) and a < b {
           first_mention(earlier, links, nodes) < first_mention(later, links, nodes)
         }
       }
@@ -328,15 +316,15 @@ spec fn is_as_named<Node: Key + Copy + Owned>(
 }
 
 pub spec fn Hierarchy.has_link(self, child: Node, parent: Node) -> Bool {
-  @nodes.position(child) is some(lower)
-    and @nodes.position(parent) is some(upper)
+  @names.id(child) is some(lower)
+    and @names.id(parent) is some(upper)
     and any id in @dag.parents[lower] { id == upper }
 }
 
 // `ancestors_follow_links`, in laws.stet, shows that this means what it says.
 pub spec fn Hierarchy.is_ancestor(self, ancestor: Node, node: Node) -> Bool {
-  @nodes.position(node) is some(lower)
-    and @nodes.position(ancestor) is some(upper)
+  @names.id(node) is some(lower)
+    and @names.id(ancestor) is some(upper)
     and @dag.reaches(lower, upper)
 }
 
@@ -348,12 +336,12 @@ pub spec fn Hierarchy.can_climb(self, node: Node, links: Int) -> Bool {
 }
 
 pub spec fn Hierarchy.has_all(self, nodes: [Node]) -> Bool {
-  every node in nodes { @nodes.has(node) }
+  every node in nodes { @has(node) }
 }
 
 // The node is the first of those given that the hierarchy lacks.
 pub spec fn Hierarchy.is_first_unknown(self, node: Node, given: [Node]) -> Bool {
-  not @nodes.has(node) and any at in 0..given.size { given[at] == node and @has_all(given[..at]) }
+  not @has(node) and any at in 0..given.size { given[at] == node and @has_all(given[..at]) }
 }
 
 pub spec fn Hierarchy.is_shared(self, ancestor: Node, nodes: [Node]) -> Bool {
@@ -390,7 +378,7 @@ pub spec fn Hierarchy.is_best(self, best: Node, query: [Node]) -> Bool {
   }
 }
 
-// Deepest first, and at one depth in the order that `new` met them. No node is there twice.
+// Deepest first, and at one depth in the order first met. No node is there twice.
 pub spec fn Hierarchy.is_in_order(self, nodes: [Node]) -> Bool {
   every j in 0..nodes.size {
     every i in 0..j { @comes_before(nodes[i], nodes[j]) }
@@ -398,15 +386,16 @@ pub spec fn Hierarchy.is_in_order(self, nodes: [Node]) -> Bool {
 }
 
 pub spec fn Hierarchy.comes_before(self, first: Node, second: Node) -> Bool {
-  @nodes.position(first) is some(a)
-    and @nodes.position(second) is some(b)
-    and @dag.comes_before(a, b)
+  @names.id(first) is some(a)
+    and @names.id(second) is some(b)
+    and (@dag.depths[a] > @dag.depths[b]
+      or @dag.depths[a] == @dag.depths[b] and @names.rank(a) < @names.rank(b))
 }
 
 spec fn Hierarchy.depth_of(self, node: Node) -> Int {
-  if @nodes.position(node) is some(id) { @dag.depths[id] } else { 0 }
+  if @names.id(node) is some(id) { @dag.depths[id] } else { 0 }
 }
 
 spec fn Hierarchy.are_ids(self, ids: [Id], nodes: [Node]) -> Bool {
-  ids.size == nodes.size and every i in 0..ids.size { @nodes.position(nodes[i]) == ids[i] }
+  ids.size == nodes.size and every i in 0..ids.size { @names.id(nodes[i]) == ids[i] }
 }

@@ -16,10 +16,10 @@ pub proof fn ancestors_follow_links<Node: Key + Copy + Owned>(
 
   claim not (hierarchy.has_link(node, ancestor) and hierarchy.is_ancestor(node, ancestor))
 
-  if hierarchy.nodes.position(node) is some(lower) {
+  if hierarchy.names.id(node) is some(lower) {
     prove every id in hierarchy.dag.parents[lower] {
-      hierarchy.nodes.position(hierarchy.nodes.key_at(id)) == id
-        and hierarchy.has_link(node, hierarchy.nodes.key_at(id))
+      hierarchy.names.id(hierarchy.names.node(id)) == id
+        and hierarchy.has_link(node, hierarchy.names.node(id))
     }
   }
 }
@@ -86,7 +86,7 @@ proof fn depth_limits_climbs<Node: Key + Copy + Owned>(
   decreases max(links, 0)
   claim hierarchy.can_climb(node, links) == (links <= hierarchy.depth_of(node))
 
-  if links > 0 and hierarchy.nodes.position(node) is some(lower) {
+  if links > 0 and hierarchy.names.id(node) is some(lower) {
     prove every parent: Node {
       hierarchy.can_climb(parent, links - 1) == (links - 1 <= hierarchy.depth_of(parent))
     } by {
@@ -94,8 +94,8 @@ proof fn depth_limits_climbs<Node: Key + Copy + Owned>(
     }
 
     prove every id in hierarchy.dag.parents[lower] {
-      hierarchy.nodes.position(hierarchy.nodes.key_at(id)) == id
-        and hierarchy.has_link(node, hierarchy.nodes.key_at(id))
+      hierarchy.names.id(hierarchy.names.node(id)) == id
+        and hierarchy.has_link(node, hierarchy.names.node(id))
     }
   }
 }
@@ -153,10 +153,8 @@ proof fn ancestry_is_transitive<Node: Key + Copy + Owned>(
   require hierarchy.is_ancestor(upper, middle), hierarchy.is_ancestor(middle, lower)
   claim hierarchy.is_ancestor(upper, lower)
 
-  nodes = hierarchy.nodes
-  if nodes.position(lower) is some(a)
-      and nodes.position(middle) is some(b)
-      and nodes.position(upper) is some(c) {
+  names = hierarchy.names
+  if names.id(lower) is some(a) and names.id(middle) is some(b) and names.id(upper) is some(c) {
     reaching_is_transitive(hierarchy.dag, a, b, c)
   }
 }

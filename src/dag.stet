@@ -6,7 +6,7 @@ import ./depths { Cycle, find_depths, is_depth }
 // Nodes are numbered from 0.
 pub type Id = Size
 
-// The most that a Set holds.
+// The most that a Map or a Set holds.
 pub const max_nodes = (1 << 32) - 1
 
 pub type Dag { pub readonly parents: List<List<Id>>, pub readonly depths: List<Size> }
