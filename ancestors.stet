@@ -143,6 +143,32 @@ pub fn Hierarchy.depth(self, node: Node) -> Size fails UnknownNode<Node> {
   @dag.depths[@id_of(node)]
 }
 
+// The node's direct parents, deepest first.
+pub fn Hierarchy.parents(self, node: Node) -> List<Node> fails UnknownNode<Node> {
+  @nodes_of(@dag.links.parents[@id_of(node)])
+}
+
+// The node's direct children, deepest first.
+pub fn Hierarchy.children(self, node: Node) -> List<Node> fails UnknownNode<Node> {
+  @nodes_of(@dag.links.children[@id_of(node)].keys())
+}
+
+// All the nodes, in the order first met.
+pub fn Hierarchy.nodes(self) -> List<Node> { @names.in_order().map(id => @names.node(id)) }
+
+// All the (child, parent) links, by child and then by parent, both in the order first met.
+// `Hierarchy.new(links, nodes)` builds an equal hierarchy from these and the nodes.
+pub fn Hierarchy.links(self) -> List<(Node, Node)> {
+  var links = List<(Node, Node)>()
+  for child in @names.in_order() {
+    for parent in @dag.links.parents[child].sorted_by(id => @names.rank(id)) {
+      links.push((@names.node(child), @names.node(parent)))
+    }
+  }
+
+  links
+}
+
 // The nearest common ancestors of the nodes, deepest first. A node counts as its own ancestor. The
 // list is empty if the nodes share no ancestor, and has several if no single one is best.
 pub fn Hierarchy.nearest(self, query: [Node]) -> List<Node> fails UnknownNode<Node> | EmptyQuery {
@@ -318,7 +344,7 @@ spec fn is_as_named<Node: Key + Copy + Owned>(
 pub spec fn Hierarchy.has_link(self, child: Node, parent: Node) -> Bool {
   @names.id(child) is some(lower)
     and @names.id(parent) is some(upper)
-    and any id in @dag.parents[lower] { id == upper }
+    and any id in @dag.links.parents[lower] { id == upper }
 }
 
 // `ancestors_follow_links`, in laws.stet, shows that this means what it says.

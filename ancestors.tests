@@ -172,3 +172,19 @@ test "answers of equal depth come in the order that they were first named" {
   expect Hierarchy<Int>.new(links).nearest([2, 1]) == [8, 7]
   expect Hierarchy<Int>.new(links, nodes: [7]).nearest([2, 1]) == [7, 8]
 }
+
+test "parents and children come deepest first, and then in the order first met" {
+  links = [(5, 0), (5, 2), (5, 1), (5, 2), (1, 0), (2, 0), (4, 0)]
+  hierarchy = Hierarchy<Int>.new(links, nodes: [4, 1])
+  expect hierarchy.parents(5) == [1, 2, 0] and hierarchy.parents(0) == []
+  expect hierarchy.children(0) == [5, 4, 1, 2] and hierarchy.children(5) == []
+  expect hierarchy.parents(3) fails UnknownNode { node: 3 }
+  expect hierarchy.children(3) fails UnknownNode { node: 3 }
+}
+
+test "nodes and links are read back once each, in the order first met" {
+  hierarchy = Hierarchy<Int>.new([(5, 0), (2, 0), (5, 2), (5, 1), (5, 0)], nodes: [9, 1, 9])
+  expect hierarchy.nodes() == [9, 1, 5, 0, 2]
+  expect hierarchy.links() == [(5, 1), (5, 0), (5, 2), (2, 0)]
+  expect Hierarchy<Int>.new([]).nodes() == [] and Hierarchy<Int>.new([]).links() == []
+}

@@ -17,7 +17,7 @@ pub proof fn ancestors_follow_links<Node: Key + Copy + Owned>(
   claim not (hierarchy.has_link(node, ancestor) and hierarchy.is_ancestor(node, ancestor))
 
   if hierarchy.names.id(node) is some(lower) {
-    prove every id in hierarchy.dag.parents[lower] {
+    prove every id in hierarchy.dag.links.parents[lower] {
       hierarchy.names.id(hierarchy.names.node(id)) == id
         and hierarchy.has_link(node, hierarchy.names.node(id))
     }
@@ -93,7 +93,7 @@ proof fn depth_limits_climbs<Node: Key + Copy + Owned>(
       depth_limits_climbs(hierarchy, parent, links - 1)
     }
 
-    prove every id in hierarchy.dag.parents[lower] {
+    prove every id in hierarchy.dag.links.parents[lower] {
       hierarchy.names.id(hierarchy.names.node(id)) == id
         and hierarchy.has_link(node, hierarchy.names.node(id))
     }

@@ -1,7 +1,8 @@
 // The hierarchy with numbers in place of its nodes' names: a graph with no cycles, in which each
-// node knows its parents and its depth.
+// node knows its links and its depth.
 
 import ./depths { Cycle, find_depths, is_depth }
+import ./links { Links }
 
 // Nodes are numbered from 0.
 pub type Id = Size
@@ -9,12 +10,12 @@ pub type Id = Size
 // The most that a Map or a Set holds.
 pub const max_nodes = (1 << 32) - 1
 
-pub type Dag { pub readonly parents: List<List<Id>>, pub readonly depths: List<Size> }
-  claim @parents.size == @depths.size and @depths.size <= max_nodes
+pub type Dag { pub readonly links: Links, pub readonly depths: List<Size> }
+  claim @links.parents.size == @depths.size
   // A node is one deeper than its deepest parent, so there's no cycle.
-  claim every node in 0..@parents.size { is_depth(@depths[node], @parents[node], @depths) }
-  // No parent is listed twice, so a visit costs the same however often its links were given.
-  claim every listed in @parents { listed.all_distinct(parent => parent) }
+  claim every node in 0..@links.parents.size {
+    is_depth(@depths[node], @links.parents[node], @depths)
+  }
 
 // Builds the graph from (child, parent) pairs.
 pub fn Dag.new(node_count: Size, links: [(Int, Int)]) -> Dag fails Cycle {
@@ -26,18 +27,11 @@ pub fn Dag.new(node_count: Size, links: [(Int, Int)]) -> Dag fails Cycle {
   }
 
   claim if succeeds {
-    result.parents.size == node_count and lists_links(result.parents, links)
+    result.links.parents.size == node_count and lists_links(result.links.parents, links)
   }
 
-  var parents = List.filled(node_count, List<Id>())
-  for (child, parent) in links { parents[child].push(Id(parent)) }
-
-  for edit listed in parents {
-    listed.sort()
-    listed.dedup()
-  }
-
-  Dag { depths: find_depths(parents), parents }
+  kept = Links.new(node_count, links)
+  Dag { depths: find_depths(kept.parents), links: kept }
 }
 
 // Searches visit nodes in ascending order of this key, and return them in that order too. It puts
@@ -75,7 +69,8 @@ pub spec fn Dag.reaches(self, lower: Int, upper: Int) -> Bool {
     @has(lower) and @has(upper) and (lower == upper or @depths[upper] < @depths[lower])
   }
 
-  @has(lower) and (lower == upper or any parent in @parents[lower] { @reaches(parent, upper) })
+  @has(lower)
+    and (lower == upper or any parent in @links.parents[lower] { @reaches(parent, upper) })
 }
 
 pub spec fn Dag.any_reaches(self, nodes: [Id], upper: Int) -> Bool {
@@ -91,7 +86,7 @@ pub spec fn Dag.is_shared(self, sides: [List<Id>], upper: Int) -> Bool {
 }
 
 pub spec fn Dag.has_link(self, child: Int, parent: Int) -> Bool {
-  @has(child) and any upper in @parents[child] { upper == parent }
+  @has(child) and any upper in @links.parents[child] { upper == parent }
 }
 
 pub spec fn Dag.has(self, node: Int) -> Bool { 0 <= node < @depths.size }
@@ -119,7 +114,7 @@ pub proof fn reaching_is_transitive(dag: Dag, lower: Int, middle: Int, upper: In
   claim dag.reaches(lower, upper)
 
   if lower != middle {
-    prove every parent in dag.parents[lower] {
+    prove every parent in dag.links.parents[lower] {
       if dag.reaches(parent, middle) { dag.reaches(parent, upper) }
     } by {
       reaching_is_transitive(dag, parent, middle, upper)

@@ -57,7 +57,7 @@ pub fn between(dag: Dag, left: [Id], right: [Id]) -> (List<Id>, List<Id>) {
       (is_left, is_right) = (marks.has(held, left_side), marks.has(held, right_side))
       if is_left and not is_right { left_only.push(node) }
       if is_right and not is_left { right_only.push(node) }
-      frontier.add(dag, dag.parents[node], held)
+      frontier.add(dag, dag.links.parents[node], held)
 
       proof {
         marks_are_final(dag, before, popped, node, held, left_side, left)

@@ -126,7 +126,7 @@ pub proof fn visit_keeps_sources(
   passed: Marks,
 ) {
   require grew_from(dag, sides, before), before.dequeued(dag, node, popped)
-  require popped.queued(dag, dag.parents[node], passed, after)
+  require popped.queued(dag, dag.links.parents[node], passed, after)
   claim grew_from(dag, sides, after)
 
   prove every child in before.visited {

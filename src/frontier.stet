@@ -269,12 +269,12 @@ pub proof fn visit_keeps_track(
   is_started: Bool,
 ) {
   require 0 <= mark < 64, before.tracks(dag, mark, nodes), before.gave(dag, node, held, popped)
-  require popped.gained(dag, dag.parents[node], passed, after)
+  require popped.gained(dag, dag.links.parents[node], passed, after)
   require has_bit(passed, mark) == (has_bit(held, mark) or is_started)
   claim after.tracks(dag, mark, if is_started { nodes + [node] } else { nodes })
 
   prove every upper in 0..dag.depths.size {
-    dag.any_reaches(dag.parents[node], upper)
+    dag.any_reaches(dag.links.parents[node], upper)
       == (dag.reaches(node, upper) and dag.comes_before(node, upper))
   }
 }

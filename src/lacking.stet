@@ -41,7 +41,7 @@ fn ancestors_up_to(dag: Dag, nodes: [Id], least_depth: Size) -> List<Id> {
   while done < found.size {
     decreases max_nodes - done
 
-    for parent in dag.parents[found.key_at(done)] {
+    for parent in dag.links.parents[found.key_at(done)] {
       if dag.depths[parent] >= least_depth { found.add(parent) }
     }
 
@@ -66,7 +66,7 @@ fn pass_down(dag: Dag, wanted: [Id], region: [Id]) -> Map<Id, Marks> {
     invariant every other: Id { are_earned(dag, wanted, other, held.get(other) else 0) }
 
     var gathered = held.get(node) else 0
-    for parent in dag.parents[node] {
+    for parent in dag.links.parents[node] {
       invariant are_earned(dag, wanted, node, gathered)
 
       gathered |= held.get(parent) else 0

@@ -41,6 +41,9 @@ pub fn Names.rank(self, id: Id) -> Int {
   @holder(id).rank
 }
 
+// The ids that are in use, in the order that their nodes were first met.
+pub fn Names.in_order(self) -> List<Id> { @ids.values().sorted_by(id => @rank(id)) }
+
 // Returns the node's id. If the node is new, it's added after all the others.
 pub fn Names.meet(edit self, node: Node) -> Id {
   id = @ids.get_or_insert(node, @holders.size)

@@ -216,7 +216,7 @@ fn visit(
   is_answer = marks.has_all(held, every_side) and not marks.has(held, superseded)
   if is_answer { answers.push(node) }
   passed = if is_answer { held | marks.only(superseded) } else { held }
-  frontier.add(dag, dag.parents[node], passed)
+  frontier.add(dag, dag.links.parents[node], passed)
 
   proof {
     before = old frontier

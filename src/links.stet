@@ -1,0 +1,40 @@
+// The links between numbered nodes, which can be followed up or down.
+
+import ./dag { Id, lists_links, max_nodes }
+
+// A search runs through lists of parents. Children are in sets, so that one of a great many can be
+// found or dropped at once.
+pub type Links { pub readonly parents: List<List<Id>>, pub readonly children: List<Set<Id>> }
+  claim @parents.size == @children.size and @parents.size <= max_nodes
+  // Both directions have the same links.
+  claim every child in 0..@parents.size {
+    every parent in @parents[child] { parent < @children.size and @children[parent].has(Id(child)) }
+  }
+  claim every parent in 0..@children.size {
+    every child in @children[parent] { child < @parents.size and @parents[child].has(Id(parent)) }
+  }
+  // No parent is listed twice, so a visit costs the same however often its links were given.
+  claim every listed in @parents { listed.all_distinct(parent => parent) }
+
+// Takes (child, parent) pairs.
+pub fn Links.new(node_count: Size, pairs: [(Int, Int)]) -> Links {
+  proved require node_count <= max_nodes
+  proved require every pair in pairs { 0 <= pair.0 < node_count and 0 <= pair.1 < node_count }
+  claim result.parents.size == node_count and lists_links(result.parents, pairs)
+
+  var links = Links {
+    parents: List.filled(node_count, List<Id>()),
+    children: List.filled(node_count, Set<Id>()),
+  }
+
+  for (child, parent) in pairs { links.add(Id(child), Id(parent)) }
+
+  links
+}
+
+// Does nothing if the link is there already.
+pub fn Links.add(edit self, child: Id, parent: Id) {
+  proved require child < @parents.size and parent < @parents.size
+
+  if @children[parent].add(child) { @parents[child].push(parent) }
+}
