@@ -2,7 +2,7 @@
 
 pub module
 
-part laws
+part edits, laws
 
 import ./src/dag { Dag, Id, reaching_is_transitive }
 import ./src/depths

@@ -1,8 +1,12 @@
 // The hierarchy with numbers in place of its nodes' names: a graph with no cycles, in which each
 // node knows its links and its depth.
 
+part relink
+
 import ./depths { Cycle, find_depths, is_depth }
 import ./links { Links }
+import ./route { way_up }
+import ./settle { settle }
 
 // Nodes are numbered from 0.
 pub type Id = Size

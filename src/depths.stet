@@ -90,7 +90,7 @@ fn climb_from(
   }
 }
 
-fn depth_below(parents: [Id], depths: [Size]) -> Size {
+pub fn depth_below(parents: [Id], depths: [Size]) -> Size {
   proved require every parent in parents { parent < depths.size and depths[parent] < depths.size }
   claim is_depth(result, parents, depths)
 

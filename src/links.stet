@@ -38,3 +38,18 @@ pub fn Links.add(edit self, child: Id, parent: Id) {
 
   if @children[parent].add(child) { @parents[child].push(parent) }
 }
+
+// Replaces all of the child's links upward.
+pub fn Links.set_parents(edit self, child: Id, parents: [Id]) {
+  for parent in @parents[child] { @children[parent].swap_remove(child) }
+
+  for parent in parents { @children[parent].add(child) }
+
+  @parents[child] = parents
+}
+
+// Adds a node that has no links.
+pub fn Links.grow(edit self) {
+  @parents.push([])
+  @children.push(Set())
+}

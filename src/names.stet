@@ -6,9 +6,13 @@ import ./dag { Id, max_nodes }
 pub type Names<Node: Key + Copy + Owned> {
   ids: Map<Node, Id>,
   holders: List<Holder<Node>?>,
+  vacant: Set<Id>,
   next_rank: Int,
 }
-  claim @holders.size <= max_nodes and @ids.size == @holders.size
+  claim @holders.size <= max_nodes and @ids.size + @vacant.size == @holders.size
+  claim every id: Id {
+    @vacant.has(id) == (id < @holders.size and @holders[id] is none)
+  }
   // Each node holds one id, and each id leads back to its node.
   claim every node: Node {
     if @ids.get(node) is some(id) {
@@ -22,7 +26,14 @@ pub type Names<Node: Key + Copy + Owned> {
 // The node that has an id. One that was met later has a higher rank.
 data Holder<Node: Owned> { node: Node, rank: Int }
 
-pub fn Names.new() -> Names<Node> { Names { ids: Map(), holders: [], next_rank: 0 } }
+// Who held each id before a change first gave it out or took it back.
+pub type Backup<Node: Key + Copy + Owned> { holders: Map<Id, Holder<Node>?> }
+
+pub fn Backup.new() -> Backup<Node> { Backup { holders: Map() } }
+
+pub fn Names.new() -> Names<Node> {
+  Names { ids: Map(), holders: [], vacant: Set(), next_rank: 0 }
+}
 
 // Every id is less than this.
 pub fn Names.id_count(self) -> Size { @holders.size }
@@ -46,13 +57,41 @@ pub fn Names.in_order(self) -> List<Id> { @ids.values().sorted_by(id => @rank(id
 
 // Returns the node's id. If the node is new, it's added after all the others.
 pub fn Names.meet(edit self, node: Node) -> Id {
-  id = @ids.get_or_insert(node, @holders.size)
-  if id == @holders.size {
-    @holders.push(Holder { node, rank: @next_rank })
-    @next_rank += 1
-  }
-
+  if @id(node) is some(id) { return id }
+  id = if @vacant.is_empty() { @holders.size } else { @vacant.key_at(@vacant.size - 1) }
+  @occupy(id, Holder { node, rank: @next_rank })
+  @next_rank += 1
   id
+}
+
+// The same as `meet`, but it can be undone.
+pub fn Names.add(edit self, node: Node, edit backup: Backup<Node>) -> Id {
+  if @id(node) is some(id) { return id }
+  id = @meet(node)
+  _ = backup.holders.get_or_insert(id, none)
+  id
+}
+
+// Undoes all the edits that were given this backup. Ids that they made stay, but are vacant.
+pub fn Names.restore(edit self, backup: Backup<Node>) {
+  // A node may have moved to another id, so all of them leave before any comes back.
+  for id, _ in backup.holders { @vacate(id) }
+
+  for id, holder in backup.holders {
+    if holder is some(held) { @occupy(id, held) }
+  }
+}
+
+// The id is a vacant one, or the next.
+fn Names.occupy(edit self, id: Id, take holder: Holder<Node>) {
+  @ids[holder.node] = id
+  if @vacant.swap_remove(id) { @holders[id] = holder } else { @holders.push(holder) }
+}
+
+fn Names.vacate(edit self, id: Id) {
+  held = @holders[id].take() else return
+  @ids.swap_remove(held.node)
+  @vacant.add(id)
 }
 
 fn Names.holder(self, id: Id) -> read Holder<Node> {

@@ -1,0 +1,58 @@
+// Changing a hierarchy.
+
+part of ancestors
+
+// A link is given as (child, parent).
+pub type Edit<Node: Owned> = add(Node) | link(Node, Node)
+
+// A change was refused because of the edit at this position, counting from 0.
+pub data RefusedEdit<Node: Owned> { position: Size, reason: Refusal<Node> }
+
+pub type Refusal<Node: Owned> = cycle(Cycle<Node>)
+
+RefusedEdit<Node: Owned + Shown + Copy> is Shown {
+  fn text(self) -> Text {
+    reason = match @reason {
+      :cycle(cycle) => "{cycle}"
+    }
+
+    "edit {@position} was refused: {reason}"
+  }
+}
+
+// All that a change has overwritten so far.
+data Backup<Node: Key + Copy + Owned> { names: names.Backup<Node>, dag: dag.Backup }
+
+// Makes the edits in order. If one is refused, none of them takes effect.
+pub fn Hierarchy.change(edit self, edits: [Edit<Node>]) fails RefusedEdit<Node> {
+  var backup = Backup { names: names.Backup<Node>.new(), dag: dag.Backup.new() }
+  for position, step in edits {
+    @apply(step, edit backup) catch reason {
+      @names.restore(backup.names)
+      @dag.restore(backup.dag)
+      fail RefusedEdit { position, reason }
+    }
+  }
+}
+
+fn Hierarchy.apply(edit self, step: Edit<Node>, edit backup: Backup<Node>) fails Refusal<Node> {
+  match step {
+    :add(node) => _ = @add(node, edit backup)
+    :link(child, parent) => @link(child, parent, edit backup)
+  }
+}
+
+fn Hierarchy.add(edit self, node: Node, edit backup: Backup<Node>) -> Id {
+  id = @names.add(node, edit backup.names)
+  if id == @dag.depths.size { @dag.grow() }
+  id
+}
+
+fn Hierarchy.link(edit self, child: Node, parent: Node, edit backup: Backup<Node>)
+    fails Refusal<Node> {
+  lower = @add(child, edit backup)
+  upper = @add(parent, edit backup)
+  @dag.link(lower, upper, edit backup.dag) catch depths.Cycle(cycle) {
+    fail :cycle(Cycle { nodes: cycle.nodes.map(id => @names.node(id)) })
+  }
+}
