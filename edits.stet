@@ -3,17 +3,29 @@
 part of ancestors
 
 // A link is given as (child, parent).
-pub type Edit<Node: Owned> = add(Node) | link(Node, Node)
+pub type Edit<Node: Owned> = add(Node) | link(Node, Node) | unlink(Node, Node)
 
 // A change was refused because of the edit at this position, counting from 0.
 pub data RefusedEdit<Node: Owned> { position: Size, reason: Refusal<Node> }
 
-pub type Refusal<Node: Owned> = cycle(Cycle<Node>)
+pub type Refusal<Node: Owned> =
+  | cycle(Cycle<Node>)
+  | unknown_node(UnknownNode<Node>)
+  | no_such_link(NoSuchLink<Node>)
+
+// Both nodes are known, but this isn't one of the child's direct parents.
+pub data NoSuchLink<Node: Owned> { child: Node, parent: Node }
+
+NoSuchLink<Node: Owned + Shown> is Shown {
+  fn text(self) -> Text { "{@child} isn't a direct child of {@parent}" }
+}
 
 RefusedEdit<Node: Owned + Shown + Copy> is Shown {
   fn text(self) -> Text {
     reason = match @reason {
       :cycle(cycle) => "{cycle}"
+      :unknown_node(unknown) => "{unknown}"
+      :no_such_link(link) => "{link}"
     }
 
     "edit {@position} was refused: {reason}"
@@ -39,6 +51,7 @@ fn Hierarchy.apply(edit self, step: Edit<Node>, edit backup: Backup<Node>) fails
   match step {
     :add(node) => _ = @add(node, edit backup)
     :link(child, parent) => @link(child, parent, edit backup)
+    :unlink(child, parent) => @unlink(child, parent, edit backup)
   }
 }
 
@@ -55,4 +68,16 @@ fn Hierarchy.link(edit self, child: Node, parent: Node, edit backup: Backup<Node
   @dag.link(lower, upper, edit backup.dag) catch depths.Cycle(cycle) {
     fail :cycle(Cycle { nodes: cycle.nodes.map(id => @names.node(id)) })
   }
+}
+
+fn Hierarchy.unlink(edit self, child: Node, parent: Node, edit backup: Backup<Node>)
+    fails Refusal<Node> {
+  lower = @id_to_edit(child)
+  upper = @id_to_edit(parent)
+  if not @dag.links.has(lower, upper) { fail :no_such_link(NoSuchLink { child, parent }) }
+  @dag.unlink(lower, upper, edit backup.dag)
+}
+
+fn Hierarchy.id_to_edit(self, node: Node) -> Id fails Refusal<Node> {
+  @id_of(node) catch unknown { fail :unknown_node(unknown) }
 }

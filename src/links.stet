@@ -32,11 +32,18 @@ pub fn Links.new(node_count: Size, pairs: [(Int, Int)]) -> Links {
   links
 }
 
+pub fn Links.has(self, child: Id, parent: Id) -> Bool { @children[parent].has(child) }
+
 // Does nothing if the link is there already.
 pub fn Links.add(edit self, child: Id, parent: Id) {
   proved require child < @parents.size and parent < @parents.size
 
   if @children[parent].add(child) { @parents[child].push(parent) }
+}
+
+pub fn Links.drop(edit self, child: Id, parent: Id) {
+  @children[parent].swap_remove(child)
+  @parents[child].retain(other => other != parent)
 }
 
 // Replaces all of the child's links upward.

@@ -16,12 +16,18 @@ pub fn Dag.grow(edit self) {
 
 // Does nothing if the link is there already, or if it fails.
 pub fn Dag.link(edit self, child: Id, parent: Id, edit backup: Backup) fails Cycle {
-  if @links.children[parent].has(child) { return }
+  if @links.has(child, parent) { return }
   if way_up(self, parent, child) is some(way) { fail Cycle { nodes: [child] + way } }
 
   backup.keep_parents(@links, child)
   @links.add(child, parent)
   if @depths[parent] >= @depths[child] { settle(@links, [child], edit @depths, edit backup.depths) }
+}
+
+pub fn Dag.unlink(edit self, child: Id, parent: Id, edit backup: Backup) {
+  backup.keep_parents(@links, child)
+  @links.drop(child, parent)
+  settle(@links, [child], edit @depths, edit backup.depths)
 }
 
 // Undoes all the edits that were given this backup. Nodes that were added stay, with no links.

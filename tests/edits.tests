@@ -1,6 +1,6 @@
 // The cases from the ticket that asked for edits, and others that a caller would try.
 
-import ancestors { Cycle, Edit, Hierarchy, RefusedEdit, UnknownNode }
+import ancestors { Cycle, Edit, Hierarchy, NoSuchLink, RefusedEdit, UnknownNode }
 
 fn foods() -> Hierarchy<Text> {
   Hierarchy<Text>.new([
@@ -41,6 +41,14 @@ fn refusal_of(edits: [Edit<Text>]) -> RefusedEdit<Text>? {
 
 fn cycle_at(position: Size, nodes: [Text]) -> RefusedEdit<Text> {
   RefusedEdit { position, reason: :cycle(Cycle<Text> { nodes }) }
+}
+
+fn unknown_at(position: Size, node: Text) -> RefusedEdit<Text> {
+  RefusedEdit { position, reason: :unknown_node(UnknownNode { node }) }
+}
+
+fn no_link_at(position: Size, child: Text, parent: Text) -> RefusedEdit<Text> {
+  RefusedEdit { position, reason: :no_such_link(NoSuchLink { child, parent }) }
 }
 
 test "a new category mends a tie" {
@@ -95,6 +103,33 @@ test "a refused change gives depths back, and its nodes count as never met" {
   expect hierarchy.children("goods") == []
 }
 
+test "a link can be turned round, but only once it's gone" {
+  turned = changed([:unlink("salad", "food"), :link("food", "salad")])
+  expect turned.depth("tomato") == 3 and turned.depth("lettuce") == 1
+  expect turned.nearest(["tomato", "cucumber"]) == ["fruit"]
+  expect refusal_of([:link("food", "salad"), :unlink("salad", "food")])
+    == cycle_at(0, ["food", "salad"])
+}
+
+test "only a direct link can be unlinked, and an unknown child is named first" {
+  expect refusal_of([:unlink("tomato", "food")]) == no_link_at(0, "tomato", "food")
+  expect refusal_of([:unlink("food", "fruit")]) == no_link_at(0, "food", "fruit")
+  expect refusal_of([:unlink("kale", "okra")]) == unknown_at(0, "kale")
+  expect refusal_of([:unlink("fruit", "food"), :unlink("fruit", "okra")]) == unknown_at(1, "okra")
+}
+
+test "one unlink undoes a link that was given twice, and both nodes stay" {
+  parted = changed([:link("lettuce", "salad"), :unlink("lettuce", "salad")])
+  expect parted.has("lettuce") and parted.has("salad") and parted.depth("lettuce") == 0
+  expect parted.nearest(["lettuce", "tomato"]) == []
+
+  var twice = Hierarchy<Int>.new([(1, 0), (1, 0)])
+  twice.change([:unlink(1, 0)])
+  expect twice.nodes() == [1, 0] and twice.links() == []
+}
+
 test "a refusal says which edit was wrong, and why" {
   expect "{cycle_at(1, ["a"])}" == `edit 1 was refused: the links form a cycle through ["a"]`
+  expect "{unknown_at(0, "kale")}" == "edit 0 was refused: kale isn't in the hierarchy"
+  expect "{no_link_at(2, "a", "b")}" == "edit 2 was refused: a isn't a direct child of b"
 }
