@@ -2,8 +2,9 @@
 
 part of ancestors
 
-// A link is given as (child, parent).
-pub type Edit<Node: Owned> = add(Node) | link(Node, Node) | unlink(Node, Node)
+// A link is given as (child, parent), and linking adds either if it's new. Removing a node links
+// each of its children to each of its parents.
+pub type Edit<Node: Owned> = add(Node) | link(Node, Node) | unlink(Node, Node) | remove(Node)
 
 // A change was refused because of the edit at this position, counting from 0.
 pub data RefusedEdit<Node: Owned> { position: Size, reason: Refusal<Node> }
@@ -52,6 +53,7 @@ fn Hierarchy.apply(edit self, step: Edit<Node>, edit backup: Backup<Node>) fails
     :add(node) => _ = @add(node, edit backup)
     :link(child, parent) => @link(child, parent, edit backup)
     :unlink(child, parent) => @unlink(child, parent, edit backup)
+    :remove(node) => @remove(node, edit backup)
   }
 }
 
@@ -76,6 +78,12 @@ fn Hierarchy.unlink(edit self, child: Node, parent: Node, edit backup: Backup<No
   upper = @id_to_edit(parent)
   if not @dag.links.has(lower, upper) { fail :no_such_link(NoSuchLink { child, parent }) }
   @dag.unlink(lower, upper, edit backup.dag)
+}
+
+fn Hierarchy.remove(edit self, node: Node, edit backup: Backup<Node>) fails Refusal<Node> {
+  id = @id_to_edit(node)
+  @dag.bypass(id, edit backup.dag)
+  @names.remove(id, edit backup.names)
 }
 
 fn Hierarchy.id_to_edit(self, node: Node) -> Id fails Refusal<Node> {

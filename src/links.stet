@@ -46,6 +46,16 @@ pub fn Links.drop(edit self, child: Id, parent: Id) {
   @parents[child].retain(other => other != parent)
 }
 
+// Links each of the node's children to each of its parents, and drops its own links.
+pub fn Links.bypass(edit self, node: Id) {
+  parents = @parents[node]
+  @set_parents(node, [])
+  for child in @children[node].keys() {
+    @drop(child, node)
+    for parent in parents { @add(child, parent) }
+  }
+}
+
 // Replaces all of the child's links upward.
 pub fn Links.set_parents(edit self, child: Id, parents: [Id]) {
   for parent in @parents[child] { @children[parent].swap_remove(child) }

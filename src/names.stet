@@ -72,6 +72,11 @@ pub fn Names.add(edit self, node: Node, edit backup: Backup<Node>) -> Id {
   id
 }
 
+pub fn Names.remove(edit self, id: Id, edit backup: Backup<Node>) {
+  _ = backup.holders.get_or_insert(id, @holders[id])
+  @vacate(id)
+}
+
 // Undoes all the edits that were given this backup. Ids that they made stay, but are vacant.
 pub fn Names.restore(edit self, backup: Backup<Node>) {
   // A node may have moved to another id, so all of them leave before any comes back.

@@ -30,6 +30,15 @@ pub fn Dag.unlink(edit self, child: Id, parent: Id, edit backup: Backup) {
   settle(@links, [child], edit @depths, edit backup.depths)
 }
 
+// Links each of the node's children to each of its parents, and leaves it with no links.
+pub fn Dag.bypass(edit self, node: Id, edit backup: Backup) {
+  relinked = @links.children[node].keys() + [node]
+  for child in relinked { backup.keep_parents(@links, child) }
+
+  @links.bypass(node)
+  settle(@links, relinked, edit @depths, edit backup.depths)
+}
+
 // Undoes all the edits that were given this backup. Nodes that were added stay, with no links.
 pub fn Dag.restore(edit self, backup: Backup) {
   for node, parents in backup.parents { @links.set_parents(node, parents) }

@@ -128,6 +128,42 @@ test "one unlink undoes a link that was given twice, and both nodes stay" {
   expect twice.nodes() == [1, 0] and twice.links() == []
 }
 
+test "a removed node's children move up to its parents" {
+  flatter = changed([:remove("salad")])
+  expect flatter.nodes() == ["tomato", "fruit", "cucumber", "lettuce", "food"]
+  expect flatter.links() == [
+    ("tomato", "fruit"),
+    ("tomato", "food"),
+    ("fruit", "food"),
+    ("cucumber", "fruit"),
+    ("cucumber", "food"),
+    ("lettuce", "food"),
+  ]
+
+  expect flatter.depth("lettuce") == 1 and flatter.depth("tomato") == 2
+  expect flatter.nearest(["tomato", "lettuce"]) == ["food"]
+  expect flatter.nearest(["tomato", "cucumber"]) == ["fruit"]
+  expect flatter.nearest(["tomato", "salad"]) fails UnknownNode { node: "salad" }
+}
+
+test "a removed node is unknown to later edits, and comes back if one is refused" {
+  expect refusal_of([:remove("kale")]) == unknown_at(0, "kale")
+  expect refusal_of([:remove("lettuce"), :unlink("lettuce", "salad")]) == unknown_at(1, "lettuce")
+
+  // Here the two come back in each other's places before the refusal.
+  expect refusal_of([:remove("fruit"), :remove("salad"), :link("fruit", "salad"), :remove("kale")])
+    == unknown_at(3, "kale")
+}
+
+fn renew_fruit() -> List<Edit<Text>> {
+  [:remove("fruit"), :link("fruit", "food"), :link("tomato", "fruit"), :link("cucumber", "fruit")]
+}
+
+test "a node that's removed and added again is new" {
+  expect changed(renew_fruit()).nearest(["tomato", "cucumber"]) == ["salad", "fruit"]
+  expect changed([:remove("fruit"), :add("fruit")]).children("fruit") == []
+}
+
 test "a refusal says which edit was wrong, and why" {
   expect "{cycle_at(1, ["a"])}" == `edit 1 was refused: the links form a cycle through ["a"]`
   expect "{unknown_at(0, "kale")}" == "edit 0 was refused: kale isn't in the hierarchy"
