@@ -1,10 +1,13 @@
-// Changing a hierarchy.
+// Changing a hierarchy, and previewing a change.
 
 part of ancestors
 
 // A link is given as (child, parent), and linking adds either if it's new. Removing a node links
 // each of its children to each of its parents.
 pub type Edit<Node: Owned> = add(Node) | link(Node, Node) | unlink(Node, Node) | remove(Node)
+
+// A pair whose nearest common ancestors would change. It has none while one of its nodes is absent.
+pub data Shift<Node: Owned> { pair: (Node, Node), before: List<Node>, after: List<Node> }
 
 // A change was refused because of the edit at this position, counting from 0.
 pub data RefusedEdit<Node: Owned> { position: Size, reason: Refusal<Node> }
@@ -46,6 +49,34 @@ pub fn Hierarchy.change(edit self, edits: [Edit<Node>]) fails RefusedEdit<Node> 
       fail RefusedEdit { position, reason }
     }
   }
+}
+
+// Finds the pairs whose nearest common ancestors the edits would change, in the order given. The
+// same answers in another order are no change. It works on a copy of the whole hierarchy.
+pub fn Hierarchy.preview(self, edits: [Edit<Node>], pairs: [(Node, Node)]) -> List<Shift<Node>>
+    fails RefusedEdit<Node> | UnknownNode<Node> {
+  var edited = copy self
+  edited.change(edits)
+  @shifts_to(edited, pairs)
+}
+
+fn Hierarchy.shifts_to(self, edited: Hierarchy<Node>, pairs: [(Node, Node)]) -> List<Shift<Node>>
+    fails UnknownNode<Node> {
+  var shifts = List<Shift<Node>>()
+  for pair in pairs {
+    for node in [pair.0, pair.1] {
+      if not @has(node) and not edited.has(node) { fail UnknownNode<Node> { node } }
+    }
+
+    (before, after) = (@answer_if_known(pair), edited.answer_if_known(pair))
+    if Set.of(before) != Set.of(after) { shifts.push(Shift { pair, before, after }) }
+  }
+
+  shifts
+}
+
+fn Hierarchy.answer_if_known(self, pair: (Node, Node)) -> List<Node> {
+  @answer([pair.0, pair.1]) catch UnknownNode(_) { [] }
 }
 
 fn Hierarchy.apply(edit self, step: Edit<Node>, edit backup: Backup<Node>) fails Refusal<Node> {

@@ -1,6 +1,6 @@
 // The cases from the ticket that asked for edits, and others that a caller would try.
 
-import ancestors { Cycle, Edit, Hierarchy, NoSuchLink, RefusedEdit, UnknownNode }
+import ancestors { Cycle, Edit, Hierarchy, NoSuchLink, RefusedEdit, Shift, UnknownNode }
 
 fn foods() -> Hierarchy<Text> {
   Hierarchy<Text>.new([
@@ -168,4 +168,51 @@ test "a refusal says which edit was wrong, and why" {
   expect "{cycle_at(1, ["a"])}" == `edit 1 was refused: the links form a cycle through ["a"]`
   expect "{unknown_at(0, "kale")}" == "edit 0 was refused: kale isn't in the hierarchy"
   expect "{no_link_at(2, "a", "b")}" == "edit 2 was refused: a isn't a direct child of b"
+}
+
+test "a preview reports the pairs whose answers would change, and changes nothing" {
+  hierarchy = foods()
+  pairs: List<(Text, Text)> = [("tomato", "lettuce"), ("tomato", "cucumber"), ("fruit", "lettuce")]
+  shifts = hierarchy.preview([:link("fruit", "salad")], pairs)
+  expect shifts == [
+    Shift<Text> { pair: ("tomato", "cucumber"), before: ["fruit", "salad"], after: ["fruit"] },
+    Shift<Text> { pair: ("fruit", "lettuce"), before: ["food"], after: ["salad"] },
+  ]
+
+  expect hierarchy.preview([:link("fruit", "salad")], pairs + pairs) == shifts + shifts
+  expect hierarchy.preview([], pairs) == []
+  expect hierarchy.nearest(["tomato", "cucumber"]) == ["fruit", "salad"]
+  expect_unchanged(hierarchy)
+}
+
+test "the same answers in another order are no change" {
+  expect foods().preview(renew_fruit(), [("tomato", "cucumber")]) == []
+}
+
+test "a pair has no answers while one of its nodes is absent" {
+  edits: List<Edit<Text>> = [:remove("lettuce"), :link("kale", "salad")]
+  pairs: List<(Text, Text)> = [("tomato", "lettuce"), ("kale", "tomato")]
+  expect foods().preview(edits, pairs) == [
+    Shift<Text> { pair: ("tomato", "lettuce"), before: ["salad"], after: [] },
+    Shift<Text> { pair: ("kale", "tomato"), before: [], after: ["salad"] },
+  ]
+
+  expect foods().preview(edits, [("kale", "lettuce")]) == []
+  expect foods().preview(edits, pairs + [("tomato", "okra")]) fails UnknownNode { node: "okra" }
+}
+
+test "a preview names the first node that's absent both before and after" {
+  edits: List<Edit<Text>> = [:add("kale"), :add("okra"), :remove("okra")]
+  expect foods().preview(edits, [("kale", "okra"), ("yam", "yam")]) fails UnknownNode {
+    node: "okra",
+  }
+
+  expect foods().preview(edits, [("yam", "okra")]) fails UnknownNode { node: "yam" }
+}
+
+test "a preview refuses its edits before it looks at the pairs" {
+  expect foods().preview([:add("kale"), :remove("yam")], [("okra", "okra")]) fails RefusedEdit {
+    position: 1,
+    reason: :unknown_node(UnknownNode { node: "yam" }),
+  }
 }
