@@ -1,0 +1,220 @@
+// Compares changes and previews with a slow model that's written from the words of their ticket.
+// It's just a list of nodes and a list of links, and knows nothing of ids, depths or undoing.
+
+import ancestors { Edit, Hierarchy, NoSuchLink, Refusal, RefusedEdit, Shift, UnknownNode }
+import random
+
+// The nodes are in the order first met.
+type Model { nodes: List<Int> = [], links: List<(Int, Int)> = [] }
+
+fn Model.parents(self, node: Int) -> List<Int> {
+  @nodes.filter(parent => @links.has((node, parent)))
+}
+
+fn Model.children(self, node: Int) -> List<Int> {
+  @nodes.filter(child => @links.has((child, node)))
+}
+
+fn Model.ancestors(self, node: Int) -> Set<Int> {
+  var found = Set.of([node])
+  loop {
+    size = found.size
+    for (child, parent) in @links {
+      if found.has(child) { found.add(parent) }
+    }
+
+    if found.size == size { return found }
+  }
+}
+
+fn Model.refuses(self, step: Edit<Int>) -> Bool {
+  match step {
+    :add(_) => false
+    :link(child, parent) => @ancestors(parent).has(child)
+    :unlink(child, parent) => not @links.has((child, parent))
+    :remove(node) => not @nodes.has(node)
+  }
+}
+
+fn Model.apply(edit self, step: Edit<Int>) {
+  match step {
+    :add(node) => _ = @nodes.push_unique(node)
+    :link(child, parent) => {
+      for node in [child, parent] { _ = @nodes.push_unique(node) }
+      _ = @links.push_unique((child, parent))
+    }
+    :unlink(child, parent) => @links.retain(link => link != (child, parent))
+    :remove(node) => {
+      for child in @children(node) {
+        for parent in @parents(node) { _ = @links.push_unique((child, parent)) }
+      }
+
+      @links.retain(link => link.0 != node and link.1 != node)
+      @nodes.retain(other => other != node)
+    }
+  }
+}
+
+// Makes the edits up to the first that's refused, and returns its position.
+fn Model.apply_all(edit self, edits: [Edit<Int>]) -> Int? {
+  for position, step in edits {
+    if @refuses(step) { return position }
+    @apply(step)
+  }
+
+  none
+}
+
+fn Model.build(self) -> Hierarchy<Int> { Hierarchy<Int>.new(@links, @nodes) }
+
+fn Model.check_reason(self, step: Edit<Int>, reason: Refusal<Int>) {
+  match step {
+    :add(_) => panic("adding is never refused")
+    :link(child, parent) => {
+      :cycle(cycle) = reason else panic("a link is only refused as a cycle")
+      ring = cycle.nodes
+      expect Set.of(ring).size == ring.size and ring[0] == child and ring[1 % ring.size] == parent
+      for at in 1..ring.size { expect @links.has((ring[at], ring[(at + 1) % ring.size])) }
+    }
+    :unlink(child, parent) => {
+      if [child, parent].first_where(node => not @nodes.has(node)) is some(node) {
+        expect reason == :unknown_node(UnknownNode<Int> { node })
+      } else {
+        expect reason == :no_such_link(NoSuchLink { child, parent })
+      }
+    }
+    :remove(node) => expect reason == :unknown_node(UnknownNode { node })
+  }
+}
+
+fn all_pairs(nodes: [Int]) -> List<(Int, Int)> {
+  nodes.flat_map(first => nodes.map(second => (first, second)))
+}
+
+// The hierarchy reads back as the model does, and answers as one that's freshly built.
+fn check_state(hierarchy: Hierarchy<Int>, model: Model) {
+  nodes = model.nodes
+  expect hierarchy.nodes() == nodes
+  expect hierarchy.links() == all_pairs(nodes).filter(pair => model.links.has(pair))
+
+  fresh = model.build()
+  for node in nodes {
+    expect hierarchy.depth(node) == fresh.depth(node)
+    expect hierarchy.parents(node) == model.parents(node).sorted_by(other => -fresh.depth(other))
+    expect hierarchy.children(node) == model.children(node).sorted_by(other => -fresh.depth(other))
+  }
+
+  expect hierarchy.most_specific(nodes) == fresh.most_specific(nodes)
+  expect hierarchy.audit(all_pairs(nodes)) == fresh.audit(all_pairs(nodes))
+  for (first, second) in all_pairs(nodes) {
+    expect hierarchy.nearest([first, second]) == fresh.nearest([first, second])
+    expect hierarchy.one_sided([first], [second]) == fresh.one_sided([first], [second])
+  }
+}
+
+fn answers(hierarchy: Hierarchy<Int>, pair: (Int, Int)) -> List<Int> {
+  if hierarchy.has(pair.0) and hierarchy.has(pair.1) {
+    hierarchy.nearest([pair.0, pair.1])
+  } else {
+    []
+  }
+}
+
+fn check_preview(hierarchy: Hierarchy<Int>, edits: [Edit<Int>], before: Model, after: Model) {
+  (was, now) = (before.build(), after.build())
+  pairs = all_pairs(Set.of(before.nodes + after.nodes).keys())
+  expect hierarchy.preview(edits, pairs)
+    == pairs
+      .map(pair => Shift { pair, before: answers(was, pair), after: answers(now, pair) })
+      .filter(shift => shift.before.sorted() != shift.after.sorted())
+}
+
+// Gives one change to both.
+fn check_change(edit hierarchy: Hierarchy<Int>, edit model: Model, edits: [Edit<Int>]) {
+  var edited = copy model
+  if edited.apply_all(edits) is some(position) {
+    refused = refusal_of(edit hierarchy, edits) else panic("the change should be refused")
+    expect refused.position == position
+    edited.check_reason(edits[position], refused.reason)
+    expect hierarchy.preview(edits, []) fails RefusedEdit { position, .. }
+  } else {
+    check_preview(hierarchy, edits, model, edited)
+    hierarchy.change(edits)
+    model = edited
+  }
+
+  check_state(hierarchy, model)
+}
+
+fn refusal_of(edit hierarchy: Hierarchy<Int>, edits: [Edit<Int>]) -> RefusedEdit<Int>? {
+  hierarchy.change(edits) catch refused { return refused }
+  none
+}
+
+fn all_edits(nodes: [Int]) -> List<Edit<Int>> {
+  var edits = List<Edit<Int>>()
+  for node in nodes { edits.extend([:add(node), :remove(node)]) }
+  for (child, parent) in all_pairs(nodes) {
+    edits.extend([:link(child, parent), :unlink(child, parent)])
+  }
+
+  edits
+}
+
+test "every change of two edits to every hierarchy of three nodes agrees with the model" {
+  var start = Model { nodes: [1, 0, 2] }
+  for link in [(1, 0), (2, 0), (2, 1)] {
+    if each(false, true) { start.links.push(link) }
+  }
+
+  edits = all_edits([0, 1, 2, 3])
+  for first in edits {
+    for second in edits {
+      var hierarchy = start.build(), model = copy start
+
+      // The change is undone once before it's made.
+      check_change(edit hierarchy, edit model, [first, second, :remove(-1)])
+      check_change(edit hierarchy, edit model, [first, second])
+    }
+  }
+}
+
+fn random_edit(edit rng: random.Rng, model: Model, names: Int) -> Edit<Int> {
+  (first, second) = (rng.below(names), rng.below(names))
+  match rng.below(10) {
+    0 => :add(first)
+    1 => :remove(first)
+    2 => :unlink(first, second)
+    3 => if rng.choice(model.links) is some(link) { :unlink(link.0, link.1) } else { :add(first) }
+    else => :link(first, second)
+  }
+}
+
+test "a long run of random changes agrees with the model" (seed: u32) {
+  var rng = random.new(seed), model = Model {}, hierarchy = Hierarchy<Int>.new([])
+  names = 2 + rng.below(11)
+  for _ in 0..30 {
+    // Most edits that would be refused are left out, or few changes would get far.
+    var edits = List<Edit<Int>>(), edited = copy model
+    for _ in 0..rng.below(12) {
+      step = random_edit(edit rng, edited, names)
+      if edited.apply_all([step]) is none or rng.below(4) == 0 { edits.push(step) }
+    }
+
+    check_change(edit hierarchy, edit model, edits)
+  }
+}
+
+test "removing a node never changes whether one remaining node is above another" (seed: u32) {
+  var rng = random.new(seed), model = Model {}
+  for _ in 0..60 { _ = model.apply_all([random_edit(edit rng, model, 12)]) }
+
+  var hierarchy = model.build(), remaining = copy model.nodes
+  rng.shuffle(edit remaining)
+  while remaining.pop() is some(node) {
+    hierarchy.change([:remove(node)])
+    for (lower, upper) in all_pairs(remaining) {
+      expect (hierarchy.nearest([lower, upper]) == [upper]) == model.ancestors(lower).has(upper)
+    }
+  }
+}
