@@ -150,7 +150,7 @@ pub fn Hierarchy.parents(self, node: Node) -> List<Node> fails UnknownNode<Node>
 
 // The node's direct children, deepest first.
 pub fn Hierarchy.children(self, node: Node) -> List<Node> fails UnknownNode<Node> {
-  @nodes_of(@dag.links.children[@id_of(node)].keys())
+  @nodes_of(@dag.links.children[@id_of(node)].list())
 }
 
 // All the nodes, in the order first met.

@@ -32,7 +32,7 @@ pub fn Dag.unlink(edit self, child: Id, parent: Id, edit backup: Backup) {
 
 // Links each of the node's children to each of its parents, and leaves it with no links.
 pub fn Dag.bypass(edit self, node: Id, edit backup: Backup) {
-  relinked = @links.children[node].keys() + [node]
+  relinked = @links.children[node].list() + [node]
   for child in relinked { backup.keep_parents(@links, child) }
 
   @links.bypass(node)

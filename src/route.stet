@@ -6,7 +6,7 @@ import ./dag { Dag, Id }
 // `upper` isn't an ancestor.
 pub fn way_up(dag: Dag, lower: Id, upper: Id) -> List<Id>? {
   // A new node has depth 0, so without this, each link from one would climb to the top.
-  if lower != upper and dag.links.children[upper].is_empty() { return none }
+  if lower != upper and dag.links.children[upper].size() == 0 { return none }
 
   // Each node that's been reached, and the child that it was reached from.
   var came_from = Map.of_pairs([(lower, lower)]), done = 0

@@ -20,6 +20,6 @@ pub fn settle(links: Links, stale: [Id], edit depths: List<Size>, edit saved: Ma
 
     _ = saved.get_or_insert(node, depths[node])
     depths[node] = depth
-    for child in links.children[node] { _ = waiting.put((depths[child], child), ()) }
+    for child in links.children[node].list() { _ = waiting.put((depths[child], child), ()) }
   }
 }
