@@ -154,14 +154,14 @@ pub fn Hierarchy.children(self, node: Node) -> List<Node> fails UnknownNode<Node
 }
 
 // All the nodes, in the order first met.
-pub fn Hierarchy.nodes(self) -> List<Node> { @names.in_order().map(id => @names.node(id)) }
+pub fn Hierarchy.nodes(self) -> List<Node> { @names.used().map(id => @names.node(id)) }
 
 // All the (child, parent) links, by child and then by parent, both in the order first met.
 // `Hierarchy.new(links, nodes)` builds an equal hierarchy from these and the nodes.
 pub fn Hierarchy.links(self) -> List<(Node, Node)> {
   var links = List<(Node, Node)>()
-  for child in @names.in_order() {
-    for parent in @dag.links.parents[child].sorted_by(id => @names.rank(id)) {
+  for child in @names.used() {
+    for parent in @names.in_order(@dag.links.parents[child]) {
       links.push((@names.node(child), @names.node(parent)))
     }
   }

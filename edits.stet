@@ -41,7 +41,11 @@ data Backup<Node: Key + Copy + Owned> { names: names.Backup<Node>, dag: dag.Back
 
 // Makes the edits in order. If one is refused, none of them takes effect.
 pub fn Hierarchy.change(edit self, edits: [Edit<Node>]) fails RefusedEdit<Node> {
-  var backup = Backup { names: names.Backup<Node>.new(), dag: dag.Backup.new() }
+  var backup = Backup {
+    names: names.Backup<Node>.new(proof_only(@names)),
+    dag: dag.Backup.new(proof_only(@dag)),
+  }
+
   for position, step in edits {
     @apply(step, edit backup) catch reason {
       @names.restore(backup.names)

@@ -35,6 +35,9 @@ fn use_all<Node: Key + Copy + Owned>(links: [(Node, Node)], first: Node, second:
   _ = hierarchy.most_specific([first, second])
   _ = hierarchy.one_sided([first], [second])
   _ = hierarchy.audit([(first, second)])
+  _ = hierarchy.parents(first) + hierarchy.children(first) + hierarchy.nodes()
+  _ = hierarchy.links()
+  _ = hierarchy.preview([:link(first, second)], links)
   _ = same_answers(hierarchy, [first, second], [second, first])
 
   // These steps are what have the laws proved for the type.

@@ -4,19 +4,30 @@
 
 import ./dag { Id }
 
-pub type Children = listed(List<Id>) | hashed(Set<Id>)
+pub type Children { kept: Kept }
+  claim if @kept is :listed(list) { list.all_distinct(child => child) }
 
-pub fn Children.new() -> Children { :listed([]) }
+type Kept = listed(List<Id>) | hashed(Set<Id>)
+
+pub fn Children.new() -> Children {
+  claim every child: Id { not result.has(child) }
+
+  Children { kept: :listed([]) }
+}
 
 pub fn Children.size(self) -> Size {
-  match self {
+  claim if result == 0 {
+    every child: Id { not @has(child) }
+  }
+
+  match @kept {
     :listed(list) => list.size
     :hashed(set) => set.size
   }
 }
 
 pub fn Children.has(self, child: Id) -> Bool {
-  match self {
+  match @kept {
     :listed(list) => list.has(child)
     :hashed(set) => set.has(child)
   }
@@ -24,7 +35,10 @@ pub fn Children.has(self, child: Id) -> Bool {
 
 // They come in no particular order.
 pub fn Children.list(self) -> List<Id> {
-  match self {
+  claim result.all_distinct(child => child)
+  claim every child: Id { result.has(child) == @has(child) }
+
+  match @kept {
     :listed(list) => list
     :hashed(set) => set.keys()
   }
@@ -32,7 +46,10 @@ pub fn Children.list(self) -> List<Id> {
 
 // Adds a child that's known to be new, which a list can do at once too.
 pub fn Children.push(edit self, child: Id) {
-  match edit self {
+  proved require not @has(child)
+  claim every other: Id { @has(other) == (other == child or (old self).has(other)) }
+
+  match edit @kept {
     :listed(list) => list.push(child)
     :hashed(set) => _ = set.add(child)
   }
@@ -40,20 +57,27 @@ pub fn Children.push(edit self, child: Id) {
 
 // Returns whether the child is new.
 pub fn Children.add(edit self, child: Id) -> Bool {
+  claim result == not (old self).has(child)
+  claim every other: Id { @has(other) == (other == child or (old self).has(other)) }
+
   var set = @take_set()
   is_new = set.add(child)
-  self = :hashed(set)
+  @kept = :hashed(set)
   is_new
 }
 
 pub fn Children.remove(edit self, child: Id) {
+  claim every other: Id { @has(other) == (other != child and (old self).has(other)) }
+
   var set = @take_set()
   set.swap_remove(child)
-  self = :hashed(set)
+  @kept = :hashed(set)
 }
 
 fn Children.take_set(edit self) -> Set<Id> {
-  match take replace(edit self, Children.new()) {
+  claim every child: Id { result.has(child) == (old self).has(child) }
+
+  match take replace(edit @kept, :listed([])) {
     :listed(list) => Set.of(list)
     :hashed(set) => set
   }

@@ -91,7 +91,7 @@ fn climb_from(
 }
 
 pub fn depth_below(parents: [Id], depths: [Size]) -> Size {
-  proved require every parent in parents { parent < depths.size and depths[parent] < depths.size }
+  proved require every parent in parents { parent < depths.size and depths[parent] < 1 << 56 }
   claim is_depth(result, parents, depths)
 
   var depth: Size = 0

@@ -2,18 +2,11 @@
 
 import ./children { Children }
 import ./dag { Id, lists_links, max_nodes }
+import ./depths { are_nodes }
 
 pub type Links { pub readonly parents: List<List<Id>>, pub readonly children: List<Children> }
   claim @parents.size == @children.size and @parents.size <= max_nodes
-  // Both directions have the same links.
-  claim every child in 0..@parents.size {
-    every parent in @parents[child] { parent < @children.size and @children[parent].has(Id(child)) }
-  }
-  claim every parent in 0..@children.size {
-    every child in @children[parent].list() {
-      child < @parents.size and @parents[child].has(Id(parent))
-    }
-  }
+  claim are_mirrored(@parents, @children)
   // No parent is listed twice, so a visit costs the same however often its links were given.
   claim every listed in @parents { listed.all_distinct(parent => parent) }
 
@@ -35,9 +28,29 @@ pub fn Links.new(node_count: Size, pairs: [(Int, Int)]) -> Links {
 }
 
 fn children_of(parents: [List<Id>]) -> List<Children> {
+  proved require are_nodes(parents)
+  proved require every listed in parents { listed.all_distinct(parent => parent) }
+  claim result.size == parents.size and are_mirrored(parents, result)
+
   var children = List.filled(parents.size, Children.new())
   for child, listed in parents {
-    for parent in listed { children[parent].push(Id(child)) }
+    invariant children.size == parents.size and every upper in 0..parents.size {
+      every lower: Id {
+        children[upper].has(lower) == (lower < child and parents[lower].has(Id(upper)))
+      }
+    }
+
+    for at, parent in listed {
+      invariant children.size == parents.size and every upper in 0..parents.size {
+        every lower: Id {
+          children[upper].has(lower)
+            == (lower < child and parents[lower].has(Id(upper))
+              or lower == child and listed[..at].has(Id(upper)))
+        }
+      }
+
+      children[parent].push(Id(child))
+    }
   }
 
   children
@@ -45,6 +58,9 @@ fn children_of(parents: [List<Id>]) -> List<Children> {
 
 // Either side could be a huge list, so this looks in the smaller.
 pub fn Links.has(self, child: Id, parent: Id) -> Bool {
+  proved require child < @parents.size and parent < @parents.size
+  claim result == @joins(child, parent)
+
   if @parents[child].size < @children[parent].size() { return @parents[child].has(parent) }
   @children[parent].has(child)
 }
@@ -52,36 +68,158 @@ pub fn Links.has(self, child: Id, parent: Id) -> Bool {
 // Does nothing if the link is there already.
 pub fn Links.add(edit self, child: Id, parent: Id) {
   proved require child < @parents.size and parent < @parents.size
+  claim @differs_only_at(child, old self)
+  claim every upper: Id {
+    @joins(child, upper) == ((old self).joins(child, upper) or upper == parent)
+  }
 
   if @children[parent].add(child) { @parents[child].push(parent) }
 }
 
 pub fn Links.drop(edit self, child: Id, parent: Id) {
+  proved require child < @parents.size and parent < @parents.size
+  claim @differs_only_at(child, old self)
+  claim every upper: Id {
+    @joins(child, upper) == ((old self).joins(child, upper) and upper != parent)
+  }
+
   @children[parent].remove(child)
   @parents[child].retain(other => other != parent)
 }
 
 // Links each of the node's children to each of its parents, and drops its own links.
 pub fn Links.bypass(edit self, node: Id) {
+  proved require node < @parents.size and not @joins(node, node)
+  claim @parents.size == old @parents.size
+  claim every child: Id {
+    every parent: Id {
+      @joins(child, parent) == (old self).joins_without(node, child, parent)
+    }
+  }
+
+  claim every other: Id {
+    if other < @parents.size and other != node and not (old self).joins(other, node) {
+      @parents[other] == (old @parents)[other]
+    }
+  }
+
   parents = @parents[node]
+  children = @children[node].list()
   @set_parents(node, [])
-  for child in @children[node].list() {
-    @drop(child, node)
-    for parent in parents { @add(child, parent) }
+  for at, child in children {
+    invariant @parents.size == old @parents.size and @parents[node].size == 0
+    invariant every lower in children[..at] {
+      every upper: Id {
+        @joins(lower, upper) == (old self).joins_without(node, lower, upper)
+      }
+    }
+
+    invariant every other: Id {
+      if other < @parents.size and other != node and not children[..at].has(other) {
+        @parents[other] == (old @parents)[other]
+      }
+    }
+
+    @swap_parent(child, node, parents)
+  }
+}
+
+fn Links.swap_parent(edit self, child: Id, dropped: Id, added: [Id]) {
+  proved require child < @parents.size and dropped < @parents.size
+  proved require every parent in added { parent < @parents.size }
+  claim @differs_only_at(child, old self)
+  claim every upper: Id {
+    @joins(child, upper)
+      == ((old self).joins(child, upper) and upper != dropped or added.has(upper))
+  }
+
+  @drop(child, dropped)
+  for at, parent in added {
+    invariant @differs_only_at(child, old self)
+    invariant every upper: Id {
+      @joins(child, upper)
+        == ((old self).joins(child, upper) and upper != dropped or added[..at].has(upper))
+    }
+
+    @add(child, parent)
   }
 }
 
 // Replaces all of the child's links upward.
 pub fn Links.set_parents(edit self, child: Id, parents: [Id]) {
-  for parent in @parents[child] { @children[parent].remove(child) }
+  proved require child < @parents.size and every parent in parents { parent < @parents.size }
+  proved require parents.all_distinct(parent => parent)
+  claim @differs_only_at(child, old self) and @parents[child] == parents
 
-  for parent in parents { _ = @children[parent].add(child) }
-
+  set_child(edit @children, @parents[child], child, false)
+  set_child(edit @children, parents, child, true)
   @parents[child] = parents
+}
+
+// Puts the child among each of these parents' children, or takes it out.
+fn set_child(edit children: List<Children>, parents: [Id], child: Id, is_linked: Bool) {
+  proved require every parent in parents { parent < children.size }
+  claim is_child_set(old children, children, parents, child, is_linked)
+
+  for at, parent in parents {
+    invariant is_child_set(old children, children, parents[..at], child, is_linked)
+
+    if is_linked { _ = children[parent].add(child) } else { children[parent].remove(child) }
+  }
 }
 
 // Adds a node that has no links.
 pub fn Links.grow(edit self) {
+  proved require @parents.size < max_nodes
+  claim @parents == old @parents + [List<Id>()]
+
   @parents.push([])
   @children.push(Children.new())
+}
+
+pub spec fn Links.joins(self, child: Id, parent: Id) -> Bool {
+  child < @parents.size and @parents[child].has(parent)
+}
+
+// The links that there are once the node has been bypassed.
+pub spec fn Links.joins_without(self, node: Id, child: Id, parent: Id) -> Bool {
+  child != node
+    and parent != node
+    and (@joins(child, parent) or @joins(child, node) and @joins(node, parent))
+}
+
+// All the other nodes have the same parents in both.
+pub spec fn Links.differs_only_at(self, child: Id, other: Links) -> Bool {
+  @parents.size == other.parents.size
+    and every node in 0..@parents.size { node == child or @parents[node] == other.parents[node] }
+}
+
+// Both directions have the same links.
+spec fn are_mirrored(parents: [List<Id>], children: [Children]) -> Bool {
+  every child: Id {
+    every parent: Id {
+      (child < parents.size and parents[child].has(parent))
+        == (parent < children.size and children[parent].has(child))
+    }
+  }
+}
+
+spec fn is_child_set(
+  before: [Children],
+  after: [Children],
+  parents: [Id],
+  child: Id,
+  is_linked: Bool,
+) -> Bool {
+  after.size == before.size and every upper: Id {
+    every lower: Id {
+      upper >= after.size
+        or after[upper].has(lower)
+          == if lower == child and parents.has(upper) {
+            is_linked
+          } else {
+            before[upper].has(lower)
+          }
+    }
+  }
 }

@@ -4,48 +4,211 @@ part of dag
 
 // The parents and the depths that nodes had, from before a change first overwrote them. So it's as
 // large as the change, and not as the graph.
-pub type Backup { parents: Map<Id, List<Id>>, depths: Map<Id, Size> }
+pub type Backup {
+  parents: Map<Id, List<Id>>,
+  depths: Map<Id, Size>,
+  pub readonly original: ProofOnly<Dag>,
+}
 
-pub fn Backup.new() -> Backup { Backup { parents: Map(), depths: Map() } }
+pub fn Backup.new(take original: ProofOnly<Dag>) -> Backup {
+  claim result.covers(original) and identical(result.original, original)
+
+  Backup { parents: Map(), depths: Map(), original }
+}
 
 // Adds a node that has no links. Its id is the next one.
 pub fn Dag.grow(edit self) {
+  proved require @depths.size < max_nodes
+  claim @depths.size == old @depths.size + 1 and @has_same_links(old self)
+  claim every backup: Backup {
+    if backup.covers(old self) { backup.covers(self) }
+  }
+
   @links.grow()
   @depths.push(0)
 }
 
 // Does nothing if the link is there already, or if it fails.
 pub fn Dag.link(edit self, child: Id, parent: Id, edit backup: Backup) fails Cycle {
-  if @links.has(child, parent) { return }
-  if way_up(self, parent, child) is some(way) { fail Cycle { nodes: [child] + way } }
+  proved require @has(child) and @has(parent) and backup.covers(self)
+  claim @depths.size == old @depths.size and backup.covers(self)
+  claim if fails Cycle(cycle) { @closes_cycle(cycle.nodes, child, parent) }
+  claim if fails { identical(self, old self) }
+  claim if succeeds {
+    every lower: Id {
+      every upper: Id {
+        @links.joins(lower, upper)
+          == ((old @links).joins(lower, upper) or lower == child and upper == parent)
+      }
+    }
+  }
 
-  backup.keep_parents(@links, child)
+  if @links.has(child, parent) { return }
+  if way_up(self, parent, child) is some(way) {
+    fail Cycle { nodes: [child] + way[..way.size - 1] }
+  }
+
+  // Only the child and what lies below it can move.
+  spec before = self
+  spec movable = range_list(0, @depths.size).map(node => before.reaches(node, child))
+  proof depths_are_small(self)
+
+  backup.keep_parents(self, child)
   @links.add(child, parent)
-  if @depths[parent] >= @depths[child] { settle(@links, [child], edit @depths, edit backup.depths) }
+  if @depths[parent] >= @depths[child] {
+    settle(@links, [child], proof_only(movable), edit @depths, edit backup.depths)
+  }
 }
 
 pub fn Dag.unlink(edit self, child: Id, parent: Id, edit backup: Backup) {
-  backup.keep_parents(@links, child)
+  proved require @has(child) and @has(parent) and backup.covers(self)
+  claim @depths.size == old @depths.size and backup.covers(self)
+  claim every lower: Id {
+    every upper: Id {
+      @links.joins(lower, upper)
+        == ((old @links).joins(lower, upper) and not (lower == child and upper == parent))
+    }
+  }
+
+  proof depths_are_small(self)
+  backup.keep_parents(self, child)
   @links.drop(child, parent)
-  settle(@links, [child], edit @depths, edit backup.depths)
+  settle(@links, [child], proof_only(@depths.map(_ => true)), edit @depths, edit backup.depths)
 }
 
 // Links each of the node's children to each of its parents, and leaves it with no links.
 pub fn Dag.bypass(edit self, node: Id, edit backup: Backup) {
+  proved require @has(node) and backup.covers(self)
+  claim @depths.size == old @depths.size and backup.covers(self)
+  claim every lower: Id {
+    every upper: Id {
+      @links.joins(lower, upper) == (old @links).joins_without(node, lower, upper)
+    }
+  }
+
+  proof depths_are_small(self)
   relinked = @links.children[node].list() + [node]
-  for child in relinked { backup.keep_parents(@links, child) }
+  for at, child in relinked {
+    invariant backup.covers(self) and every done in relinked[..at] { backup.parents.has(done) }
+
+    backup.keep_parents(self, child)
+  }
 
   @links.bypass(node)
-  settle(@links, relinked, edit @depths, edit backup.depths)
+  settle(@links, relinked, proof_only(@depths.map(_ => true)), edit @depths, edit backup.depths)
 }
 
 // Undoes all the edits that were given this backup. Nodes that were added stay, with no links.
 pub fn Dag.restore(edit self, backup: Backup) {
-  for node, parents in backup.parents { @links.set_parents(node, parents) }
+  proved require backup.covers(self)
+  claim @depths.size == old @depths.size and @has_same_links(backup.original)
 
-  for node, depth in backup.depths { @depths[node] = depth }
+  restore_parents(edit @links, backup)
+  for node, depth in backup.depths {
+    invariant @depths.size == old @depths.size and every id: Id {
+      id >= @depths.size or _rest.has(id) or @depths[id] == backup.original.depth_or_zero(id)
+    }
+
+    @depths[node] = depth
+  }
 }
 
-fn Backup.keep_parents(edit self, links: Links, node: Id) {
-  if not @parents.has(node) { @parents[node] = links.parents[node] }
+fn restore_parents(edit links: Links, backup: Backup) {
+  proved require backup.covers_parents(links)
+  claim links.parents.size == old links.parents.size
+  claim every id: Id {
+    id >= links.parents.size or links.parents[id] == backup.original.parents_or_none(id)
+  }
+
+  for node, parents in backup.parents {
+    invariant links.parents.size == old links.parents.size and every id: Id {
+      id >= links.parents.size
+        or _rest.has(id)
+        or links.parents[id] == backup.original.parents_or_none(id)
+    }
+
+    links.set_parents(node, parents)
+  }
+}
+
+fn Backup.keep_parents(edit self, dag: Dag, node: Id) {
+  proved require @covers(dag) and dag.has(node)
+  claim @covers(dag)
+  claim every id: Id { @parents.has(id) == (id == node or (old @parents).has(id)) }
+
+  if not @parents.has(node) { @parents[node] = dag.links.parents[node] }
+}
+
+// Putting back what's been saved would give the original graph, and any new nodes without links.
+pub spec fn Backup.covers(self, dag: Dag) -> Bool {
+  @covers_parents(dag.links) and every node: Id {
+    if node < dag.depths.size {
+      (@depths.get(node) else dag.depths[node]) == @original.depth_or_zero(node)
+    } else {
+      not @depths.has(node)
+    }
+  }
+}
+
+spec fn Backup.covers_parents(self, links: Links) -> Bool {
+  @original.depths.size <= links.parents.size and every node: Id {
+    if @parents.get(node) is some(saved) {
+      node < links.parents.size and saved == @original.parents_or_none(node)
+    } else {
+      node >= links.parents.size or links.parents[node] == @original.parents_or_none(node)
+    }
+  }
+}
+
+spec fn Dag.parents_or_none(self, node: Id) -> [Id] {
+  if @has(node) { @links.parents[node] } else { [] }
+}
+
+spec fn Dag.depth_or_zero(self, node: Id) -> Int {
+  if @has(node) { @depths[node] } else { 0 }
+}
+
+pub spec fn Dag.has_same_links(self, other: Dag) -> Bool {
+  every child: Id {
+    every parent: Id {
+      @links.joins(child, parent) == other.links.joins(child, parent)
+    }
+  }
+}
+
+// A link from the child to the parent would make these nodes a cycle, which starts with that link.
+pub spec fn Dag.closes_cycle(self, nodes: [Id], child: Id, parent: Id) -> Bool {
+  nodes.size > 0
+    and nodes[0] == child
+    and (if nodes.size == 1 {
+      parent == child
+    } else {
+      nodes[1] == parent and @links.joins(nodes[nodes.size - 1], child)
+    })
+    and (every at in 2..nodes.size { @links.joins(nodes[at - 1], nodes[at]) })
+    and every j in 0..nodes.size {
+      every i in 0..j { nodes[i] != nodes[j] }
+    }
+}
+
+// So no depth can overflow as it's moved down.
+proof fn depths_are_small(dag: Dag) {
+  claim every node in 0..dag.depths.size { dag.depths[node] < max_nodes }
+
+  prove every node in 0..dag.depths.size { dag.depths[node] < dag.depths.size } by {
+    each_level_has_a_node(dag, node)
+  }
+}
+
+proof fn each_level_has_a_node(dag: Dag, node: Int) {
+  require dag.has(node)
+  decreases dag.depths[node]
+  claim dag.depths[node] < dag.depths.count(depth => depth <= dag.depths[node])
+
+  if dag.links.parents[node].first_where(id => dag.depths[id] + 1 == dag.depths[node])
+      is some(parent) {
+    each_level_has_a_node(dag, parent)
+    prove dag.depths.count(depth => depth <= dag.depths[parent])
+      < dag.depths.count(depth => depth <= dag.depths[node])
+  }
 }

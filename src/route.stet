@@ -1,34 +1,138 @@
 // Finds a way up from one node to another, which a link back down would close into a cycle.
 
-import ./dag { Dag, Id }
+import ./dag { Dag, Id, max_nodes }
 
-// The nodes on a shortest way up, starting with `lower` and ending just below `upper`. It's none if
-// `upper` isn't an ancestor.
+// The nodes on a way up, from `lower` to `upper`. It's none if `upper` isn't an ancestor.
 pub fn way_up(dag: Dag, lower: Id, upper: Id) -> List<Id>? {
+  proved require dag.has(lower) and dag.has(upper)
+  claim if result is some(way) {
+    is_way(dag, way, lower, upper)
+  } else {
+    not dag.reaches(lower, upper)
+  }
+
   // A new node has depth 0, so without this, each link from one would climb to the top.
-  if lower != upper and dag.links.children[upper].size() == 0 { return none }
+  if lower != upper and dag.links.children[upper].size() == 0 {
+    proof only_parents_are_reached(dag, lower, upper)
+    return none
+  }
 
   // Each node that's been reached, and the child that it was reached from.
-  var came_from = Map.of_pairs([(lower, lower)]), done = 0
+  var came_from = Map<Id, Id>(), done = 0
+  came_from[lower] = lower
   while done < came_from.size {
-    node = came_from.key_at(done)
-    if node == upper { return retrace(came_from, lower, upper) }
-    if dag.depths[node] > dag.depths[upper] {
-      for parent in dag.links.parents[node] { _ = came_from.get_or_insert(parent, node) }
+    decreases max_nodes - done
+    invariant 0 <= done <= came_from.size and leads_back(dag, came_from, lower)
+    invariant every id: Id {
+      if came_from.position(id) is some(at) and at < done { is_passed(dag, came_from, id, upper) }
     }
 
+    node = came_from.key_at(done)
+    if node == upper { return retrace(dag, came_from, lower, upper) }
+    if dag.depths[node] > dag.depths[upper] { reach_parents(dag, node, lower, edit came_from) }
     done += 1
   }
 
+  proof passed_nodes_miss(dag, came_from, lower, upper)
   none
 }
 
-fn retrace(came_from: Map<Id, Id>, lower: Id, upper: Id) -> List<Id> {
-  var way = List<Id>(), node = upper
+fn reach_parents(dag: Dag, node: Id, _lower: Id, edit came_from: Map<Id, Id>) {
+  proved require leads_back(dag, came_from, _lower) and came_from.has(node)
+  claim leads_back(dag, came_from, _lower) and extends(came_from, old came_from)
+  claim every parent in dag.links.parents[node] { came_from.has(parent) }
+
+  for at, parent in dag.links.parents[node] {
+    invariant leads_back(dag, came_from, _lower) and extends(came_from, old came_from)
+    invariant every earlier in dag.links.parents[node][..at] { came_from.has(earlier) }
+
+    if not came_from.has(parent) { came_from[parent] = node }
+  }
+}
+
+// `_dag` is only for the claims.
+fn retrace(_dag: Dag, came_from: Map<Id, Id>, lower: Id, upper: Id) -> List<Id> {
+  proved require leads_back(_dag, came_from, lower) and came_from.has(upper)
+  claim is_way(_dag, result, lower, upper)
+
+  var way: List<Id> = [upper], node = upper
   while node != lower {
+    decreases (1 << 56) - _dag.depths[node]
+    invariant came_from.has(node) and way.size > 0 and way[0] == upper and way[way.size - 1] == node
+    invariant _dag.has_all(way)
+      and every at in 1..way.size { _dag.links.joins(way[at], way[at - 1]) }
+    invariant every j in 0..way.size {
+      every i in 0..j { _dag.depths[way[i]] < _dag.depths[way[j]] }
+    }
+
     node = came_from[node]
     way.push(node)
   }
 
   way.reversed()
+}
+
+// Each node is a child of the next, and none is there twice.
+pub spec fn is_way(dag: Dag, way: [Id], lower: Id, upper: Id) -> Bool {
+  way.size > 0
+    and way[0] == lower
+    and way[way.size - 1] == upper
+    and (every at in 1..way.size { dag.links.joins(way[at - 1], way[at]) })
+    and every j in 0..way.size {
+      every i in 0..j { way[i] != way[j] }
+    }
+}
+
+spec fn leads_back(dag: Dag, came_from: Map<Id, Id>, lower: Id) -> Bool {
+  came_from.has(lower) and every node: Id {
+    if came_from.get(node) is some(child) {
+      dag.has(node) and (node == lower or came_from.has(child) and dag.links.joins(child, node))
+    }
+  }
+}
+
+spec fn extends(later: Map<Id, Id>, earlier: Map<Id, Id>) -> Bool {
+  later.size >= earlier.size and every node: Id {
+    if earlier.has(node) {
+      later.position(node) == earlier.position(node)
+    } else {
+      (later.position(node) else earlier.size) >= earlier.size
+    }
+  }
+}
+
+// The node isn't `upper`, and any way from it to `upper` goes through another that's been reached.
+spec fn is_passed(dag: Dag, came_from: Map<Id, Id>, node: Id, upper: Id) -> Bool {
+  dag.has(node)
+    and dag.has(upper)
+    and node != upper
+    and (dag.depths[node] <= dag.depths[upper]
+      or every parent in dag.links.parents[node] { came_from.has(parent) })
+}
+
+proof fn passed_nodes_miss(dag: Dag, came_from: Map<Id, Id>, node: Id, upper: Id) {
+  require came_from.has(node), dag.has(node)
+  require every id: Id {
+    if came_from.has(id) { is_passed(dag, came_from, id, upper) }
+  }
+
+  decreases dag.depths[node]
+  claim not dag.reaches(node, upper)
+
+  prove every parent in dag.links.parents[node] {
+    if came_from.has(parent) { not dag.reaches(parent, upper) }
+  } by {
+    passed_nodes_miss(dag, came_from, parent, upper)
+  }
+}
+
+proof fn only_parents_are_reached(dag: Dag, lower: Id, upper: Id) {
+  require dag.has(lower), lower != upper, every child: Id { not dag.links.joins(child, upper) }
+  decreases dag.depths[lower]
+  claim not dag.reaches(lower, upper)
+
+  prove every parent in dag.links.parents[lower] { not dag.reaches(parent, upper) } by {
+    prove dag.links.joins(lower, parent)
+    only_parents_are_reached(dag, parent, upper)
+  }
 }
