@@ -9,11 +9,18 @@ import ./src/depths
 import ./src/difference
 import ./src/names { Names }
 import ./src/nearest
+import ./src/route { only_parents_are_reached }
 
 // A hierarchy that's ready for queries. A node is any value that can be a Map's key, such as a Text
 // or an Int.
 pub type Hierarchy<Node: Key + Copy + Owned> { names: Names<Node>, dag: Dag }
   claim @names.id_count() == @dag.depths.size
+  // An id that no node has is left without links, so no search comes to it.
+  claim every child: Id {
+    every parent: Id {
+      if @dag.links.joins(child, parent) { @names.is_used(child) and @names.is_used(parent) }
+    }
+  }
 
 // The ancestors that only the left side has, and those that only the right has, deepest first.
 pub data OneSided<Node: Owned> { left: List<Node>, right: List<Node> }
@@ -72,41 +79,22 @@ pub fn Hierarchy.new(links: [(Node, Node)], nodes: [Node] = []) -> Hierarchy<Nod
     }
   }
 
-  // Nodes of equal depth will be listed in the order that they were first named.
+  // It meets the nodes in the order that they were first named, which settles ties in depth.
   claim if succeeds {
     every first: Node {
       every second: Node {
-        if result.comes_before(first, second)
-            and result.depth_of(first) == result.depth_of(second) {
+        if result.met_before(first, second) {
           first_mention(first, links, nodes) < first_mention(second, links, nodes)
         }
       }
     }
   }
 
-  var known = Names<Node>.new(), numbered = List<(Int, Int)>()
-  for node in nodes { _ = known.meet(node) }
-
-  for at, (child, parent) in links {
-    invariant every node: Node {
-      (known.id(node) is not none)
-        == (nodes.has(node) or any link in links[..at] { link.0 == node or link.1 == node })
-    }
-
-    invariant numbered.size == at and every done in 0..at {
-      known.id(links[done].0) == numbered[done].0 and known.id(links[done].1) == numbered[done].1
-    }
-
-    invariant is_as_named(known, links, nodes, nodes.size + 2 * at)
-
-    child_id = known.meet(child)
-    prove is_as_named(known, links, nodes, nodes.size + 2 * at + 1)
-    parent_id = known.meet(parent)
-    numbered.push((child_id, parent_id))
-  }
-
+  (known, numbered) = number(links, nodes)
   dag = Dag.new(known.id_count(), numbered) catch depths.Cycle(cycle) {
-    fail Cycle<Node> { nodes: cycle.nodes.map(id => known.node(id)) }
+    named: List<Node> = cycle.nodes.map(id => known.node(id))
+    proof cycle_keeps_its_links(known, links, numbered, cycle.nodes, named)
+    fail Cycle<Node> { nodes: named }
   }
 
   hierarchy = Hierarchy { names: known, dag }
@@ -145,25 +133,61 @@ pub fn Hierarchy.depth(self, node: Node) -> Size fails UnknownNode<Node> {
 
 // The node's direct parents, deepest first.
 pub fn Hierarchy.parents(self, node: Node) -> List<Node> fails UnknownNode<Node> {
+  claim terminates
+  claim never panics
+  claim succeeds == @has(node)
+  claim if fails UnknownNode(unknown) { unknown.node == node }
+  claim if succeeds {
+    @is_in_order(result) and every parent: Node { result.has(parent) == @has_link(node, parent) }
+  }
+
   @nodes_of(@dag.links.parents[@id_of(node)])
 }
 
 // The node's direct children, deepest first.
 pub fn Hierarchy.children(self, node: Node) -> List<Node> fails UnknownNode<Node> {
+  claim terminates
+  claim never panics
+  claim succeeds == @has(node)
+  claim if fails UnknownNode(unknown) { unknown.node == node }
+  claim if succeeds {
+    @is_in_order(result) and every child: Node { result.has(child) == @has_link(child, node) }
+  }
+
   @nodes_of(@dag.links.children[@id_of(node)].list())
 }
 
 // All the nodes, in the order first met.
-pub fn Hierarchy.nodes(self) -> List<Node> { @names.used().map(id => @names.node(id)) }
+pub fn Hierarchy.nodes(self) -> List<Node> {
+  claim terminates
+  claim never panics
+  claim every node: Node { result.has(node) == @has(node) }
+  claim every j in 0..result.size {
+    every i in 0..j { @met_before(result[i], result[j]) }
+  }
+
+  @names.used().map(id => @names.node(id))
+}
 
 // All the (child, parent) links, by child and then by parent, both in the order first met.
 // `Hierarchy.new(links, nodes)` builds an equal hierarchy from these and the nodes.
 pub fn Hierarchy.links(self) -> List<(Node, Node)> {
+  claim terminates
+  claim never panics
+  claim every link: (Node, Node) { result.has(link) == @has_link(link.0, link.1) }
+  claim @are_links_in_order(result)
+
   var links = List<(Node, Node)>()
-  for child in @names.used() {
-    for parent in @names.in_order(@dag.links.parents[child]) {
-      links.push((@names.node(child), @names.node(parent)))
+  children = @names.used()
+  for at, child in children {
+    invariant @are_links_in_order(links) and every link: (Node, Node) {
+      links.has(link)
+        == (@has_link(link.0, link.1) and @names.id(link.0) is some(id) and children[..at].has(id))
     }
+
+    added = @links_from(child)
+    prove every link in links { @met_before(link.0, @names.node(child)) }
+    links.append(added)
   }
 
   links
@@ -198,6 +222,7 @@ pub fn Hierarchy.most_specific(self, members: [Node]) -> List<Node> fails Unknow
     }
   }
 
+  proof ancestors_are_nodes(self)
   @nodes_of(nearest.most_specific(@dag, @ids_of(members)))
 }
 
@@ -224,7 +249,13 @@ pub fn Hierarchy.one_sided(self, left: [Node], right: [Node]) -> OneSided<Node>
     }
   }
 
-  (left_only, right_only) = difference.between(@dag, @ids_of(left), @ids_of(right))
+  (left_ids, right_ids) = (@ids_of(left), @ids_of(right))
+  (left_only, right_only) = difference.between(@dag, left_ids, right_ids)
+  proof {
+    ids_stand_for_side(self, left_ids, left)
+    ids_stand_for_side(self, right_ids, right)
+  }
+
   OneSided { left: @nodes_of(left_only), right: @nodes_of(right_only) }
 }
 
@@ -275,7 +306,54 @@ fn Hierarchy.answer(self, query: [Node]) -> List<Node> fails UnknownNode<Node> {
   claim if fails UnknownNode(unknown) { @is_first_unknown(unknown.node, query) }
   claim if succeeds { @are_nearest(result, query) and @is_in_order(result) }
 
-  @nodes_of(nearest.of_nodes(@dag, @ids_of(query)))
+  ids = @ids_of(query)
+  found = nearest.of_nodes(@dag, ids)
+  proof ancestors_are_nodes(self)
+  prove every id in found { @dag.any_reaches(found, id) and @dag.reaches(ids[0], id) }
+  spec found_ids = found
+  answers = @nodes_of(found)
+  prove every id in found_ids { answers.has(@names.node(id)) }
+  answers
+}
+
+fn Hierarchy.links_from(self, child: Id) -> List<(Node, Node)> {
+  proved require @names.is_used(child)
+  claim @are_links_in_order(result)
+  claim every link: (Node, Node) {
+    result.has(link) == (@names.id(link.0) == child and @has_link(link.0, link.1))
+  }
+
+  @names.in_order(@dag.links.parents[child]).map(id => (@names.node(child), @names.node(id)))
+}
+
+// Gives each node an id, and returns the links by those.
+fn number<Node: Key + Copy + Owned>(
+  links: [(Node, Node)],
+  nodes: [Node],
+) -> (Names<Node>, List<(Int, Int)>) {
+  claim has_just(result.0, links, nodes) and are_numbered(result.0, links, result.1)
+  claim is_as_named(result.0, links, nodes, nodes.size + 2 * links.size)
+
+  var known = Names<Node>.new(), numbered = List<(Int, Int)>()
+  for at, node in nodes {
+    invariant has_just(known, [], nodes[..at]) and known.next_rank <= at
+    invariant is_as_named(known, links, nodes, at)
+
+    _ = known.meet(node)
+  }
+
+  for at, (child, parent) in links {
+    invariant has_just(known, links[..at], nodes) and known.next_rank <= nodes.size + 2 * at
+    invariant are_numbered(known, links[..at], numbered)
+    invariant is_as_named(known, links, nodes, nodes.size + 2 * at)
+
+    child_id = known.meet(child)
+    prove is_as_named(known, links, nodes, nodes.size + 2 * at + 1)
+    parent_id = known.meet(parent)
+    numbered.push((child_id, parent_id))
+  }
+
+  (known, numbered)
 }
 
 fn Hierarchy.id_of(self, node: Node) -> Id fails UnknownNode<Node> {
@@ -292,7 +370,11 @@ fn Hierarchy.ids_of(self, nodes: [Node]) -> List<Id> fails UnknownNode<Node> {
 
 // Every answer passes through here, which puts it in order. A search breaks ties in depth by id.
 fn Hierarchy.nodes_of(self, take ids: List<Id>) -> List<Node> {
-  proved require @dag.has_all(ids)
+  proved require ids.all_distinct(id => id) and every id in ids { @names.is_used(id) }
+  claim @is_in_order(result)
+  claim every node: Node {
+    result.has(node) == (@names.id(node) is some(id) and (old ids).has(id))
+  }
 
   ids.sort_by(id => (-@dag.depths[id], @names.rank(id)))
   ids.map(id => @names.node(id))
@@ -323,28 +405,54 @@ pub spec fn first_mention<Node: Key + Copy + Owned>(
   nodes.size + 2 * at + Int(links[at].0 != node)
 }
 
-// The set has only nodes from the first `count` names, in the order of their first mentions.
+spec fn has_just<Node: Key + Copy + Owned>(
+  known: Names<Node>,
+  links: [(Node, Node)],
+  nodes: [Node],
+) -> Bool {
+  every node: Node {
+    (known.id(node) is not none)
+      == (nodes.has(node) or any link in links { link.0 == node or link.1 == node })
+  }
+}
+
+spec fn are_numbered<Node: Key + Copy + Owned>(
+  known: Names<Node>,
+  links: [(Node, Node)],
+  numbered: [(Int, Int)],
+) -> Bool {
+  numbered.size == links.size and every at in 0..links.size {
+    known.id(links[at].0) == numbered[at].0 and known.id(links[at].1) == numbered[at].1
+  }
+}
+
+// Only nodes from the first `count` names are known, in the order of their first mentions.
 spec fn is_as_named<Node: Key + Copy + Owned>(
   known: Names<Node>,
   links: [(Node, Node)],
   nodes: [Node],
   count: Int,
 ) -> Bool {
-  every later: Node {
-    if known.id(later) is some(b) {
-      first_mention(later, links, nodes) < count and every earlier: Node {
-        if known.id(earlier) is some(a) and a < b {
+  (every node: Node {
+    known.id(node) is none or first_mention(node, links, nodes) < count
+  })
+    and every earlier: Node {
+      every later: Node {
+        if known.met_before(earlier, later) {
           first_mention(earlier, links, nodes) < first_mention(later, links, nodes)
         }
       }
     }
-  }
+}
+
+pub spec fn Hierarchy.met_before(self, first: Node, second: Node) -> Bool {
+  @names.met_before(first, second)
 }
 
 pub spec fn Hierarchy.has_link(self, child: Node, parent: Node) -> Bool {
   @names.id(child) is some(lower)
     and @names.id(parent) is some(upper)
-    and any id in @dag.links.parents[lower] { id == upper }
+    and @dag.links.joins(lower, upper)
 }
 
 // `ancestors_follow_links`, in laws.stet, shows that this means what it says.
@@ -411,11 +519,21 @@ pub spec fn Hierarchy.is_in_order(self, nodes: [Node]) -> Bool {
   }
 }
 
+// By child, and then by parent. No link is there twice.
+pub spec fn Hierarchy.are_links_in_order(self, links: [(Node, Node)]) -> Bool {
+  every j in 0..links.size {
+    every i in 0..j {
+      @met_before(links[i].0, links[j].0)
+        or links[i].0 == links[j].0 and @met_before(links[i].1, links[j].1)
+    }
+  }
+}
+
 pub spec fn Hierarchy.comes_before(self, first: Node, second: Node) -> Bool {
   @names.id(first) is some(a)
     and @names.id(second) is some(b)
     and (@dag.depths[a] > @dag.depths[b]
-      or @dag.depths[a] == @dag.depths[b] and @names.rank(a) < @names.rank(b))
+      or @dag.depths[a] == @dag.depths[b] and @met_before(first, second))
 }
 
 spec fn Hierarchy.depth_of(self, node: Node) -> Int {

@@ -41,17 +41,30 @@ data Backup<Node: Key + Copy + Owned> { names: names.Backup<Node>, dag: dag.Back
 
 // Makes the edits in order. If one is refused, none of them takes effect.
 pub fn Hierarchy.change(edit self, edits: [Edit<Node>]) fails RefusedEdit<Node> {
+  claim terminates
+  claim never panics except [names.out_of_ranks]
+  claim if succeeds { (old self).leads_to(edits, self) }
+  claim if fails RefusedEdit(refused) { (old self).refuses(edits, refused) }
+  claim if fails { @is_like(old self) }
+
   var backup = Backup {
     names: names.Backup<Node>.new(proof_only(@names)),
     dag: dag.Backup.new(proof_only(@dag)),
   }
 
   for position, step in edits {
+    invariant backup.covers(self) and (old self).leads_to(edits[..position], self)
+    invariant identical(backup.names.original, old @names)
+    invariant identical(backup.dag.original, old @dag)
+
+    spec reached = self
     @apply(step, edit backup) catch reason {
-      @names.restore(backup.names)
-      @dag.restore(backup.dag)
+      prove reached.is_reason(step, reason)
+      @restore(backup, proof_only(old self))
       fail RefusedEdit { position, reason }
     }
+
+    prove reached.becomes(step, self) and edits[..position + 1][..position] == edits[..position]
   }
 }
 
@@ -83,7 +96,13 @@ fn Hierarchy.answer_if_known(self, pair: (Node, Node)) -> List<Node> {
   @answer([pair.0, pair.1]) catch UnknownNode(_) { [] }
 }
 
+// A refused edit may leave new nodes behind, which the backup covers.
 fn Hierarchy.apply(edit self, step: Edit<Node>, edit backup: Backup<Node>) fails Refusal<Node> {
+  proved require backup.covers(self)
+  claim backup.covers(self)
+  claim if succeeds { (old self).becomes(step, self) }
+  claim if fails reason { (old self).is_reason(step, reason) }
+
   match step {
     :add(node) => _ = @add(node, edit backup)
     :link(child, parent) => @link(child, parent, edit backup)
@@ -93,6 +112,11 @@ fn Hierarchy.apply(edit self, step: Edit<Node>, edit backup: Backup<Node>) fails
 }
 
 fn Hierarchy.add(edit self, node: Node, edit backup: Backup<Node>) -> Id {
+  proved require backup.covers(self)
+  claim backup.covers(self) and (old self).becomes(:add(node), self)
+  claim @names.id(node) == result
+  claim every other: Node { other == node or @names.id(other) == (old @names).id(other) }
+
   id = @names.add(node, edit backup.names)
   if id == @dag.depths.size { @dag.grow() }
   id
@@ -100,8 +124,25 @@ fn Hierarchy.add(edit self, node: Node, edit backup: Backup<Node>) -> Id {
 
 fn Hierarchy.link(edit self, child: Node, parent: Node, edit backup: Backup<Node>)
     fails Refusal<Node> {
+  proved require backup.covers(self)
+  claim backup.covers(self)
+  claim if succeeds { (old self).becomes(:link(child, parent), self) }
+  claim if fails reason { (old self).is_reason(:link(child, parent), reason) }
+
   lower = @add(child, edit backup)
   upper = @add(parent, edit backup)
+  @link_ids(lower, upper, edit backup)
+}
+
+fn Hierarchy.link_ids(edit self, lower: Id, upper: Id, edit backup: Backup<Node>)
+    fails Refusal<Node> {
+  proved require backup.covers(self) and @names.is_used(lower) and @names.is_used(upper)
+  spec child = (old @names).node(lower)
+  spec parent = (old @names).node(upper)
+  claim backup.covers(self)
+  claim if succeeds { (old self).becomes(:link(child, parent), self) }
+  claim if fails reason { (old self).is_reason(:link(child, parent), reason) }
+
   @dag.link(lower, upper, edit backup.dag) catch depths.Cycle(cycle) {
     fail :cycle(Cycle { nodes: cycle.nodes.map(id => @names.node(id)) })
   }
@@ -109,6 +150,11 @@ fn Hierarchy.link(edit self, child: Node, parent: Node, edit backup: Backup<Node
 
 fn Hierarchy.unlink(edit self, child: Node, parent: Node, edit backup: Backup<Node>)
     fails Refusal<Node> {
+  proved require backup.covers(self)
+  claim backup.covers(self)
+  claim if succeeds { (old self).becomes(:unlink(child, parent), self) }
+  claim if fails reason { (old self).is_reason(:unlink(child, parent), reason) }
+
   lower = @id_to_edit(child)
   upper = @id_to_edit(parent)
   if not @dag.links.has(lower, upper) { fail :no_such_link(NoSuchLink { child, parent }) }
@@ -116,11 +162,138 @@ fn Hierarchy.unlink(edit self, child: Node, parent: Node, edit backup: Backup<No
 }
 
 fn Hierarchy.remove(edit self, node: Node, edit backup: Backup<Node>) fails Refusal<Node> {
+  proved require backup.covers(self)
+  claim backup.covers(self)
+  claim if succeeds { (old self).becomes(:remove(node), self) }
+  claim if fails reason { (old self).is_reason(:remove(node), reason) }
+
   id = @id_to_edit(node)
   @dag.bypass(id, edit backup.dag)
   @names.remove(id, edit backup.names)
 }
 
+fn Hierarchy.restore(edit self, backup: Backup<Node>, original: ProofOnly<Hierarchy<Node>>) {
+  proved require backup.covers(self)
+  proved require identical(backup.names.original, original.names)
+  proved require identical(backup.dag.original, original.dag)
+  claim @is_like(original)
+
+  @names.restore(backup.names)
+  @dag.restore(backup.dag)
+}
+
 fn Hierarchy.id_to_edit(self, node: Node) -> Id fails Refusal<Node> {
   @id_of(node) catch unknown { fail :unknown_node(unknown) }
+}
+
+// The claims are written in these words, which are never compiled.
+
+// The two have the same nodes, met in the same order, and the same links.
+pub spec fn Hierarchy.is_like(self, other: Hierarchy<Node>) -> Bool {
+  (every node: Node { @has(node) == other.has(node) }) and every first: Node {
+    every second: Node {
+      @met_before(first, second) == other.met_before(first, second)
+        and @has_link(first, second) == other.has_link(first, second)
+    }
+  }
+}
+
+// Each edit makes a hierarchy from the one before, so there's no cycle at any point.
+pub spec fn Hierarchy.leads_to(self, edits: [Edit<Node>], after: Hierarchy<Node>) -> Bool {
+  decreases edits.size
+
+  last = edits.last() else return identical(self, after)
+  any before: Hierarchy<Node> {
+    before.becomes(last, after) and @leads_to(edits[..edits.size - 1], before)
+  }
+}
+
+// The edits before this position can be made, and then the reason is true of the next.
+pub spec fn Hierarchy.refuses(self, edits: [Edit<Node>], refused: RefusedEdit<Node>) -> Bool {
+  refused.position < edits.size and any reached: Hierarchy<Node> {
+    @leads_to(edits[..refused.position], reached)
+      and reached.is_reason(edits[refused.position], refused.reason)
+  }
+}
+
+// The edit has something to act on, and `after` has just what it calls for.
+pub spec fn Hierarchy.becomes(self, step: Edit<Node>, after: Hierarchy<Node>) -> Bool {
+  (if step is :unlink(child, parent) { @has_link(child, parent) } else { true })
+    and (if step is :remove(node) { @has(node) } else { true })
+    and (every node: Node { after.has(node) == @has_after(step, node) })
+    and (every child: Node {
+      every parent: Node {
+        after.has_link(child, parent) == @has_link_after(step, child, parent)
+      }
+    })
+    and every first: Node {
+      every second: Node {
+        after.met_before(first, second) == @met_before_after(step, first, second)
+      }
+    }
+}
+
+pub spec fn Hierarchy.has_after(self, step: Edit<Node>, node: Node) -> Bool {
+  match step {
+    :add(added) => @has(node) or node == added
+    :link(child, parent) => @has(node) or node == child or node == parent
+    :unlink(_, _) => @has(node)
+    :remove(removed) => @has(node) and node != removed
+  }
+}
+
+pub spec fn Hierarchy.has_link_after(self, step: Edit<Node>, child: Node, parent: Node) -> Bool {
+  match step {
+    :add(_) => @has_link(child, parent)
+    :link(lower, upper) => @has_link(child, parent) or child == lower and parent == upper
+    :unlink(lower, upper) => @has_link(child, parent) and not (child == lower and parent == upper)
+    :remove(node) => child != node
+      and parent != node
+      and (@has_link(child, parent) or @has_link(child, node) and @has_link(node, parent))
+  }
+}
+
+// A new node comes after all the older ones, and a new child before its new parent.
+pub spec fn Hierarchy.met_before_after(self, step: Edit<Node>, first: Node, second: Node) -> Bool {
+  if not @has_after(step, first) or not @has_after(step, second) { return false }
+  if @has(second) { return @met_before(first, second) }
+  @has(first)
+    or step is :link(child, parent) and first == child and second == parent and child != parent
+}
+
+pub spec fn Hierarchy.is_reason(self, step: Edit<Node>, reason: Refusal<Node>) -> Bool {
+  match step {
+    :add(_) => false
+    :link(child, parent) => reason is :cycle(cycle) and @closes_cycle(cycle.nodes, child, parent)
+    :unlink(child, parent) => match reason {
+      :cycle(_) => false
+      :unknown_node(unknown) => not @has(unknown.node)
+        and unknown.node == if @has(child) { parent } else { child }
+      :no_such_link(link) => link.child == child
+        and link.parent == parent
+        and @has(child)
+        and @has(parent)
+        and not @has_link(child, parent)
+    }
+    :remove(node) => reason is :unknown_node(unknown) and unknown.node == node and not @has(node)
+  }
+}
+
+// A link from the child to the parent would make these nodes a cycle, which starts with that link.
+pub spec fn Hierarchy.closes_cycle(self, nodes: [Node], child: Node, parent: Node) -> Bool {
+  nodes.size > 0
+    and nodes[0] == child
+    and (if nodes.size == 1 {
+      parent == child
+    } else {
+      nodes[1] == parent and @has_link(nodes[nodes.size - 1], child)
+    })
+    and (every at in 2..nodes.size { @has_link(nodes[at - 1], nodes[at]) })
+    and every j in 0..nodes.size {
+      every i in 0..j { nodes[i] != nodes[j] }
+    }
+}
+
+spec fn Backup.covers(self, hierarchy: Hierarchy<Node>) -> Bool {
+  @names.covers(hierarchy.names) and @dag.covers(hierarchy.dag)
 }

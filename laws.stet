@@ -158,3 +158,57 @@ proof fn ancestry_is_transitive<Node: Key + Copy + Owned>(
     reaching_is_transitive(hierarchy.dag, a, b, c)
   }
 }
+
+// A search that starts from nodes never comes to a vacant id.
+proof fn ancestors_are_nodes<Node: Key + Copy + Owned>(hierarchy: Hierarchy<Node>) {
+  claim every lower in 0..hierarchy.dag.depths.size {
+    every upper in 0..hierarchy.dag.depths.size {
+      if hierarchy.names.is_used(lower) and hierarchy.dag.reaches(lower, upper) {
+        hierarchy.names.is_used(upper)
+          and hierarchy.names.id(hierarchy.names.node(Id(upper))) == upper
+      }
+    }
+  } by {
+    if lower != upper and not hierarchy.names.is_used(upper) {
+      only_parents_are_reached(hierarchy.dag, Id(lower), Id(upper))
+    }
+  }
+}
+
+proof fn ids_stand_for_side<Node: Key + Copy + Owned>(
+  hierarchy: Hierarchy<Node>,
+  ids: [Id],
+  side: [Node],
+) {
+  require hierarchy.are_ids(ids, side)
+  claim every id: Id {
+    if hierarchy.dag.any_reaches(ids, id) { hierarchy.names.is_used(id) }
+  }
+
+  claim every node: Node {
+    hierarchy.is_ancestor_of_any(node, side)
+      == (hierarchy.names.id(node) is some(id) and hierarchy.dag.any_reaches(ids, id))
+  }
+
+  ancestors_are_nodes(hierarchy)
+}
+
+proof fn cycle_keeps_its_links<Node: Key + Copy + Owned>(
+  known: Names<Node>,
+  links: [(Node, Node)],
+  numbered: [(Int, Int)],
+  ids: [Id],
+  nodes: [Node],
+) {
+  require are_numbered(known, links, numbered), dag.is_cycle_of(ids, numbered)
+  require nodes.size == ids.size, every at in 0..ids.size { known.id(nodes[at]) == ids[at] }
+  claim is_cycle(nodes, links)
+
+  prove every i in 0..ids.size {
+    every j in 0..ids.size {
+      if numbered.has((ids[i], ids[j])) { links.has((nodes[i], nodes[j])) }
+    }
+  } by {
+    if numbered.find((ids[i], ids[j])) is some(at) { prove links[at] == (nodes[i], nodes[j]) }
+  }
+}

@@ -126,7 +126,7 @@ proof fn passed_nodes_miss(dag: Dag, came_from: Map<Id, Id>, node: Id, upper: Id
   }
 }
 
-proof fn only_parents_are_reached(dag: Dag, lower: Id, upper: Id) {
+pub proof fn only_parents_are_reached(dag: Dag, lower: Id, upper: Id) {
   require dag.has(lower), lower != upper, every child: Id { not dag.links.joins(child, upper) }
   decreases dag.depths[lower]
   claim not dag.reaches(lower, upper)
