@@ -121,6 +121,28 @@ proof fn answers_are_unique<Node: Key + Copy + Owned>(
   }
 }
 
+// The three rules pick out the shared ancestors that lie above no other.
+proof fn answers_are_the_nearest<Node: Key + Copy + Owned>(
+  hierarchy: Hierarchy<Node>,
+  answers: [Node],
+  query: [Node],
+) {
+  require hierarchy.are_nearest(answers, query)
+  claim every node: Node { answers.has(node) == hierarchy.is_nearest(node, query) }
+
+  prove every answer in answers {
+    every other: Node {
+      if hierarchy.is_shared(other, query) and hierarchy.is_ancestor(answer, other) {
+        other == answer
+      }
+    }
+  } by {
+    if answers.first_where(below => hierarchy.is_ancestor(other, below)) is some(below) {
+      ancestry_is_transitive(hierarchy, answer, other, below)
+    }
+  }
+}
+
 // Counting a pair's answers tells whether it has a single best ancestor.
 proof fn answers_tell_ambiguity<Node: Key + Copy + Owned>(
   hierarchy: Hierarchy<Node>,
