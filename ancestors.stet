@@ -2,7 +2,7 @@
 
 pub module
 
-part edits, laws
+part edit_laws, edits, laws
 
 import ./src/dag { Dag, Id, reaching_is_transitive }
 import ./src/depths
