@@ -1,6 +1,6 @@
-// Asks a small subject classification each kind of question.
+// Asks a small subject classification each kind of question, and then mends a tie.
 
-import ancestors { Hierarchy }
+import ancestors { Edit, Hierarchy }
 
 fn describe(subjects: Hierarchy<Text>, query: [Text]) -> Text {
   asked = query.join(", ")
@@ -14,7 +14,7 @@ fn describe(subjects: Hierarchy<Text>, query: [Text]) -> Text {
 
 fn main() {
   // Each link is (child, parent).
-  subjects = Hierarchy<Text>.new([
+  var subjects = Hierarchy<Text>.new([
     ("tomato", "fruit"),
     ("tomato", "salad"),
     ("cucumber", "fruit"),
@@ -45,4 +45,20 @@ fn main() {
   for (first, second) in audit.unrelated {
     Console.print("audit: {first} and {second} are unrelated")
   }
+
+  mend: List<Edit<Text>> = [
+    :link("crudites", "fruit"),
+    :link("crudites", "salad"),
+    :link("tomato", "crudites"),
+    :link("cucumber", "crudites"),
+  ]
+
+  for shift in subjects.preview(mend, [("tomato", "apple"), ("tomato", "cucumber")]) {
+    (was, now) = (shift.before.join(", "), shift.after.join(", "))
+    Console.print("preview: {shift.pair.0} and {shift.pair.1} would go from {was} to {now}")
+  }
+
+  subjects.change(mend)
+  Console.print(describe(subjects, ["tomato", "cucumber"]))
+  Console.print("to save: {subjects.nodes().size} nodes and {subjects.links().size} links")
 }

@@ -1,6 +1,6 @@
 import system { FakeLog, FakeStdout }
 
-test "the demo answers each kind of question" {
+test "the demo answers each kind of question, and mends a tie" {
   var stdout = FakeStdout.new()
   code = with Console = edit stdout, Log = FakeLog.new() { main() }
   expect code == 0
@@ -13,5 +13,8 @@ test "the demo answers each kind of question" {
     "above tomato but not lettuce: tomato, fruit",
     "audit: tomato and cucumber tie on fruit, salad",
     "audit: apple and granite are unrelated",
+    "preview: tomato and cucumber would go from fruit, salad to crudites",
+    "tomato, cucumber: crudites",
+    "to save: 10 nodes and 13 links",
   ]
 }
