@@ -222,7 +222,6 @@ pub fn Hierarchy.most_specific(self, members: [Node]) -> List<Node> fails Unknow
     }
   }
 
-  proof ancestors_are_nodes(self)
   @nodes_of(nearest.most_specific(@dag, @ids_of(members)))
 }
 

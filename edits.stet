@@ -54,17 +54,15 @@ pub fn Hierarchy.change(edit self, edits: [Edit<Node>]) fails RefusedEdit<Node> 
 
   for position, step in edits {
     invariant backup.covers(self) and (old self).leads_to(edits[..position], self)
-    invariant identical(backup.names.original, old @names)
-    invariant identical(backup.dag.original, old @dag)
 
-    spec reached = self
+    // The backup always leads back to the start of the change, and not just of the latest edit.
+    invariant identical(backup.names.original, old @names)
+      and identical(backup.dag.original, old @dag)
+
     @apply(step, edit backup) catch reason {
-      prove reached.is_reason(step, reason)
       @restore(backup, proof_only(old self))
       fail RefusedEdit { position, reason }
     }
-
-    prove reached.becomes(step, self) and edits[..position + 1][..position] == edits[..position]
   }
 }
 

@@ -34,12 +34,6 @@ fn children_of(parents: [List<Id>]) -> List<Children> {
 
   var children = List.filled(parents.size, Children.new())
   for child, listed in parents {
-    invariant children.size == parents.size and every upper in 0..parents.size {
-      every lower: Id {
-        children[upper].has(lower) == (lower < child and parents[lower].has(Id(upper)))
-      }
-    }
-
     for at, parent in listed {
       invariant children.size == parents.size and every upper in 0..parents.size {
         every lower: Id {
@@ -134,15 +128,7 @@ fn Links.swap_parent(edit self, child: Id, dropped: Id, added: [Id]) {
   }
 
   @drop(child, dropped)
-  for at, parent in added {
-    invariant @differs_only_at(child, old self)
-    invariant every upper: Id {
-      @joins(child, upper)
-        == ((old self).joins(child, upper) and upper != dropped or added[..at].has(upper))
-    }
-
-    @add(child, parent)
-  }
+  for parent in added { @add(child, parent) }
 }
 
 // Replaces all of the child's links upward.
@@ -161,9 +147,7 @@ fn set_child(edit children: List<Children>, parents: [Id], child: Id, is_linked:
   proved require every parent in parents { parent < children.size }
   claim is_child_set(old children, children, parents, child, is_linked)
 
-  for at, parent in parents {
-    invariant is_child_set(old children, children, parents[..at], child, is_linked)
-
+  for parent in parents {
     if is_linked { _ = children[parent].add(child) } else { children[parent].remove(child) }
   }
 }

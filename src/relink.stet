@@ -208,7 +208,5 @@ proof fn each_level_has_a_node(dag: Dag, node: Int) {
   if dag.links.parents[node].first_where(id => dag.depths[id] + 1 == dag.depths[node])
       is some(parent) {
     each_level_has_a_node(dag, parent)
-    prove dag.depths.count(depth => depth <= dag.depths[parent])
-      < dag.depths.count(depth => depth <= dag.depths[node])
   }
 }

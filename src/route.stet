@@ -42,9 +42,8 @@ fn reach_parents(dag: Dag, node: Id, _lower: Id, edit came_from: Map<Id, Id>) {
   claim leads_back(dag, came_from, _lower) and extends(came_from, old came_from)
   claim every parent in dag.links.parents[node] { came_from.has(parent) }
 
-  for at, parent in dag.links.parents[node] {
+  for parent in dag.links.parents[node] {
     invariant leads_back(dag, came_from, _lower) and extends(came_from, old came_from)
-    invariant every earlier in dag.links.parents[node][..at] { came_from.has(earlier) }
 
     if not came_from.has(parent) { came_from[parent] = node }
   }
@@ -132,7 +131,6 @@ pub proof fn only_parents_are_reached(dag: Dag, lower: Id, upper: Id) {
   claim not dag.reaches(lower, upper)
 
   prove every parent in dag.links.parents[lower] { not dag.reaches(parent, upper) } by {
-    prove dag.links.joins(lower, parent)
     only_parents_are_reached(dag, parent, upper)
   }
 }

@@ -37,7 +37,6 @@ pub fn settle(
   while waiting.pop_first() is some(entry) {
     decreases (max_nodes - latest.0, max_nodes - latest.1)
     invariant depths.size == start.size and holds_nodes(waiting, start)
-    invariant latest.0 <= max_nodes and latest.1 <= max_nodes
     invariant every queued in waiting.entries() {
       movable[queued.key.1]
         and (queued.key.0 > latest.0 or queued.key.0 == latest.0 and queued.key.1 > latest.1)
@@ -48,11 +47,10 @@ pub fn settle(
         or movable[id] and start[id] <= latest.0 and depths[id] <= start[id] + max_nodes
     }
 
+    // Only a waiting node can have the wrong depth, so all are right once none is left.
     invariant every id in 0..start.size {
       is_waiting(waiting, id) or is_depth(depths[id], links.parents[id], depths)
     }
-
-    invariant keeps_first(old saved, start, saved, depths)
 
     node = entry.key.1
     spec latest = (Int(entry.key.0), Int(node))
@@ -84,9 +82,7 @@ fn enqueue(edit waiting: Queue, nodes: [Id], depths: [Size], start: ProofOnly<Li
   claim is_queued(old waiting, waiting, nodes, start)
   claim never panics
 
-  for at, node in nodes {
-    invariant is_queued(old waiting, waiting, nodes[..at], start)
-
+  for node in nodes {
     proof no_node_waits_twice(waiting, start)
     enqueue_one(edit waiting, depths[node], node)
   }
