@@ -43,4 +43,4 @@ A node counts as its own ancestor.
 - A preview reports a pair each time that it's given. It checks the edits before the pairs, and
   refuses a node that's absent both before and after, even if the edits add it for a while.
 - A hierarchy holds at most 2^32 - 1 nodes at once, which is the limit of Stet's Map. Giving it more
-  is like running out of memory.
+  is like running out of memory. So is adding 2^63 nodes over its life.
