@@ -159,6 +159,15 @@ fn Hierarchy.link(edit self, child: Node, parent: Node, edit backup: Backup<Node
 
   lower = @add(child, edit backup)
   upper = @add(parent, edit backup)
+
+  // New nodes have no links, so a cycle that's found now is made of the old ones.
+  prove every first: Node {
+    every second: Node {
+      @has_link(first, second) == (old self).has_link(first, second)
+    }
+  }
+
+  prove @names.node(lower) == child and @names.node(upper) == parent
   @link_ids(lower, upper, edit backup)
 }
 
