@@ -1,7 +1,10 @@
 # Notes
 
 ## Open questions
-None.
+- **What should a merge do when a third node lies between the two?** The ticket doesn't say. Merging
+  tomato into food would put fruit both above and below food, which is a cycle, and dropping one of
+  those links would lose something that was filed. So it's refused as a cycle, by rule 13. Two nodes
+  that are only linked directly can be merged, and that link goes.
 
 ## Rules that must always hold
 A node counts as its own ancestor.
@@ -19,25 +22,32 @@ A node counts as its own ancestor.
     node that's still in question.
 11. After any changes, the nodes and links that I read back are just what my edits call for.
 12. Every query then answers exactly as it would on a hierarchy freshly built from them.
-13. An edit is refused exactly when it would close a cycle, unlinks or removes an unknown node, or
-    unlinks a link that isn't there. The first that's refused refuses the whole change.
+13. An edit is refused exactly when it would close a cycle, unlinks, removes or merges an unknown
+    node, or unlinks a link that isn't there. The first that's refused refuses the whole change.
 14. A refused change, or any preview, leaves the hierarchy exactly as it was.
 15. Removing a node never changes whether one remaining node is an ancestor of another.
 16. A preview reports exactly those of my pairs whose set of answers would change.
 17. A change's time, refused or not, depends on the nodes above and below those that it touches,
     and not on the whole hierarchy. Queries are as fast after many changes as before.
+18. A merge loses nothing that I filed: every other node that lay above either of the two then lies
+    above the kept one, and the same goes for those below.
+19. A preview of a merge shows just the answers that making it would give.
 
 ## Other rules that a user would notice
 - A link from a node to itself is a cycle, and is refused. A link or a node may be given twice,
   and repeating a link doesn't slow a query.
 - If there are several cycles, the failure names one, which may not be the shortest.
 - Answers of equal depth come in the order first met: `nodes`, then the links, and then the edits,
-  child before parent. A node that's removed and added again is new. A refused change meets none.
+  child before parent. A node that's removed or merged away, and then added again, is new. A merge's
+  kept node keeps its own place. A refused change meets none.
 - One unknown node refuses a whole call, even an audit. The failure names the first that was given,
   and a left side comes before a right one.
 - Trimming an empty set gives an empty list, and an empty side has no ancestors.
 - An audit reports a pair each time that it's given.
-- The cycle that refuses an edit starts with that edit's child and parent.
+- The cycle that refuses a link starts with its child and parent. One that refuses a merge starts
+  with the kept node, and then has the nodes on one way between the two, lowest first.
+- A merge names an unknown duplicate before an unknown kept node. Merging a known node into itself
+  does nothing.
 - Unlinking names an unknown child before an unknown parent. One unlink undoes a link, however often
   it was given.
 - A preview reports a pair each time that it's given. It checks the edits before the pairs, and
