@@ -11,20 +11,43 @@ pub fn way_up(dag: Dag, lower: Id, upper: Id) -> List<Id>? {
     not dag.reaches(lower, upper)
   }
 
+  if lower == upper { return [lower] }
+  if dag.depths[lower] <= dag.depths[upper] { return none }
+  if dag.links.has(lower, upper) { return [lower, upper] }
+  detour(dag, lower, upper)
+}
+
+// A way up that passes through some third node. It makes no use of a direct link between the two.
+pub fn detour(dag: Dag, lower: Id, upper: Id) -> List<Id>? {
+  proved require dag.has(lower) and dag.has(upper) and lower != upper
+  claim if result is some(way) {
+    is_way(dag, way, lower, upper) and way.size > 2
+  } else {
+    not has_detour(dag, lower, upper)
+  }
+
   // A new node has depth 0, so without this, each link from one would climb to the top.
-  if lower != upper and dag.links.children[upper].size() == 0 {
-    proof only_parents_are_reached(dag, lower, upper)
+  if dag.links.children[upper].size() == 0 {
+    prove every parent in dag.links.parents[lower] { not dag.reaches(parent, upper) } by {
+      only_parents_are_reached(dag, parent, upper)
+    }
+
     return none
   }
 
   // Each node that's been reached, and the child that it was reached from.
-  var came_from = Map<Id, Id>(), done = 0
+  var came_from = Map<Id, Id>(), done = 1
   came_from[lower] = lower
+  reach_parents(dag, lower, lower, edit came_from, except: upper)
   while done < came_from.size {
     decreases max_nodes - done
-    invariant 0 <= done <= came_from.size and leads_back(dag, came_from, lower)
+    invariant 1 <= done <= came_from.size and leads_back(dag, came_from, lower)
+    invariant came_from.position(lower) == 0 and came_from.get(upper) != lower
+    invariant every parent in dag.links.parents[lower] { parent == upper or came_from.has(parent) }
     invariant every id: Id {
-      if came_from.position(id) is some(at) and at < done { is_passed(dag, came_from, id, upper) }
+      if came_from.position(id) is some(at) and 0 < at < done {
+        is_passed(dag, came_from, id, upper)
+      }
     }
 
     node = came_from.key_at(done)
@@ -33,19 +56,27 @@ pub fn way_up(dag: Dag, lower: Id, upper: Id) -> List<Id>? {
     done += 1
   }
 
-  proof passed_nodes_miss(dag, came_from, lower, upper)
+  prove every parent in dag.links.parents[lower] {
+    if parent != upper { not dag.reaches(parent, upper) }
+  } by {
+    passed_nodes_miss(dag, came_from, lower, parent, upper)
+  }
+
   none
 }
 
-fn reach_parents(dag: Dag, node: Id, _lower: Id, edit came_from: Map<Id, Id>) {
+fn reach_parents(dag: Dag, node: Id, _lower: Id, edit came_from: Map<Id, Id>, except: Id? = none) {
   proved require leads_back(dag, came_from, _lower) and came_from.has(node)
   claim leads_back(dag, came_from, _lower) and extends(came_from, old came_from)
-  claim every parent in dag.links.parents[node] { came_from.has(parent) }
+  claim every parent in dag.links.parents[node] { parent == except or came_from.has(parent) }
+  claim every id: Id {
+    came_from.get(id) == (old came_from).get(id) or id != except and came_from.get(id) == node
+  }
 
   for parent in dag.links.parents[node] {
     invariant leads_back(dag, came_from, _lower) and extends(came_from, old came_from)
 
-    if not came_from.has(parent) { came_from[parent] = node }
+    if parent != except and not came_from.has(parent) { came_from[parent] = node }
   }
 }
 
@@ -53,11 +84,13 @@ fn reach_parents(dag: Dag, node: Id, _lower: Id, edit came_from: Map<Id, Id>) {
 fn retrace(_dag: Dag, came_from: Map<Id, Id>, lower: Id, upper: Id) -> List<Id> {
   proved require leads_back(_dag, came_from, lower) and came_from.has(upper)
   claim is_way(_dag, result, lower, upper)
+  claim if upper != lower and came_from[upper] != lower { result.size > 2 }
 
   var way: List<Id> = [upper], node = upper
   while node != lower {
     decreases (1 << 56) - _dag.depths[node]
     invariant came_from.has(node) and way.size > 0 and way[0] == upper and way[way.size - 1] == node
+    invariant way.size == 1 or way[1] == came_from[upper]
     invariant _dag.has_all(way)
       and every at in 1..way.size { _dag.links.joins(way[at], way[at - 1]) }
     invariant every j in 0..way.size {
@@ -80,6 +113,12 @@ pub spec fn is_way(dag: Dag, way: [Id], lower: Id, upper: Id) -> Bool {
     and every j in 0..way.size {
       every i in 0..j { way[i] != way[j] }
     }
+}
+
+// Some third node lies above `lower` and below `upper`.
+pub spec fn has_detour(dag: Dag, lower: Id, upper: Id) -> Bool {
+  dag.has(lower)
+    and any parent in dag.links.parents[lower] { parent != upper and dag.reaches(parent, upper) }
 }
 
 spec fn leads_back(dag: Dag, came_from: Map<Id, Id>, lower: Id) -> Bool {
@@ -109,10 +148,10 @@ spec fn is_passed(dag: Dag, came_from: Map<Id, Id>, node: Id, upper: Id) -> Bool
       or every parent in dag.links.parents[node] { came_from.has(parent) })
 }
 
-proof fn passed_nodes_miss(dag: Dag, came_from: Map<Id, Id>, node: Id, upper: Id) {
-  require came_from.has(node), dag.has(node)
+proof fn passed_nodes_miss(dag: Dag, came_from: Map<Id, Id>, lower: Id, node: Id, upper: Id) {
+  require came_from.has(node), dag.has(node), dag.has(lower), dag.depths[node] < dag.depths[lower]
   require every id: Id {
-    if came_from.has(id) { is_passed(dag, came_from, id, upper) }
+    if came_from.has(id) and id != lower { is_passed(dag, came_from, id, upper) }
   }
 
   decreases dag.depths[node]
@@ -121,7 +160,7 @@ proof fn passed_nodes_miss(dag: Dag, came_from: Map<Id, Id>, node: Id, upper: Id
   prove every parent in dag.links.parents[node] {
     if came_from.has(parent) { not dag.reaches(parent, upper) }
   } by {
-    passed_nodes_miss(dag, came_from, parent, upper)
+    passed_nodes_miss(dag, came_from, lower, parent, upper)
   }
 }
 
