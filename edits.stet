@@ -3,8 +3,13 @@
 part of ancestors
 
 // A link is given as (child, parent), and linking adds either if it's new. Removing a node links
-// each of its children to each of its parents.
-pub type Edit<Node: Owned> = add(Node) | link(Node, Node) | unlink(Node, Node) | remove(Node)
+// each of its children to each of its parents. A merge is given as (duplicate, kept).
+pub type Edit<Node: Owned> =
+  | add(Node)
+  | link(Node, Node)
+  | unlink(Node, Node)
+  | remove(Node)
+  | merge(Node, Node)
 
 // A pair whose nearest common ancestors would change. It has none while one of its nodes is absent.
 pub data Shift<Node: Owned> { pair: (Node, Node), before: List<Node>, after: List<Node> }
@@ -136,6 +141,7 @@ fn Hierarchy.apply(edit self, step: Edit<Node>, edit backup: Backup<Node>) fails
     :link(child, parent) => @link(child, parent, edit backup)
     :unlink(child, parent) => @unlink(child, parent, edit backup)
     :remove(node) => @remove(node, edit backup)
+    :merge(duplicate, kept) => @merge(duplicate, kept, edit backup)
   }
 }
 
@@ -209,6 +215,23 @@ fn Hierarchy.remove(edit self, node: Node, edit backup: Backup<Node>) fails Refu
   @names.remove(id, edit backup.names)
 }
 
+fn Hierarchy.merge(edit self, duplicate: Node, kept: Node, edit backup: Backup<Node>)
+    fails Refusal<Node> {
+  proved require backup.covers(self)
+  claim backup.covers(self)
+  claim if succeeds { (old self).becomes(:merge(duplicate, kept), self) }
+  claim if fails reason { (old self).is_reason(:merge(duplicate, kept), reason) }
+
+  duplicate_id = @id_to_edit(duplicate)
+  kept_id = @id_to_edit(kept)
+  if duplicate_id == kept_id { return }
+  @dag.merge(duplicate_id, kept_id, edit backup.dag) catch depths.Cycle(cycle) {
+    fail :cycle(Cycle { nodes: cycle.nodes.map(id => @names.node(id)) })
+  }
+
+  @names.remove(duplicate_id, edit backup.names)
+}
+
 fn Hierarchy.restore(edit self, backup: Backup<Node>, original: ProofOnly<Hierarchy<Node>>) {
   proved require backup.covers(self)
   proved require identical(backup.names.original, original.names)
@@ -257,6 +280,7 @@ pub spec fn Hierarchy.refuses(self, edits: [Edit<Node>], refused: RefusedEdit<No
 pub spec fn Hierarchy.becomes(self, step: Edit<Node>, after: Hierarchy<Node>) -> Bool {
   (if step is :unlink(child, parent) { @has_link(child, parent) } else { true })
     and (if step is :remove(node) { @has(node) } else { true })
+    and (if step is :merge(duplicate, kept) { @has(duplicate) and @has(kept) } else { true })
     and (every node: Node { after.has(node) == @has_after(step, node) })
     and (every child: Node {
       every parent: Node {
@@ -276,6 +300,7 @@ pub spec fn Hierarchy.has_after(self, step: Edit<Node>, node: Node) -> Bool {
     :link(child, parent) => @has(node) or node == child or node == parent
     :unlink(_, _) => @has(node)
     :remove(removed) => @has(node) and node != removed
+    :merge(duplicate, kept) => @has(node) and (node != duplicate or node == kept)
   }
 }
 
@@ -287,6 +312,15 @@ pub spec fn Hierarchy.has_link_after(self, step: Edit<Node>, child: Node, parent
     :remove(node) => child != node
       and parent != node
       and (@has_link(child, parent) or @has_link(child, node) and @has_link(node, parent))
+    :merge(duplicate, kept) => if duplicate == kept {
+      @has_link(child, parent)
+    } else {
+      child != duplicate
+        and parent != duplicate
+        and (@has_link(child, parent)
+          or child == kept and parent != kept and @has_link(duplicate, parent)
+          or parent == kept and child != kept and @has_link(child, duplicate))
+    }
   }
 }
 
@@ -313,6 +347,13 @@ pub spec fn Hierarchy.is_reason(self, step: Edit<Node>, reason: Refusal<Node>) -
         and not @has_link(child, parent)
     }
     :remove(node) => reason is :unknown_node(unknown) and unknown.node == node and not @has(node)
+    :merge(duplicate, kept) => match reason {
+      :cycle(cycle) =>
+        @has(duplicate) and @has(kept) and @merges_into_cycle(cycle.nodes, duplicate, kept)
+      :unknown_node(unknown) => not @has(unknown.node)
+        and unknown.node == if @has(duplicate) { kept } else { duplicate }
+      :no_such_link(_) => false
+    }
   }
 }
 
@@ -326,6 +367,19 @@ pub spec fn Hierarchy.closes_cycle(self, nodes: [Node], child: Node, parent: Nod
       nodes[1] == parent and @has_link(nodes[nodes.size - 1], child)
     })
     and (every at in 2..nodes.size { @has_link(nodes[at - 1], nodes[at]) })
+    and every j in 0..nodes.size {
+      every i in 0..j { nodes[i] != nodes[j] }
+    }
+}
+
+// Merging the two would make these nodes a cycle, which starts with the kept one.
+pub spec fn Hierarchy.merges_into_cycle(self, nodes: [Node], duplicate: Node, kept: Node) -> Bool {
+  nodes.size > 1
+    and nodes[0] == kept
+    and (every at in 1..nodes.size {
+      @has_link_after(:merge(duplicate, kept), nodes[at - 1], nodes[at])
+    })
+    and @has_link_after(:merge(duplicate, kept), nodes[nodes.size - 1], kept)
     and every j in 0..nodes.size {
       every i in 0..j { nodes[i] != nodes[j] }
     }

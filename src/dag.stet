@@ -3,9 +3,9 @@
 
 part relink
 
-import ./depths { Cycle, find_depths, is_depth }
+import ./depths { Cycle, depth_below, find_depths, is_depth }
 import ./links { Links }
-import ./route { way_up }
+import ./route { detour, has_detour, way_up }
 import ./settle { settle }
 
 // Nodes are numbered from 0.

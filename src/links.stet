@@ -98,18 +98,64 @@ pub fn Links.bypass(edit self, node: Id) {
   }
 
   parents = @parents[node]
-  children = @children[node].list()
   @set_parents(node, [])
+  @hand_over(node, parents)
+}
+
+// Gives the duplicate's parents and children to the kept node, and drops its own links. A link
+// between the two just goes.
+pub fn Links.merge(edit self, duplicate: Id, kept: Id) {
+  proved require duplicate < @parents.size and kept < @parents.size and duplicate != kept
+  proved require not @joins(duplicate, duplicate)
+  claim @parents.size == old @parents.size
+  claim every child: Id {
+    every parent: Id {
+      @joins(child, parent) == (old self).joins_merged(duplicate, kept, child, parent)
+    }
+  }
+
+  claim every other: Id {
+    if other < @parents.size
+        and other != duplicate
+        and other != kept
+        and not (old self).joins(other, duplicate) {
+      @parents[other] == (old @parents)[other]
+    }
+  }
+
+  parents = @parents[duplicate].filter(parent => parent != kept)
+  @set_parents(duplicate, [])
+  @swap_parent(kept, duplicate, parents)
+  @hand_over(duplicate, [kept])
+}
+
+// Moves each of the node's children to these parents.
+fn Links.hand_over(edit self, node: Id, parents: [Id]) {
+  proved require node < @parents.size and every parent in parents { parent < @parents.size }
+  claim @parents.size == old @parents.size
+  claim every child: Id {
+    if (old self).joins(child, node) {
+      every parent: Id {
+        @joins(child, parent)
+          == ((old self).joins(child, parent) and parent != node or parents.has(parent))
+      }
+    } else {
+      child >= @parents.size or @parents[child] == (old @parents)[child]
+    }
+  }
+
+  children = @children[node].list()
   for at, child in children {
-    invariant @parents.size == old @parents.size and @parents[node].size == 0
+    invariant @parents.size == old @parents.size
     invariant every lower in children[..at] {
       every upper: Id {
-        @joins(lower, upper) == (old self).joins_without(node, lower, upper)
+        @joins(lower, upper)
+          == ((old self).joins(lower, upper) and upper != node or parents.has(upper))
       }
     }
 
     invariant every other: Id {
-      if other < @parents.size and other != node and not children[..at].has(other) {
+      if other < @parents.size and not children[..at].has(other) {
         @parents[other] == (old @parents)[other]
       }
     }
@@ -170,6 +216,15 @@ pub spec fn Links.joins_without(self, node: Id, child: Id, parent: Id) -> Bool {
   child != node
     and parent != node
     and (@joins(child, parent) or @joins(child, node) and @joins(node, parent))
+}
+
+// The links that there are once the duplicate has been merged into another node.
+pub spec fn Links.joins_merged(self, duplicate: Id, kept: Id, child: Id, parent: Id) -> Bool {
+  child != duplicate
+    and parent != duplicate
+    and (@joins(child, parent)
+      or child == kept and parent != kept and @joins(duplicate, parent)
+      or parent == kept and child != kept and @joins(child, duplicate))
 }
 
 // All the other nodes have the same parents in both.

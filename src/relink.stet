@@ -88,14 +88,56 @@ pub fn Dag.bypass(edit self, node: Id, edit backup: Backup) {
 
   proof depths_are_small(self)
   relinked = @links.children[node].list() + [node]
-  for at, child in relinked {
-    invariant backup.covers(self) and every done in relinked[..at] { backup.parents.has(done) }
-
-    backup.keep_parents(self, child)
-  }
-
+  backup.keep_all_parents(self, relinked)
   @links.bypass(node)
   settle(@links, relinked, proof_only(@depths.map(_ => true)), edit @depths, edit backup.depths)
+}
+
+// Gives the duplicate's links to the kept node, and leaves it with none. It fails, and does
+// nothing, if a third node lies between the two, since that would be both above and below.
+pub fn Dag.merge(edit self, duplicate: Id, kept: Id, edit backup: Backup) fails Cycle {
+  proved require @has(duplicate) and @has(kept) and duplicate != kept and backup.covers(self)
+  claim @depths.size == old @depths.size and backup.covers(self)
+  claim if fails Cycle(cycle) { @merges_into_cycle(cycle.nodes, duplicate, kept) }
+  claim if fails { identical(self, old self) }
+  claim if succeeds {
+    every lower: Id {
+      every upper: Id {
+        @links.joins(lower, upper) == (old @links).joins_merged(duplicate, kept, lower, upper)
+      }
+    }
+  }
+
+  (deeper, shallower) = if @depths[duplicate] > @depths[kept] {
+    (duplicate, kept)
+  } else {
+    (kept, duplicate)
+  }
+
+  if detour(self, deeper, shallower) is some(way) {
+    fail Cycle { nodes: [kept] + way[1..way.size - 1] }
+  }
+
+  // Once the kept node is in place, only the duplicate and what lies below either can move.
+  spec before = self
+  spec movable = range_list(0, @depths.size)
+    .map(node => node != kept and (before.reaches(node, duplicate) or before.reaches(node, kept)))
+  proof depths_are_small(self)
+
+  var stale = @links.children[duplicate].list().filter(child => child != kept) + [duplicate]
+  backup.keep_all_parents(self, stale + [kept])
+  @links.merge(duplicate, kept)
+
+  // `settle` goes by the old depths, and by those the kept node may come after its new children. So
+  // it's moved first. Its own children may be a great many, and are left alone if it stays.
+  depth = depth_below(@links.parents[kept], @depths)
+  if depth != @depths[kept] {
+    _ = backup.depths.get_or_insert(kept, @depths[kept])
+    @depths[kept] = depth
+    stale = @links.children[kept].list() + [duplicate]
+  }
+
+  settle(@links, stale, proof_only(movable), edit @depths, edit backup.depths)
 }
 
 // Undoes all the edits that were given this backup. Nodes that were added stay, with no links.
@@ -137,6 +179,17 @@ fn Backup.keep_parents(edit self, dag: Dag, node: Id) {
   claim every id: Id { @parents.has(id) == (id == node or (old @parents).has(id)) }
 
   if not @parents.has(node) { @parents[node] = dag.links.parents[node] }
+}
+
+fn Backup.keep_all_parents(edit self, dag: Dag, nodes: [Id]) {
+  proved require @covers(dag) and dag.has_all(nodes)
+  claim @covers(dag) and every node in nodes { @parents.has(node) }
+
+  for at, node in nodes {
+    invariant @covers(dag) and every done in nodes[..at] { @parents.has(done) }
+
+    @keep_parents(dag, node)
+  }
 }
 
 // Putting back what's been saved would give the original graph, and any new nodes without links.
@@ -186,6 +239,19 @@ pub spec fn Dag.closes_cycle(self, nodes: [Id], child: Id, parent: Id) -> Bool {
       nodes[1] == parent and @links.joins(nodes[nodes.size - 1], child)
     })
     and (every at in 2..nodes.size { @links.joins(nodes[at - 1], nodes[at]) })
+    and every j in 0..nodes.size {
+      every i in 0..j { nodes[i] != nodes[j] }
+    }
+}
+
+// Merging the two would make these nodes a cycle, which starts with the kept one.
+pub spec fn Dag.merges_into_cycle(self, nodes: [Id], duplicate: Id, kept: Id) -> Bool {
+  nodes.size > 1
+    and nodes[0] == kept
+    and (every at in 1..nodes.size {
+      @links.joins_merged(duplicate, kept, nodes[at - 1], nodes[at])
+    })
+    and @links.joins_merged(duplicate, kept, nodes[nodes.size - 1], kept)
     and every j in 0..nodes.size {
       every i in 0..j { nodes[i] != nodes[j] }
     }

@@ -1,4 +1,4 @@
-// Compares changes and previews with a slow model that's written from the words of their ticket.
+// Compares changes and previews with a slow model that's written from the words of their tickets.
 // It's just a list of nodes and a list of links, and knows nothing of ids, depths or undoing.
 
 import ancestors { Edit, Hierarchy, NoSuchLink, Refusal, RefusedEdit, Shift, UnknownNode }
@@ -27,12 +27,37 @@ fn Model.ancestors(self, node: Int) -> Set<Int> {
   }
 }
 
+// The links that a merge calls for, which may have a cycle.
+fn Model.merged(self, duplicate: Int, kept: Int) -> Model {
+  var merged = copy self
+  if duplicate == kept { return merged }
+  for parent in @parents(duplicate) {
+    if parent != kept { _ = merged.links.push_unique((kept, parent)) }
+  }
+
+  for child in @children(duplicate) {
+    if child != kept { _ = merged.links.push_unique((child, kept)) }
+  }
+
+  merged.forget(duplicate)
+  merged
+}
+
+fn Model.forget(edit self, node: Int) {
+  @links.retain(link => link.0 != node and link.1 != node)
+  @nodes.retain(other => other != node)
+}
+
+fn Model.has_cycle(self) -> Bool { @links.any(link => @ancestors(link.1).has(link.0)) }
+
 fn Model.refuses(self, step: Edit<Int>) -> Bool {
   match step {
     :add(_) => false
     :link(child, parent) => @ancestors(parent).has(child)
     :unlink(child, parent) => not @links.has((child, parent))
     :remove(node) => not @nodes.has(node)
+    :merge(duplicate, kept) =>
+      not @nodes.has(duplicate) or not @nodes.has(kept) or @merged(duplicate, kept).has_cycle()
   }
 }
 
@@ -49,9 +74,9 @@ fn Model.apply(edit self, step: Edit<Int>) {
         for parent in @parents(node) { _ = @links.push_unique((child, parent)) }
       }
 
-      @links.retain(link => link.0 != node and link.1 != node)
-      @nodes.retain(other => other != node)
+      @forget(node)
     }
+    :merge(duplicate, kept) => self = @merged(duplicate, kept)
   }
 }
 
@@ -84,6 +109,16 @@ fn Model.check_reason(self, step: Edit<Int>, reason: Refusal<Int>) {
       }
     }
     :remove(node) => expect reason == :unknown_node(UnknownNode { node })
+    :merge(duplicate, kept) => {
+      if [duplicate, kept].first_where(node => not @nodes.has(node)) is some(node) {
+        expect reason == :unknown_node(UnknownNode<Int> { node })
+      } else {
+        :cycle(cycle) = reason else panic("a merge of known nodes is only refused as a cycle")
+        (ring, links) = (cycle.nodes, @merged(duplicate, kept).links)
+        expect Set.of(ring).size == ring.size and ring[0] == kept
+        for at, node in ring { expect links.has((node, ring[(at + 1) % ring.size])) }
+      }
+    }
   }
 }
 

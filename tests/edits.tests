@@ -1,4 +1,4 @@
-// The cases from the ticket that asked for edits, and others that a caller would try.
+// The cases from the tickets that asked for edits, and others that a caller would try.
 
 import ancestors { Cycle, Edit, Hierarchy, NoSuchLink, RefusedEdit, Shift, UnknownNode }
 
@@ -215,4 +215,105 @@ test "a preview refuses its edits before it looks at the pairs" {
     position: 1,
     reason: :unknown_node(UnknownNode { node: "yam" }),
   }
+}
+
+test "merging a duplicate mends a tie" {
+  merged = changed([:merge("salad", "fruit")])
+  expect merged.nodes() == ["tomato", "fruit", "cucumber", "lettuce", "food"]
+  expect merged.links()
+    == [("tomato", "fruit"), ("fruit", "food"), ("cucumber", "fruit"), ("lettuce", "fruit")]
+  expect merged.nearest(["tomato", "cucumber"]) == ["fruit"]
+  audit = merged.audit([("tomato", "cucumber")])
+  expect audit.ambiguous == [] and audit.unrelated == []
+  expect merged.nearest(["tomato", "salad"]) fails UnknownNode { node: "salad" }
+}
+
+test "the kept node gains the duplicate's parents and children, and depths follow" {
+  merged = changed([
+    :link("tomatoes", "nightshade"),
+    :link("nightshade", "vegetable"),
+    :link("vegetable", "food"),
+    :link("roma", "tomatoes"),
+    :merge("tomatoes", "tomato"),
+  ])
+
+  expect merged.parents("tomato") == ["nightshade", "fruit", "salad"]
+  expect merged.children("tomato") == ["roma"]
+  expect merged.depth("tomato") == 3 and merged.depth("roma") == 4
+  expect merged.nearest(["roma", "cucumber"]) == ["fruit", "salad"]
+}
+
+test "the kept node keeps its own place, even if the duplicate is older" {
+  produce: List<Edit<Text>> = [
+    :link("tomato", "produce"),
+    :link("cucumber", "produce"),
+    :link("produce", "food"),
+  ]
+  expect changed(produce + [:merge("fruit", "produce")]).nearest(["tomato", "cucumber"])
+    == ["salad", "produce"]
+  expect changed(produce + [:merge("produce", "fruit")]).nearest(["tomato", "cucumber"])
+    == ["fruit", "salad"]
+}
+
+test "a merge needs two known nodes, and an unknown duplicate is named first" {
+  expect refusal_of([:merge("okra", "kale")]) == unknown_at(0, "okra")
+  expect refusal_of([:merge("tomato", "kale")]) == unknown_at(0, "kale")
+  expect refusal_of([:merge("okra", "okra")]) == unknown_at(0, "okra")
+}
+
+test "merging a known node into itself does nothing" {
+  node = each("tomato", "salad", "food")
+  expect_unchanged(changed([:merge(node, node)]))
+}
+
+test "a merged duplicate is unknown to later edits, and comes back if one is refused" {
+  var hierarchy = foods()
+  expect hierarchy.change([
+    :merge("salad", "fruit"),
+    :unlink("lettuce", "salad"),
+  ]) fails RefusedEdit { position: 1, reason: :unknown_node(UnknownNode { node: "salad" }) }
+
+  expect_unchanged(hierarchy)
+  expect hierarchy.nearest(["tomato", "cucumber"]) == ["fruit", "salad"]
+}
+
+test "a merged duplicate that's added again is new" {
+  renewed = changed([:merge("tomato", "cucumber"), :add("tomato")])
+  expect renewed.nodes() == ["fruit", "salad", "cucumber", "lettuce", "food", "tomato"]
+  expect renewed.depth("tomato") == 0
+  expect renewed.nearest(["tomato", "cucumber"]) == []
+}
+
+test "a preview of a merge reports its answers, and none for the duplicate" {
+  hierarchy = foods()
+  pairs: List<(Text, Text)> = [
+    ("tomato", "cucumber"),
+    ("tomato", "food"),
+    ("tomato", "lettuce"),
+    ("salad", "lettuce"),
+  ]
+  expect hierarchy.preview([:merge("salad", "fruit")], pairs) == [
+    Shift<Text> { pair: ("tomato", "cucumber"), before: ["fruit", "salad"], after: ["fruit"] },
+    Shift<Text> { pair: ("tomato", "lettuce"), before: ["salad"], after: ["fruit"] },
+    Shift<Text> { pair: ("salad", "lettuce"), before: ["salad"], after: [] },
+  ]
+
+  expect hierarchy.has("salad")
+}
+
+test "a child and its direct parent can be merged either way, and their link goes" {
+  upward = changed([:merge("salad", "food")])
+  expect upward.parents("food") == []
+  expect upward.children("food") == ["tomato", "cucumber", "fruit", "lettuce"]
+
+  downward = changed([:merge("food", "salad")])
+  expect downward.parents("salad") == [] and downward.depth("lettuce") == 1
+  expect downward.children("salad") == ["tomato", "cucumber", "fruit", "lettuce"]
+}
+
+test "two nodes with a third between them can't be merged, even if they're linked directly too" {
+  expect refusal_of([:merge("lettuce", "food")]) == cycle_at(0, ["food", "salad"])
+  expect refusal_of([:merge("food", "lettuce")]) == cycle_at(0, ["lettuce", "salad"])
+  expect refusal_of([:link("cos", "lettuce"), :link("cos", "food"), :merge("cos", "food")])
+    == cycle_at(2, ["food", "lettuce", "salad"])
 }
