@@ -189,8 +189,8 @@ fn refusal_of(edit hierarchy: Hierarchy<Int>, edits: [Edit<Int>]) -> RefusedEdit
 fn all_edits(nodes: [Int]) -> List<Edit<Int>> {
   var edits = List<Edit<Int>>()
   for node in nodes { edits.extend([:add(node), :remove(node)]) }
-  for (child, parent) in all_pairs(nodes) {
-    edits.extend([:link(child, parent), :unlink(child, parent)])
+  for (first, second) in all_pairs(nodes) {
+    edits.extend([:link(first, second), :unlink(first, second), :merge(first, second)])
   }
 
   edits
@@ -214,13 +214,27 @@ test "every change of two edits to every hierarchy of three nodes agrees with th
   }
 }
 
+test "every merge in every hierarchy of five nodes agrees with the model" {
+  set_time_limit(120s)
+  var start = Model { nodes: [3, 1, 4, 0, 2] }
+  for link in all_pairs(start.nodes) {
+    if link.0 > link.1 and each(false, true) { start.links.push(link) }
+  }
+
+  for (duplicate, kept) in all_pairs(start.nodes) {
+    var hierarchy = start.build(), model = copy start
+    check_change(edit hierarchy, edit model, [:merge(duplicate, kept)])
+  }
+}
+
 fn random_edit(edit rng: random.Rng, model: Model, names: Int) -> Edit<Int> {
   (first, second) = (rng.below(names), rng.below(names))
-  match rng.below(10) {
+  match rng.below(11) {
     0 => :add(first)
     1 => :remove(first)
     2 => :unlink(first, second)
     3 => if rng.choice(model.links) is some(link) { :unlink(link.0, link.1) } else { :add(first) }
+    4 => :merge(first, second)
     else => :link(first, second)
   }
 }
@@ -250,6 +264,27 @@ test "removing a node never changes whether one remaining node is above another"
     hierarchy.change([:remove(node)])
     for (lower, upper) in all_pairs(remaining) {
       expect (hierarchy.nearest([lower, upper]) == [upper]) == model.ancestors(lower).has(upper)
+    }
+  }
+}
+
+fn lies_above(hierarchy: Hierarchy<Int>, upper: Int, lower: Int) -> Bool {
+  hierarchy.nearest([lower, upper]) == [upper]
+}
+
+test "a merge loses nothing that lay above or below either node" (seed: u32) {
+  var rng = random.new(seed), model = Model {}
+  for _ in 0..60 { _ = model.apply_all([random_edit(edit rng, model, 12)]) }
+
+  before = model.build()
+  for (duplicate, kept) in all_pairs(model.nodes) {
+    var after = copy before
+    if refusal_of(edit after, [:merge(duplicate, kept)]) is not none { continue }
+    for other in after.nodes() {
+      for merged in [duplicate, kept] {
+        if lies_above(before, other, merged) { expect lies_above(after, other, kept) }
+        if lies_above(before, merged, other) { expect lies_above(after, kept, other) }
+      }
     }
   }
 }
