@@ -196,6 +196,17 @@ fn edit_subjects(edit rng: random.Rng, edit subjects: Hierarchy<Int>, added: Int
   subjects.nearest([upper, added]) != [upper]
 }
 
+// Two merges near the leaves: one that's undone after it has moved depths, and one that stays. The
+// duplicate is then filed afresh, so that it can be drawn again.
+fn merge_subjects(edit rng: random.Rng, edit subjects: Hierarchy<Int>) -> Bool {
+  (duplicate, kept, leaf) =
+    (drawn_from(edit rng, 10), drawn_from(edit rng, 10), drawn_from(edit rng, 11))
+  if not is_refused(edit subjects, [:merge(duplicate, leaf), :remove(duplicate)]) { return false }
+  below = subjects.children(duplicate)
+  subjects.change([:merge(duplicate, kept), :link(duplicate, drawn_from(edit rng, 9))])
+  below.all(child => subjects.nearest([child, kept]) == [kept])
+}
+
 // A classification as the owner describes it, with 1.5 parents for each node.
 fn check_classification(edit rng: random.Rng) {
   var links = List<(Int, Int)>()
@@ -218,10 +229,23 @@ fn check_classification(edit rng: random.Rng) {
       if not edit_subjects(edit draws, edit edited, added) { return false }
     }
 
-    fresh = Hierarchy<Int>.new(edited.links(), edited.nodes())
-    fresh.audit(pairs) == edited.audit(pairs)
-      and edited.nodes().all(node => edited.depth(node) == fresh.depth(node))
+    is_as_rebuilt(edited, pairs)
   }, for_small_changes)
+
+  check("  10,000 changes that merge, with queries, and a rebuild to compare", () => {
+    var edited = copy subjects, draws = random.new(3)
+    for _ in 0..5000 {
+      if not merge_subjects(edit draws, edit edited) { return false }
+    }
+
+    is_as_rebuilt(edited, pairs)
+  }, for_small_changes)
+}
+
+fn is_as_rebuilt(edited: Hierarchy<Int>, pairs: [(Int, Int)]) -> Bool {
+  fresh = Hierarchy<Int>.new(edited.links(), edited.nodes())
+  fresh.audit(pairs) == edited.audit(pairs)
+    and edited.nodes().all(node => edited.depth(node) == fresh.depth(node))
 }
 
 // One node has all the others as children.
@@ -243,6 +267,24 @@ fn check_hub_edits() {
     }
 
     edited.change([:remove(0)])
+    edited.children(-1).size == size - 1 and edited.depth(1) == 1
+  })
+
+  // The hub stays where it is, so none of these should go through its children.
+  check("  100,000 leaves merged into other leaves, and those into the hub", () => {
+    var edited = copy star
+    for leaf in 1..=100_000 { edited.change([:merge(size - leaf, leaf), :merge(leaf, 0)]) }
+
+    edited.children(0).size == size - 200_001
+  }, for_small_changes)
+
+  check("  its hub merged into a leaf, put back and merged into the root", () => {
+    var edited = copy star
+    if not is_refused(edit edited, [:merge(0, 1), :remove(0)]) or edited.depth(1) != 2 {
+      return false
+    }
+
+    edited.change([:merge(0, -1)])
     edited.children(-1).size == size - 1 and edited.depth(1) == 1
   })
 }
@@ -277,6 +319,39 @@ fn check_far_edits() {
   })
 }
 
+// Here a merge has a great many links to move, or a long way to look for a cycle.
+fn check_far_merges() {
+  foot = size - 1
+  chain = build(
+    "a chain that has a parent of all its nodes",
+    numbers(1, size).flat_map(node => [(node, node - 1), (node, -1)]) + [(-2, -3), (-3, -4)],
+  )
+  check("  that parent merged into a deeper node", () => {
+    var edited = copy chain
+    edited.change([:merge(-1, -2)])
+    edited.depth(foot) == foot + 2
+  })
+
+  check("  merges of its foot with its top, and with that parent, refused as rings", () => {
+    var edited = copy chain
+    is_refused(edit edited, [:merge(foot, 0)]) and is_refused(edit edited, [:merge(-1, foot)])
+  })
+
+  check("  the foot merged with its parent 100,000 times", () => {
+    var edited = copy chain
+    for node in reverse foot - 100_000..foot { edited.change([:merge(node, foot)]) }
+
+    edited.depth(foot) == foot - 100_000
+  }, for_small_changes)
+
+  fans = build("two fans", numbers(2, size).map(parent => (parent % 2, parent)))
+  check("  one merged into the other", () => {
+    var edited = copy fans
+    edited.change([:merge(0, 1)])
+    edited.parents(1).size == size - 2
+  })
+}
+
 fn main() {
   check_ladder()
   check_fan()
@@ -291,4 +366,5 @@ fn main() {
   check_classification(edit rng)
   check_hub_edits()
   check_far_edits()
+  check_far_merges()
 }
