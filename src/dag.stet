@@ -6,7 +6,7 @@ part relink
 import ./depths { Cycle, depth_below, find_depths, is_depth }
 import ./links { Links }
 import ./route { detour, has_detour, way_up }
-import ./settle { settle }
+import ./settle { are_ranked, settle }
 
 // Nodes are numbered from 0.
 pub type Id = Size

@@ -137,6 +137,20 @@ pub fn Dag.merge(edit self, duplicate: Id, kept: Id, edit backup: Backup) fails 
     stale = @links.children[kept].list() + [duplicate]
   }
 
+  prove every node in stale { node == duplicate or @links.joins(node, kept) }
+  prove every node in stale {
+    node != kept
+      and (node == duplicate
+        or before.links.joins(node, duplicate)
+        or before.links.joins(node, kept))
+  }
+
+  prove before.reaches(duplicate, duplicate) and before.reaches(kept, kept)
+  prove every node in stale {
+    before.reaches(node, duplicate) or before.reaches(node, kept)
+  }
+
+  proof merged_links_are_ranked(before, duplicate, kept, @links, movable, @depths)
   settle(@links, stale, proof_only(movable), edit @depths, edit backup.depths)
 }
 
@@ -255,6 +269,45 @@ pub spec fn Dag.merges_into_cycle(self, nodes: [Id], duplicate: Id, kept: Id) ->
     and every j in 0..nodes.size {
       every i in 0..j { nodes[i] != nodes[j] }
     }
+}
+
+// With no node between the two, none of the kept node's new parents lies below either.
+proof fn merged_links_are_ranked(
+  before: Dag,
+  duplicate: Id,
+  kept: Id,
+  links: Links,
+  movable: [Bool],
+  depths: [Size],
+) {
+  require before.has(duplicate), before.has(kept), duplicate != kept
+  require not has_detour(before, duplicate, kept), not has_detour(before, kept, duplicate)
+  require movable.size == depths.size == links.parents.size == before.depths.size
+  require every lower: Id {
+    every upper: Id {
+      links.joins(lower, upper) == before.links.joins_merged(duplicate, kept, lower, upper)
+    }
+  }
+
+  require every node in 0..depths.size {
+    movable[node]
+      == (node != kept and (before.reaches(node, duplicate) or before.reaches(node, kept)))
+  }
+
+  require every node in 0..depths.size {
+    depths[node] < max_nodes and (node == kept or depths[node] == before.depths[node])
+  }
+
+  claim are_ranked(links, movable, depths)
+
+  prove every child in 0..depths.size {
+    every parent in links.parents[child] {
+      parent < depths.size
+        and (not movable[parent] or movable[child] and depths[parent] < depths[child])
+    }
+  } by {
+    prove before.links.joins_merged(duplicate, kept, Id(child), parent)
+  }
 }
 
 // So no depth can overflow as it's moved down.
