@@ -38,6 +38,66 @@ pub proof fn removal_keeps_ancestry<Node: Key + Copy + Owned>(
   }
 }
 
+// A merge keeps all ancestry, with the kept node standing in for the duplicate.
+pub proof fn merge_keeps_ancestry<Node: Key + Copy + Owned>(
+  before: Hierarchy<Node>,
+  duplicate: Node,
+  kept: Node,
+  after: Hierarchy<Node>,
+  ancestor: Node,
+  node: Node,
+) {
+  require before.becomes(:merge(duplicate, kept), after), before.is_ancestor(ancestor, node)
+
+  spec upper = if ancestor == duplicate { kept } else { ancestor }
+  spec lower = if node == duplicate { kept } else { node }
+
+  decreases before.depth_of(node)
+
+  claim after.is_ancestor(upper, lower)
+
+  ancestors_follow_links(before, ancestor, node)
+  ancestors_follow_links(after, upper, lower)
+  prove every parent: Node {
+    if before.has_link(node, parent) and before.is_ancestor(ancestor, parent) {
+      after.is_ancestor(upper, lower)
+    }
+  } by {
+    merge_keeps_ancestry(before, duplicate, kept, after, ancestor, parent)
+    middle = if parent == duplicate { kept } else { parent }
+    prove middle == lower or before.has_link_after(:merge(duplicate, kept), lower, middle)
+    prove middle == lower or after.has_link(lower, middle)
+  }
+}
+
+// Some edits call for just one set of nodes, one order and one set of links.
+pub proof fn edits_have_one_outcome<Node: Key + Copy + Owned>(
+  start: Hierarchy<Node>,
+  edits: [Edit<Node>],
+  first: Hierarchy<Node>,
+  second: Hierarchy<Node>,
+) {
+  require start.leads_to(edits, first), start.leads_to(edits, second)
+  decreases edits.size
+  claim first.is_like(second)
+
+  if edits.last() is some(last) {
+    earlier = edits[..edits.size - 1]
+    prove every one: Hierarchy<Node> {
+      every other: Hierarchy<Node> {
+        if start.leads_to(earlier, one)
+            and one.becomes(last, first)
+            and start.leads_to(earlier, other)
+            and other.becomes(last, second) {
+          first.is_like(second)
+        }
+      }
+    } by {
+      edits_have_one_outcome(start, earlier, one, other)
+    }
+  }
+}
+
 // What's read back has no cycle, so `new` accepts it.
 pub proof fn own_links_have_no_cycle<Node: Key + Copy + Owned>(
   hierarchy: Hierarchy<Node>,
@@ -80,6 +140,29 @@ pub spec fn Hierarchy.agrees_with(self, other: Hierarchy<Node>) -> Bool {
           and @comes_before(first, second) == other.comes_before(first, second)
       }
     }
+}
+
+// Nodes, their order and links settle what a preview reports.
+pub proof fn likes_shift_alike<Node: Key + Copy + Owned>(
+  before: Hierarchy<Node>,
+  first: Hierarchy<Node>,
+  second: Hierarchy<Node>,
+  shifts: [Shift<Node>],
+  pairs: [(Node, Node)],
+) {
+  require first.is_like(second), before.are_shifts(first, shifts, pairs)
+  claim before.are_shifts(second, shifts, pairs)
+
+  likes_agree(first, second)
+  prove every pair: (Node, Node) {
+    every node: Node {
+      first.is_nearest(node, [pair.0, pair.1]) == second.is_nearest(node, [pair.0, pair.1])
+    }
+  }
+
+  prove every pair in pairs {
+    before.is_shifted(first, pair) == before.is_shifted(second, pair)
+  }
 }
 
 // There's only one way to put some nodes in order.

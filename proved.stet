@@ -1,7 +1,8 @@
 // This file is only here for its proofs, and the package's users can't import it.
 
 import ./ancestors {
-  Hierarchy, ancestors_follow_links, deeper_comes_first, first_mention, likes_agree, one_order,
+  Edit, Hierarchy, Shift, ancestors_follow_links, deeper_comes_first, edits_have_one_outcome,
+  first_mention, likes_agree, likes_shift_alike, merge_keeps_ancestry, one_order,
   order_never_matters, own_links_have_no_cycle, removal_keeps_ancestry,
 }
 
@@ -43,6 +44,64 @@ pub fn remove_one<Node: Key + Copy + Owned>(edit hierarchy: Hierarchy<Node>, rem
   } by {
     removal_keeps_ancestry(old hierarchy, removed, hierarchy, ancestor, node)
   }
+}
+
+// A real merge loses nothing: what lay above or below either node then lies so to the kept one.
+pub fn merge_two<Node: Key + Copy + Owned>(
+  edit hierarchy: Hierarchy<Node>,
+  duplicate: Node,
+  kept: Node,
+) {
+  claim every other: Node {
+    if succeeds and other != duplicate {
+      (if (old hierarchy).is_ancestor(other, duplicate)
+          or (old hierarchy).is_ancestor(other, kept) {
+        hierarchy.is_ancestor(other, kept)
+      })
+        and if (old hierarchy).is_ancestor(duplicate, other)
+            or (old hierarchy).is_ancestor(kept, other) {
+              hierarchy.is_ancestor(kept, other)
+            }
+    }
+  }
+
+  hierarchy.change([:merge(duplicate, kept)])
+  prove (old hierarchy).becomes(:merge(duplicate, kept), hierarchy)
+  prove every ancestor: Node {
+    every node: Node {
+      if (old hierarchy).is_ancestor(ancestor, node) {
+        hierarchy.is_ancestor(
+          if ancestor == duplicate { kept } else { ancestor },
+          if node == duplicate { kept } else { node },
+        )
+      }
+    }
+  } by {
+    merge_keeps_ancestry(old hierarchy, duplicate, kept, hierarchy, ancestor, node)
+  }
+}
+
+// A real preview shows just the answers that the real change then gives.
+pub fn preview_and_change<Node: Key + Copy + Owned>(
+  edit hierarchy: Hierarchy<Node>,
+  edits: [Edit<Node>],
+  pairs: [(Node, Node)],
+) -> List<Shift<Node>> {
+  claim if succeeds { (old hierarchy).are_shifts(hierarchy, result, pairs) }
+
+  spec before = hierarchy
+  shifts = hierarchy.preview(edits, pairs)
+  hierarchy.change(edits)
+  prove every previewed: Hierarchy<Node> {
+    if before.leads_to(edits, previewed) and before.are_shifts(previewed, shifts, pairs) {
+      before.are_shifts(hierarchy, shifts, pairs)
+    }
+  } by {
+    edits_have_one_outcome(before, edits, previewed, hierarchy)
+    likes_shift_alike(before, previewed, hierarchy, shifts, pairs)
+  }
+
+  shifts
 }
 
 // Building from what's read back always works, and gives the same nodes, order and links.
@@ -178,6 +237,8 @@ fn use_all<Node: Key + Copy + Owned>(links: [(Node, Node)], first: Node, second:
     _ = audit_alike(fresh, hierarchy, [(first, second)])
   }
 
+  _ = preview_and_change(edit fresh, [:merge(second, first)], links)
+  merge_two(edit fresh, second, first)
   remove_one(edit fresh, first)
 
   // These steps are what have the laws proved for the type.
