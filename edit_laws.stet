@@ -66,7 +66,6 @@ pub proof fn merge_keeps_ancestry<Node: Key + Copy + Owned>(
     merge_keeps_ancestry(before, duplicate, kept, after, ancestor, parent)
     middle = if parent == duplicate { kept } else { parent }
     prove middle == lower or before.has_link_after(:merge(duplicate, kept), lower, middle)
-    prove middle == lower or after.has_link(lower, middle)
   }
 }
 

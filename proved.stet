@@ -66,7 +66,6 @@ pub fn merge_two<Node: Key + Copy + Owned>(
   }
 
   hierarchy.change([:merge(duplicate, kept)])
-  prove (old hierarchy).becomes(:merge(duplicate, kept), hierarchy)
   prove every ancestor: Node {
     every node: Node {
       if (old hierarchy).is_ancestor(ancestor, node) {

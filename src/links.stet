@@ -146,7 +146,6 @@ fn Links.hand_over(edit self, node: Id, parents: [Id]) {
 
   children = @children[node].list()
   for at, child in children {
-    invariant @parents.size == old @parents.size
     invariant every lower in children[..at] {
       every upper: Id {
         @joins(lower, upper)

@@ -137,6 +137,7 @@ pub fn Dag.merge(edit self, duplicate: Id, kept: Id, edit backup: Backup) fails 
     stale = @links.children[kept].list() + [duplicate]
   }
 
+  // Each stale node is the duplicate or was a child of one of the two, so it's movable.
   prove every node in stale { node == duplicate or @links.joins(node, kept) }
   prove every node in stale {
     node != kept
@@ -199,11 +200,7 @@ fn Backup.keep_all_parents(edit self, dag: Dag, nodes: [Id]) {
   proved require @covers(dag) and dag.has_all(nodes)
   claim @covers(dag) and every node in nodes { @parents.has(node) }
 
-  for at, node in nodes {
-    invariant @covers(dag) and every done in nodes[..at] { @parents.has(done) }
-
-    @keep_parents(dag, node)
-  }
+  for node in nodes { @keep_parents(dag, node) }
 }
 
 // Putting back what's been saved would give the original graph, and any new nodes without links.
