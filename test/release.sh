@@ -79,8 +79,15 @@ END
   done
 }
 
+# A proof that's found for one kind of node may not be found for the next. So a release mustn't have
+# to look for any of this package's, even if it would find them all for the kinds below.
 release_and_run() {
-  stet add "$package" my/ancestors && stet release && out/main
+  stet add "$package" my/ancestors && stet release && out/main || return 1
+  if ! grep -q '^claims: .* not proved here, because they all belong to packages' out/main.report
+  then
+    echo 'The release proved claims of the package. Does a `pub fn` have a `proved require`?'
+    return 1
+  fi
 }
 
 check 'data Node { scheme: Text, number: Int }' 'Node { scheme: "udc", number: n }'
@@ -95,3 +102,9 @@ check 'type Node = Text where 1 <= it.size <= 320' '"code {n}"'
 check 'type Node = Int where 1 <= it <= 999' 'n'
 check 'type Node = Text' '"code {n}"'
 check 'type Node = Int' 'n'
+check 'type Node = u8' 'u8(n)'
+check 'type Node = i128' 'n'
+check 'type Node = Char' 'Char(u8(n))'
+check 'type Node = Int?' 'if n == 5 { none } else { n }'
+check 'type Node = [u8; 4]' '[10, 0, 0, u8(n)]'
+check 'type Node = Frozen<Text>' 'Frozen.of("code {n}")'
