@@ -4,12 +4,12 @@ pub module
 
 part edit_laws, edits, laws
 
-import ./src/dag { Dag, Id, reaching_is_transitive }
-import ./src/depths
-import ./src/difference
-import ./src/names { Names }
-import ./src/nearest
-import ./src/route { only_parents_are_reached }
+import ./dag { Dag, Id, reaching_is_transitive }
+import ./depths
+import ./difference
+import ./names { Names }
+import ./nearest
+import ./route { only_parents_are_reached }
 
 // A hierarchy that's ready for queries. A node is any value that can be a Map's key, such as a Text
 // or an Int.

@@ -8,7 +8,7 @@ import ./marks { Marks }
 const marks_per_pass = 63
 
 // Drops the nodes that lie below all of the ancestors.
-pub fn any_of(dag: Dag, ancestors: [Id], nodes: [Id]) -> List<Id> {
+internal fn any_of(dag: Dag, ancestors: [Id], nodes: [Id]) -> List<Id> {
   proved require dag.has_all(ancestors) and dag.has_all(nodes)
   claim every node in result { nodes.has(node) }
   claim every node in nodes { result.has(node) or dag.reaches_all(node, ancestors) }

@@ -10,34 +10,34 @@ import ./frontier { Frontier, visits_and_waits_fit }
 import ./marks { Marks }
 
 // These visits are few enough for any floor of this side.
-pub spec fn is_early_for(dag: Dag, sides: [List<Id>], side: Int, visits: Int) -> Bool {
+internal spec fn is_early_for(dag: Dag, sides: [List<Id>], side: Int, visits: Int) -> Bool {
   every floor: Int {
     if is_floor(dag, sides, side, floor) { visits <= nodes_near(dag, sides, floor).size }
   }
 }
 
-pub spec fn is_floor(dag: Dag, sides: [List<Id>], side: Int, floor: Int) -> Bool {
+internal spec fn is_floor(dag: Dag, sides: [List<Id>], side: Int, floor: Int) -> Bool {
   every node in 0..dag.depths.size {
     if is_undecided(dag, sides, side, node) { dag.depths[node] >= floor }
   }
 }
 
-pub spec fn is_undecided(dag: Dag, sides: [List<Id>], side: Int, node: Int) -> Bool {
+internal spec fn is_undecided(dag: Dag, sides: [List<Id>], side: Int, node: Int) -> Bool {
   is_on_side(sides, side, node) or any child in 0..dag.depths.size {
     dag.has_link(child, node) and is_unshared(dag, sides, side, child)
   }
 }
 
-pub spec fn is_on_side(sides: [List<Id>], side: Int, node: Int) -> Bool {
+internal spec fn is_on_side(sides: [List<Id>], side: Int, node: Int) -> Bool {
   0 <= side < sides.size and any member in sides[side] { member == node }
 }
 
-pub spec fn is_unshared(dag: Dag, sides: [List<Id>], side: Int, node: Int) -> Bool {
+internal spec fn is_unshared(dag: Dag, sides: [List<Id>], side: Int, node: Int) -> Bool {
   0 <= side < sides.size and dag.any_reaches(sides[side], node) and not dag.is_shared(sides, node)
 }
 
 // The sides' own nodes, and the parents of those of their ancestors that aren't above the floor.
-pub spec fn nodes_near(dag: Dag, sides: [List<Id>], floor: Int) -> [Int] {
+internal spec fn nodes_near(dag: Dag, sides: [List<Id>], floor: Int) -> [Int] {
   range_list(0, dag.depths.size).filter(node => is_near(dag, sides, floor, node))
 }
 
@@ -56,7 +56,7 @@ spec fn is_reached(dag: Dag, sides: [List<Id>], node: Int) -> Bool {
 }
 
 // Each node that's waiting or visited is one of the sides' own, or a parent of a visited one.
-pub spec fn grew_from(dag: Dag, sides: [List<Id>], frontier: Frontier) -> Bool {
+internal spec fn grew_from(dag: Dag, sides: [List<Id>], frontier: Frontier) -> Bool {
   dag.is_in_order(frontier.visited)
     and (every node in frontier.visited {
       dag.has(node)
@@ -74,7 +74,7 @@ spec fn has_source(dag: Dag, sides: [List<Id>], visited: [Id], node: Int) -> Boo
 }
 
 // A node only waits with the side's mark, and without the other mark, if it's undecided.
-pub spec fn marks_undecided(
+internal spec fn marks_undecided(
   dag: Dag,
   sides: [List<Id>],
   frontier: Frontier,
@@ -89,7 +89,7 @@ pub spec fn marks_undecided(
 }
 
 // While an undecided node is waiting, a climb can afford to visit as many nodes as are waiting.
-pub proof fn round_is_early(
+internal proof fn round_is_early(
   dag: Dag,
   sides: [List<Id>],
   frontier: Frontier,
@@ -116,7 +116,7 @@ pub proof fn round_is_early(
   }
 }
 
-pub proof fn visit_keeps_sources(
+internal proof fn visit_keeps_sources(
   dag: Dag,
   sides: [List<Id>],
   before: Frontier,

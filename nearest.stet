@@ -18,7 +18,7 @@ const batch_size = max_sides - 1
 const short_query = 8 * batch_size
 
 // The most specific nodes that are ancestors of all these nodes.
-pub fn of_nodes(dag: Dag, query: [Id]) -> List<Id> {
+internal fn of_nodes(dag: Dag, query: [Id]) -> List<Id> {
   require query.size > 0
   proved require dag.has_all(query)
   claim are_unrelated(dag, result) and stand_for(dag, result, query)
@@ -111,7 +111,7 @@ fn with_batch(dag: Dag, answers: [Id], batch: [Id]) -> List<Id> {
 }
 
 // The nodes that don't lie above another of them. With one side, those are its nearest ancestors.
-pub fn most_specific(dag: Dag, nodes: [Id]) -> List<Id> {
+internal fn most_specific(dag: Dag, nodes: [Id]) -> List<Id> {
   proved require dag.has_all(nodes)
   claim are_unrelated(dag, result)
   claim every node: Id {
@@ -248,14 +248,14 @@ fn visit(
 }
 
 // The nodes are in order, and none is an ancestor of another.
-pub spec fn are_unrelated(dag: Dag, nodes: [Id]) -> Bool {
+internal spec fn are_unrelated(dag: Dag, nodes: [Id]) -> Bool {
   dag.has_all(nodes) and dag.is_in_order(nodes) and every lower in nodes {
     every upper in nodes { lower == upper or not dag.reaches(lower, upper) }
   }
 }
 
 // The answers' ancestors are just those that all the query's nodes share.
-pub spec fn stand_for(dag: Dag, answers: [Id], query: [Id]) -> Bool {
+internal spec fn stand_for(dag: Dag, answers: [Id], query: [Id]) -> Bool {
   every upper in 0..dag.depths.size {
     dag.any_reaches(answers, upper) == every node in query { dag.reaches(node, upper) }
   }

@@ -9,12 +9,12 @@ import ./route { detour, has_detour, way_up }
 import ./settle { are_ranked, settle }
 
 // Nodes are numbered from 0.
-pub type Id = Size
+internal type Id = Size
 
 // The most that a Map or a Set holds.
-pub const max_nodes = (1 << 32) - 1
+internal const max_nodes = (1 << 32) - 1
 
-pub type Dag { pub readonly links: Links, pub readonly depths: List<Size> }
+internal type Dag { pub readonly links: Links, pub readonly depths: List<Size> }
   claim @links.parents.size == @depths.size
   // A node is one deeper than its deepest parent, so there's no cycle.
   claim every node in 0..@links.parents.size {
@@ -22,7 +22,7 @@ pub type Dag { pub readonly links: Links, pub readonly depths: List<Size> }
   }
 
 // Builds the graph from (child, parent) pairs.
-pub fn Dag.new(node_count: Size, links: [(Int, Int)]) -> Dag fails Cycle {
+internal fn Dag.new(node_count: Size, links: [(Int, Int)]) -> Dag fails Cycle {
   proved require node_count <= max_nodes
   proved require every link in links { 0 <= link.0 < node_count and 0 <= link.1 < node_count }
   claim if fails Cycle(cycle) { is_cycle_of(cycle.nodes, links) }
@@ -40,12 +40,12 @@ pub fn Dag.new(node_count: Size, links: [(Int, Int)]) -> Dag fails Cycle {
 
 // Searches visit nodes in ascending order of this key, and return them in that order too. It puts
 // the deepest first, so a node comes after all that lie below it.
-pub type Turn = (Int, Int)
+internal type Turn = (Int, Int)
 
-pub fn Dag.turn(self, node: Id) -> Turn { (-@depths[node], node) }
+internal fn Dag.turn(self, node: Id) -> Turn { (-@depths[node], node) }
 
 // Each node's list has the parents that the links give it, and no others.
-pub spec fn lists_links(parents: [List<Id>], links: [(Int, Int)]) -> Bool {
+internal spec fn lists_links(parents: [List<Id>], links: [(Int, Int)]) -> Bool {
   (every link in links {
     0 <= link.0 < parents.size and any parent in parents[link.0] { parent == link.1 }
   })
@@ -57,7 +57,7 @@ pub spec fn lists_links(parents: [List<Id>], links: [(Int, Int)]) -> Bool {
 }
 
 // Each node is linked to the next, and the last to the first. None is there twice.
-pub spec fn is_cycle_of(nodes: [Id], links: [(Int, Int)]) -> Bool {
+internal spec fn is_cycle_of(nodes: [Id], links: [(Int, Int)]) -> Bool {
   nodes.size > 0
     and (every at in 1..nodes.size { links.has((nodes[at - 1], nodes[at])) })
     and links.has((nodes[nodes.size - 1], nodes[0]))
@@ -67,7 +67,7 @@ pub spec fn is_cycle_of(nodes: [Id], links: [(Int, Int)]) -> Bool {
 }
 
 // The upper node is the lower one, or an ancestor of one of its parents.
-pub spec fn Dag.reaches(self, lower: Int, upper: Int) -> Bool {
+internal spec fn Dag.reaches(self, lower: Int, upper: Int) -> Bool {
   decreases if 0 <= lower < @depths.size { @depths[lower] } else { 0 }
   claim if result {
     @has(lower) and @has(upper) and (lower == upper or @depths[upper] < @depths[lower])
@@ -77,42 +77,42 @@ pub spec fn Dag.reaches(self, lower: Int, upper: Int) -> Bool {
     and (lower == upper or any parent in @links.parents[lower] { @reaches(parent, upper) })
 }
 
-pub spec fn Dag.any_reaches(self, nodes: [Id], upper: Int) -> Bool {
+internal spec fn Dag.any_reaches(self, nodes: [Id], upper: Int) -> Bool {
   any node in nodes { @reaches(node, upper) }
 }
 
-pub spec fn Dag.reaches_all(self, lower: Int, uppers: [Id]) -> Bool {
+internal spec fn Dag.reaches_all(self, lower: Int, uppers: [Id]) -> Bool {
   every upper in uppers { @reaches(lower, upper) }
 }
 
-pub spec fn Dag.is_shared(self, sides: [List<Id>], upper: Int) -> Bool {
+internal spec fn Dag.is_shared(self, sides: [List<Id>], upper: Int) -> Bool {
   every side in 0..sides.size { @any_reaches(sides[side], upper) }
 }
 
-pub spec fn Dag.has_link(self, child: Int, parent: Int) -> Bool {
+internal spec fn Dag.has_link(self, child: Int, parent: Int) -> Bool {
   @has(child) and any upper in @links.parents[child] { upper == parent }
 }
 
-pub spec fn Dag.has(self, node: Int) -> Bool { 0 <= node < @depths.size }
+internal spec fn Dag.has(self, node: Int) -> Bool { 0 <= node < @depths.size }
 
-pub spec fn Dag.has_all(self, nodes: [Id]) -> Bool {
+internal spec fn Dag.has_all(self, nodes: [Id]) -> Bool {
   every node in nodes { @has(node) }
 }
 
-pub spec fn Dag.comes_before(self, first: Int, second: Int) -> Bool {
+internal spec fn Dag.comes_before(self, first: Int, second: Int) -> Bool {
   @has(first)
     and @has(second)
     and (@depths[first] > @depths[second] or @depths[first] == @depths[second] and first < second)
 }
 
 // The nodes are in the order of their turns, so none is there twice.
-pub spec fn Dag.is_in_order(self, nodes: [Id]) -> Bool {
+internal spec fn Dag.is_in_order(self, nodes: [Id]) -> Bool {
   every j in 0..nodes.size {
     every i in 0..j { @comes_before(nodes[i], nodes[j]) }
   }
 }
 
-pub proof fn reaching_is_transitive(dag: Dag, lower: Int, middle: Int, upper: Int) {
+internal proof fn reaching_is_transitive(dag: Dag, lower: Int, middle: Int, upper: Int) {
   require dag.reaches(lower, middle), dag.reaches(middle, upper)
   decreases dag.depths[lower]
   claim dag.reaches(lower, upper)

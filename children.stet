@@ -4,18 +4,18 @@
 
 import ./dag { Id }
 
-pub type Children { kept: Kept }
+internal type Children { kept: Kept }
   claim if @kept is :listed(list) { list.all_distinct(child => child) }
 
 type Kept = listed(List<Id>) | hashed(Set<Id>)
 
-pub fn Children.new() -> Children {
+internal fn Children.new() -> Children {
   claim every child: Id { not result.has(child) }
 
   Children { kept: :listed([]) }
 }
 
-pub fn Children.size(self) -> Size {
+internal fn Children.size(self) -> Size {
   claim if result == 0 {
     every child: Id { not @has(child) }
   }
@@ -26,7 +26,7 @@ pub fn Children.size(self) -> Size {
   }
 }
 
-pub fn Children.has(self, child: Id) -> Bool {
+internal fn Children.has(self, child: Id) -> Bool {
   match @kept {
     :listed(list) => list.has(child)
     :hashed(set) => set.has(child)
@@ -34,7 +34,7 @@ pub fn Children.has(self, child: Id) -> Bool {
 }
 
 // They come in no particular order.
-pub fn Children.list(self) -> List<Id> {
+internal fn Children.list(self) -> List<Id> {
   claim result.all_distinct(child => child)
   claim every child: Id { result.has(child) == @has(child) }
 
@@ -45,7 +45,7 @@ pub fn Children.list(self) -> List<Id> {
 }
 
 // Adds a child that's known to be new, which a list can do at once too.
-pub fn Children.push(edit self, child: Id) {
+internal fn Children.push(edit self, child: Id) {
   proved require not @has(child)
   claim every other: Id { @has(other) == (other == child or (old self).has(other)) }
 
@@ -56,7 +56,7 @@ pub fn Children.push(edit self, child: Id) {
 }
 
 // Returns whether the child is new.
-pub fn Children.add(edit self, child: Id) -> Bool {
+internal fn Children.add(edit self, child: Id) -> Bool {
   claim result == not (old self).has(child)
   claim every other: Id { @has(other) == (other == child or (old self).has(other)) }
 
@@ -66,7 +66,7 @@ pub fn Children.add(edit self, child: Id) -> Bool {
   is_new
 }
 
-pub fn Children.remove(edit self, child: Id) {
+internal fn Children.remove(edit self, child: Id) {
   claim every other: Id { @has(other) == (other != child and (old self).has(other)) }
 
   var set = @take_set()

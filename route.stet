@@ -3,7 +3,7 @@
 import ./dag { Dag, Id, max_nodes }
 
 // The nodes on a way up, from `lower` to `upper`. It's none if `upper` isn't an ancestor.
-pub fn way_up(dag: Dag, lower: Id, upper: Id) -> List<Id>? {
+internal fn way_up(dag: Dag, lower: Id, upper: Id) -> List<Id>? {
   proved require dag.has(lower) and dag.has(upper)
   claim if result is some(way) {
     is_way(dag, way, lower, upper)
@@ -18,7 +18,7 @@ pub fn way_up(dag: Dag, lower: Id, upper: Id) -> List<Id>? {
 }
 
 // A way up that passes through some third node. It makes no use of a direct link between the two.
-pub fn detour(dag: Dag, lower: Id, upper: Id) -> List<Id>? {
+internal fn detour(dag: Dag, lower: Id, upper: Id) -> List<Id>? {
   proved require dag.has(lower) and dag.has(upper) and lower != upper
   claim if result is some(way) {
     is_way(dag, way, lower, upper) and way.size > 2
@@ -105,7 +105,7 @@ fn retrace(_dag: Dag, came_from: Map<Id, Id>, lower: Id, upper: Id) -> List<Id> 
 }
 
 // Each node is a child of the next, and none is there twice.
-pub spec fn is_way(dag: Dag, way: [Id], lower: Id, upper: Id) -> Bool {
+internal spec fn is_way(dag: Dag, way: [Id], lower: Id, upper: Id) -> Bool {
   way.size > 0
     and way[0] == lower
     and way[way.size - 1] == upper
@@ -116,7 +116,7 @@ pub spec fn is_way(dag: Dag, way: [Id], lower: Id, upper: Id) -> Bool {
 }
 
 // Some third node lies above `lower` and below `upper`.
-pub spec fn has_detour(dag: Dag, lower: Id, upper: Id) -> Bool {
+internal spec fn has_detour(dag: Dag, lower: Id, upper: Id) -> Bool {
   dag.has(lower)
     and any parent in dag.links.parents[lower] { parent != upper and dag.reaches(parent, upper) }
 }
@@ -164,7 +164,7 @@ proof fn passed_nodes_miss(dag: Dag, came_from: Map<Id, Id>, lower: Id, node: Id
   }
 }
 
-pub proof fn only_parents_are_reached(dag: Dag, lower: Id, upper: Id) {
+internal proof fn only_parents_are_reached(dag: Dag, lower: Id, upper: Id) {
   require dag.has(lower), lower != upper, every child: Id { not dag.links.joins(child, upper) }
   decreases dag.depths[lower]
   claim not dag.reaches(lower, upper)

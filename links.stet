@@ -4,14 +4,14 @@ import ./children { Children }
 import ./dag { Id, lists_links, max_nodes }
 import ./depths { are_nodes }
 
-pub type Links { pub readonly parents: List<List<Id>>, pub readonly children: List<Children> }
+internal type Links { pub readonly parents: List<List<Id>>, pub readonly children: List<Children> }
   claim @parents.size == @children.size and @parents.size <= max_nodes
   claim are_mirrored(@parents, @children)
   // No parent is listed twice, so a visit costs the same however often its links were given.
   claim every listed in @parents { listed.all_distinct(parent => parent) }
 
 // Takes (child, parent) pairs.
-pub fn Links.new(node_count: Size, pairs: [(Int, Int)]) -> Links {
+internal fn Links.new(node_count: Size, pairs: [(Int, Int)]) -> Links {
   proved require node_count <= max_nodes
   proved require every pair in pairs { 0 <= pair.0 < node_count and 0 <= pair.1 < node_count }
   claim result.parents.size == node_count and lists_links(result.parents, pairs)
@@ -51,7 +51,7 @@ fn children_of(parents: [List<Id>]) -> List<Children> {
 }
 
 // Either side could be a huge list, so this looks in the smaller.
-pub fn Links.has(self, child: Id, parent: Id) -> Bool {
+internal fn Links.has(self, child: Id, parent: Id) -> Bool {
   proved require child < @parents.size and parent < @parents.size
   claim result == @joins(child, parent)
 
@@ -60,7 +60,7 @@ pub fn Links.has(self, child: Id, parent: Id) -> Bool {
 }
 
 // Does nothing if the link is there already.
-pub fn Links.add(edit self, child: Id, parent: Id) {
+internal fn Links.add(edit self, child: Id, parent: Id) {
   proved require child < @parents.size and parent < @parents.size
   claim @differs_only_at(child, old self)
   claim every upper: Id {
@@ -70,7 +70,7 @@ pub fn Links.add(edit self, child: Id, parent: Id) {
   if @children[parent].add(child) { @parents[child].push(parent) }
 }
 
-pub fn Links.drop(edit self, child: Id, parent: Id) {
+internal fn Links.drop(edit self, child: Id, parent: Id) {
   proved require child < @parents.size and parent < @parents.size
   claim @differs_only_at(child, old self)
   claim every upper: Id {
@@ -82,7 +82,7 @@ pub fn Links.drop(edit self, child: Id, parent: Id) {
 }
 
 // Links each of the node's children to each of its parents, and drops its own links.
-pub fn Links.bypass(edit self, node: Id) {
+internal fn Links.bypass(edit self, node: Id) {
   proved require node < @parents.size and not @joins(node, node)
   claim @parents.size == old @parents.size
   claim every child: Id {
@@ -104,7 +104,7 @@ pub fn Links.bypass(edit self, node: Id) {
 
 // Gives the duplicate's parents and children to the kept node, and drops its own links. A link
 // between the two just goes.
-pub fn Links.merge(edit self, duplicate: Id, kept: Id) {
+internal fn Links.merge(edit self, duplicate: Id, kept: Id) {
   proved require duplicate < @parents.size and kept < @parents.size and duplicate != kept
   proved require not @joins(duplicate, duplicate)
   claim @parents.size == old @parents.size
@@ -177,7 +177,7 @@ fn Links.swap_parent(edit self, child: Id, dropped: Id, added: [Id]) {
 }
 
 // Replaces all of the child's links upward.
-pub fn Links.set_parents(edit self, child: Id, parents: [Id]) {
+internal fn Links.set_parents(edit self, child: Id, parents: [Id]) {
   proved require child < @parents.size and every parent in parents { parent < @parents.size }
   proved require parents.all_distinct(parent => parent)
   claim @differs_only_at(child, old self) and @parents[child] == parents
@@ -198,7 +198,7 @@ fn set_child(edit children: List<Children>, parents: [Id], child: Id, is_linked:
 }
 
 // Adds a node that has no links.
-pub fn Links.grow(edit self) {
+internal fn Links.grow(edit self) {
   proved require @parents.size < max_nodes
   claim @parents == old @parents + [List<Id>()]
 
@@ -206,19 +206,19 @@ pub fn Links.grow(edit self) {
   @children.push(Children.new())
 }
 
-pub spec fn Links.joins(self, child: Id, parent: Id) -> Bool {
+internal spec fn Links.joins(self, child: Id, parent: Id) -> Bool {
   child < @parents.size and @parents[child].has(parent)
 }
 
 // The links that there are once the node has been bypassed.
-pub spec fn Links.joins_without(self, node: Id, child: Id, parent: Id) -> Bool {
+internal spec fn Links.joins_without(self, node: Id, child: Id, parent: Id) -> Bool {
   child != node
     and parent != node
     and (@joins(child, parent) or @joins(child, node) and @joins(node, parent))
 }
 
 // The links that there are once the duplicate has been merged into another node.
-pub spec fn Links.joins_merged(self, duplicate: Id, kept: Id, child: Id, parent: Id) -> Bool {
+internal spec fn Links.joins_merged(self, duplicate: Id, kept: Id, child: Id, parent: Id) -> Bool {
   child != duplicate
     and parent != duplicate
     and (@joins(child, parent)
@@ -227,7 +227,7 @@ pub spec fn Links.joins_merged(self, duplicate: Id, kept: Id, child: Id, parent:
 }
 
 // All the other nodes have the same parents in both.
-pub spec fn Links.differs_only_at(self, child: Id, other: Links) -> Bool {
+internal spec fn Links.differs_only_at(self, child: Id, other: Links) -> Bool {
   @parents.size == other.parents.size
     and every node in 0..@parents.size { node == child or @parents[node] == other.parents[node] }
 }

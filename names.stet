@@ -3,7 +3,7 @@
 
 import ./dag { Id, max_nodes }
 
-pub type Names<Node: Key + Copy + Owned> {
+internal type Names<Node: Key + Copy + Owned> {
   ids: Map<Node, Id>,
   holders: List<Holder<Node>?>,
   vacant: Set<Id>,
@@ -33,34 +33,34 @@ pub type Names<Node: Key + Copy + Owned> {
 data Holder<Node: Owned> { node: Node, rank: Int }
 
 // Who held each id before a change first gave it out or took it back.
-pub type Backup<Node: Key + Copy + Owned> {
+internal type Backup<Node: Key + Copy + Owned> {
   holders: Map<Id, Holder<Node>?>,
   pub readonly original: ProofOnly<Names<Node>>,
 }
 
-pub fn Backup.new(take original: ProofOnly<Names<Node>>) -> Backup<Node> {
+internal fn Backup.new(take original: ProofOnly<Names<Node>>) -> Backup<Node> {
   claim result.covers(original) and identical(result.original, original)
 
   Backup { holders: Map(), original }
 }
 
-pub fn Names.new() -> Names<Node> {
+internal fn Names.new() -> Names<Node> {
   Names { ids: Map(), holders: [], vacant: Set(), next_rank: 0 }
 }
 
 // Every id is less than this.
-pub fn Names.id_count(self) -> Size { @holders.size }
+internal fn Names.id_count(self) -> Size { @holders.size }
 
-pub fn Names.id(self, node: Node) -> Id? { @ids.get(node) }
+internal fn Names.id(self, node: Node) -> Id? { @ids.get(node) }
 
-pub fn Names.node(self, id: Id) -> read Node {
+internal fn Names.node(self, id: Id) -> read Node {
   proved require @is_used(id)
   claim @id(result) == id
 
   @holder(id).node
 }
 
-pub fn Names.rank(self, id: Id) -> Int {
+internal fn Names.rank(self, id: Id) -> Int {
   proved require @is_used(id)
   claim result == @rank_of(id)
 
@@ -68,14 +68,14 @@ pub fn Names.rank(self, id: Id) -> Int {
 }
 
 // The ids that are in use, in the order that their nodes were first met.
-pub fn Names.used(self) -> List<Id> {
+internal fn Names.used(self) -> List<Id> {
   claim @is_in_order(result) and every id: Id { result.has(id) == @is_used(id) }
 
   @in_order(@ids.values())
 }
 
 // Puts the ids in the order that their nodes were first met.
-pub fn Names.in_order(self, take ids: List<Id>) -> List<Id> {
+internal fn Names.in_order(self, take ids: List<Id>) -> List<Id> {
   proved require ids.all_distinct(id => id) and every id in ids { @is_used(id) }
   claim @is_in_order(result) and every id: Id { result.has(id) == (old ids).has(id) }
 
@@ -84,7 +84,7 @@ pub fn Names.in_order(self, take ids: List<Id>) -> List<Id> {
 }
 
 // Returns the node's id. If the node is new, it's added after all the others.
-pub fn Names.meet(edit self, node: Node) -> Id {
+internal fn Names.meet(edit self, node: Node) -> Id {
   proved require @next_rank < Int.max_value()
   claim (old self).gains(node, result, self)
   claim old @next_rank <= @next_rank <= old @next_rank + 1
@@ -100,7 +100,7 @@ pub fn Names.meet(edit self, node: Node) -> Id {
 }
 
 // The same as `meet`, but it can be undone.
-pub fn Names.add(edit self, node: Node, edit backup: Backup<Node>) -> Id {
+internal fn Names.add(edit self, node: Node, edit backup: Backup<Node>) -> Id {
   proved require backup.covers(self)
   claim (old self).gains(node, result, self) and backup.covers(self)
 
@@ -112,9 +112,9 @@ pub fn Names.add(edit self, node: Node, edit backup: Backup<Node>) -> Id {
 }
 
 // Adding a node every nanosecond would get here in 292 years.
-pub fn out_of_ranks() -> never { panic("2^63 nodes have been added to this hierarchy") }
+internal fn out_of_ranks() -> never { panic("2^63 nodes have been added to this hierarchy") }
 
-pub fn Names.remove(edit self, id: Id, edit backup: Backup<Node>) {
+internal fn Names.remove(edit self, id: Id, edit backup: Backup<Node>) {
   proved require @is_used(id) and backup.covers(self)
   claim (old self).loses(id, self) and backup.covers(self)
 
@@ -123,7 +123,7 @@ pub fn Names.remove(edit self, id: Id, edit backup: Backup<Node>) {
 }
 
 // Undoes all the edits that were given this backup. Ids that they made stay, but are vacant.
-pub fn Names.restore(edit self, backup: Backup<Node>) {
+internal fn Names.restore(edit self, backup: Backup<Node>) {
   proved require backup.covers(self)
   claim @id_count() == old @id_count() and @is_same(backup.original)
 
@@ -188,24 +188,24 @@ spec fn Names.holder_of(self, id: Int) -> Holder<Node>? {
   if 0 <= id < @holders.size { @holders[id] } else { none }
 }
 
-pub spec fn Names.is_used(self, id: Int) -> Bool { @holder_of(id) is not none }
+internal spec fn Names.is_used(self, id: Int) -> Bool { @holder_of(id) is not none }
 
-pub spec fn Names.rank_of(self, id: Int) -> Int {
+internal spec fn Names.rank_of(self, id: Int) -> Int {
   if @holder_of(id) is some(held) { held.rank } else { 0 }
 }
 
-pub spec fn Names.met_before(self, first: Node, second: Node) -> Bool {
+internal spec fn Names.met_before(self, first: Node, second: Node) -> Bool {
   @id(first) is some(a) and @id(second) is some(b) and @rank_of(a) < @rank_of(b)
 }
 
-pub spec fn Names.is_in_order(self, ids: [Id]) -> Bool {
+internal spec fn Names.is_in_order(self, ids: [Id]) -> Bool {
   every j in 0..ids.size {
     every i in 0..j { @rank_of(ids[i]) < @rank_of(ids[j]) }
   }
 }
 
 // What `meet` does: the node gets this id, and if it's new, it comes last.
-pub spec fn Names.gains(self, node: Node, id: Id, after: Names<Node>) -> Bool {
+internal spec fn Names.gains(self, node: Node, id: Id, after: Names<Node>) -> Bool {
   after.id(node) == id
     and (@id(node) == id or @id(node) is none and not @is_used(id))
     and id <= @id_count()
@@ -221,7 +221,7 @@ pub spec fn Names.gains(self, node: Node, id: Id, after: Names<Node>) -> Bool {
 }
 
 // What `remove` does: just the node with this id goes.
-pub spec fn Names.loses(self, id: Id, after: Names<Node>) -> Bool {
+internal spec fn Names.loses(self, id: Id, after: Names<Node>) -> Bool {
   after.id_count() == @id_count()
     and (every node: Node {
       after.id(node) == if @id(node) == id { none } else { @id(node) }
@@ -230,14 +230,14 @@ pub spec fn Names.loses(self, id: Id, after: Names<Node>) -> Bool {
     and every other: Id { other == id or after.rank_of(other) == @rank_of(other) }
 }
 
-pub spec fn Names.is_same(self, other: Names<Node>) -> Bool {
+internal spec fn Names.is_same(self, other: Names<Node>) -> Bool {
   (every node: Node { @id(node) == other.id(node) }) and every id: Id {
     @is_used(id) == other.is_used(id) and @rank_of(id) == other.rank_of(id)
   }
 }
 
 // Putting back what's been saved would give each id its original holder.
-pub spec fn Backup.covers(self, names: Names<Node>) -> Bool {
+internal spec fn Backup.covers(self, names: Names<Node>) -> Bool {
   @original.next_rank <= names.next_rank and every id: Id {
     if @holders.get(id) is some(saved) {
       id < names.holders.size and identical(saved, @original.holder_of(id))

@@ -11,7 +11,7 @@ type Queue = SortedMap<(Size, Id), ()>
 
 // The stale nodes are those whose depths may no longer fit their parents'. `saved` gets each depth
 // that's overwritten, unless it already has one for that node.
-pub fn settle(
+internal fn settle(
   links: Links,
   stale: [Id],
   movable: ProofOnly<List<Bool>>,
@@ -95,7 +95,7 @@ fn enqueue_one(edit waiting: Queue, depth: Size, node: Id) {
 }
 
 // Whatever lies below a movable node is movable too, and is deeper by the old depths.
-pub spec fn are_ranked(links: Links, movable: [Bool], depths: [Size]) -> Bool {
+internal spec fn are_ranked(links: Links, movable: [Bool], depths: [Size]) -> Bool {
   movable.size == depths.size == links.parents.size and every child in 0..depths.size {
     depths[child] < max_nodes and every parent in links.parents[child] {
       parent < depths.size
@@ -105,7 +105,7 @@ pub spec fn are_ranked(links: Links, movable: [Bool], depths: [Size]) -> Bool {
 }
 
 // Putting the saved depths back would give the same depths now as it would have before.
-pub spec fn keeps_first(
+internal spec fn keeps_first(
   saved_before: Map<Id, Size>,
   before: [Size],
   saved: Map<Id, Size>,

@@ -8,23 +8,23 @@ import ./dag { Dag, Id, Turn, max_nodes }
 import ./marks { Mark, Marks }
 
 // `latest` is the node that was visited last, or -1.
-pub type Frontier {
+internal type Frontier {
   waiting: SortedMap<Turn, Marks>,
   pub readonly latest: ProofOnly<Int>,
   pub readonly visited: ProofOnly<List<Id>>,
 }
   claim @waiting.is_valid()
 
-pub fn Frontier.new() -> Frontier {
+internal fn Frontier.new() -> Frontier {
   claim result.latest == -1 and result.visited.size == 0 and result.is_empty()
 
   Frontier { waiting: SortedMap.new(), latest: proof_only(-1), visited: proof_only([]) }
 }
 
-pub fn Frontier.size(self) -> Size { @waiting.size }
+internal fn Frontier.size(self) -> Size { @waiting.size }
 
 // Adds marks to each of the nodes, which may be waiting already.
-pub fn Frontier.add(edit self, dag: Dag, nodes: [Id], added: Marks) {
+internal fn Frontier.add(edit self, dag: Dag, nodes: [Id], added: Marks) {
   proved require @fits(dag) and every node in nodes { @is_ahead(dag, node) }
   claim (old self).gained(dag, nodes, added, self)
   claim (old self).queued(dag, nodes, added, self)
@@ -48,7 +48,7 @@ fn Frontier.add_one(edit self, dag: Dag, node: Id, added: Marks) {
 }
 
 // Removes the node whose turn is next. Here and below, `_dag` is only for the claims.
-pub fn Frontier.pop(edit self, _dag: Dag) -> (Id, Marks) {
+internal fn Frontier.pop(edit self, _dag: Dag) -> (Id, Marks) {
   proved require @fits(_dag) and @size() > 0
   claim (old self).gave(_dag, result.0, result.1, self)
   claim (old self).dequeued(_dag, result.0, self)
@@ -65,7 +65,7 @@ pub fn Frontier.pop(edit self, _dag: Dag) -> (Id, Marks) {
 // were waiting before it asks again, which keeps the cost for each visit constant.
 
 // All the marks of the waiting nodes that lack one mark.
-pub fn Frontier.marks_apart_from(self, _dag: Dag, excluded: Mark) -> Marks {
+internal fn Frontier.marks_apart_from(self, _dag: Dag, excluded: Mark) -> Marks {
   claim if @size() == 0 { result == 0 }
   claim if @fits(_dag) {
     every mark in 0..64 {
@@ -108,7 +108,7 @@ pub fn Frontier.marks_apart_from(self, _dag: Dag, excluded: Mark) -> Marks {
 }
 
 // Whether every waiting node has both marks or neither.
-pub fn Frontier.agrees_on(self, _dag: Dag, first: Mark, second: Mark) -> Bool {
+internal fn Frontier.agrees_on(self, _dag: Dag, first: Mark, second: Mark) -> Bool {
   claim if @size() == 0 { result }
   claim if @fits(_dag) and not result {
     @holds_without(_dag, first, second) or @holds_without(_dag, second, first)
@@ -135,47 +135,53 @@ pub fn Frontier.agrees_on(self, _dag: Dag, first: Mark, second: Mark) -> Bool {
   true
 }
 
-pub spec fn Frontier.is_empty(self) -> Bool { @waiting.entries().size == 0 }
+internal spec fn Frontier.is_empty(self) -> Bool { @waiting.entries().size == 0 }
 
-pub spec fn Frontier.is_waiting(self, node: Int) -> Bool {
+internal spec fn Frontier.is_waiting(self, node: Int) -> Bool {
   any entry in @waiting.entries() { entry.key.1 == node }
 }
 
 // The node is waiting, and the mark has already come to it.
-pub spec fn Frontier.holds(self, node: Int, mark: Int) -> Bool {
+internal spec fn Frontier.holds(self, node: Int, mark: Int) -> Bool {
   any entry in @waiting.entries() { entry.key.1 == node and has_bit(entry.value, mark) }
 }
 
-pub spec fn Frontier.holds_without(self, dag: Dag, mark: Int, other: Int) -> Bool {
+internal spec fn Frontier.holds_without(self, dag: Dag, mark: Int, other: Int) -> Bool {
   any node in 0..dag.depths.size { @holds(node, mark) and not @holds(node, other) }
 }
 
 // The search hasn't yet passed the node's turn.
-pub spec fn Frontier.is_ahead(self, dag: Dag, node: Int) -> Bool {
+internal spec fn Frontier.is_ahead(self, dag: Dag, node: Int) -> Bool {
   dag.has(node) and (@latest == -1 or dag.comes_before(@latest, node))
 }
 
 // How many nodes' turns are still to come. Each visit lowers it, which is why a search ends.
-pub spec fn Frontier.turns_left(self, dag: Dag) -> Int {
+internal spec fn Frontier.turns_left(self, dag: Dag) -> Int {
   range_list(0, dag.depths.size).count(node => @is_ahead(dag, node))
 }
 
 // Each waiting node is one of this graph's, whose turn is still to come.
-pub spec fn Frontier.fits(self, dag: Dag) -> Bool {
+internal spec fn Frontier.fits(self, dag: Dag) -> Bool {
   every entry in @waiting.entries() {
     @is_ahead(dag, entry.key.1) and entry.key.0 == -dag.depths[entry.key.1]
   }
 }
 
 // The mark is on its way to the upper node, from one that's waiting.
-pub spec fn Frontier.carries(self, dag: Dag, mark: Int, upper: Int) -> Bool {
+internal spec fn Frontier.carries(self, dag: Dag, mark: Int, upper: Int) -> Bool {
   any entry in @waiting.entries() {
     has_bit(entry.value, mark) and dag.reaches(entry.key.1, upper)
   }
 }
 
 // What `add` does: the marks set out from the nodes, and all others stay on their way.
-pub spec fn Frontier.gained(self, dag: Dag, nodes: [Id], added: Marks, after: Frontier) -> Bool {
+internal spec fn Frontier.gained(
+  self,
+  dag: Dag,
+  nodes: [Id],
+  added: Marks,
+  after: Frontier,
+) -> Bool {
   after.fits(dag)
     and after.latest == @latest
     and after.waiting.size >= @waiting.size
@@ -188,7 +194,7 @@ pub spec fn Frontier.gained(self, dag: Dag, nodes: [Id], added: Marks, after: Fr
 }
 
 // What `pop` does: the search moves on to the node, and only that node's marks are taken away.
-pub spec fn Frontier.gave(self, dag: Dag, node: Id, held: Marks, after: Frontier) -> Bool {
+internal spec fn Frontier.gave(self, dag: Dag, node: Id, held: Marks, after: Frontier) -> Bool {
   @is_ahead(dag, node)
     and after.fits(dag)
     and after.latest == node
@@ -202,7 +208,13 @@ pub spec fn Frontier.gave(self, dag: Dag, node: Id, held: Marks, after: Frontier
 }
 
 // What `add` does to the queue: just those nodes join it, and just they get the marks.
-pub spec fn Frontier.queued(self, dag: Dag, nodes: [Id], added: Marks, after: Frontier) -> Bool {
+internal spec fn Frontier.queued(
+  self,
+  dag: Dag,
+  nodes: [Id],
+  added: Marks,
+  after: Frontier,
+) -> Bool {
   after.latest == @latest and after.visited == @visited and every node in 0..dag.depths.size {
     is_added = any member in nodes { member == node }
     after.is_waiting(node) == (@is_waiting(node) or is_added) and every mark in 0..64 {
@@ -212,7 +224,7 @@ pub spec fn Frontier.queued(self, dag: Dag, nodes: [Id], added: Marks, after: Fr
 }
 
 // What `pop` does to the queue: just that node leaves it.
-pub spec fn Frontier.dequeued(self, dag: Dag, node: Id, after: Frontier) -> Bool {
+internal spec fn Frontier.dequeued(self, dag: Dag, node: Id, after: Frontier) -> Bool {
   @is_waiting(node)
     and @is_ahead(dag, node)
     and after.latest == node
@@ -225,14 +237,14 @@ pub spec fn Frontier.dequeued(self, dag: Dag, node: Id, after: Frontier) -> Bool
 }
 
 // The mark is on its way to just those ancestors of the nodes whose turns are still to come.
-pub spec fn Frontier.tracks(self, dag: Dag, mark: Int, nodes: [Id]) -> Bool {
+internal spec fn Frontier.tracks(self, dag: Dag, mark: Int, nodes: [Id]) -> Bool {
   every upper in 0..dag.depths.size {
     @carries(dag, mark, upper) == (@is_ahead(dag, upper) and dag.any_reaches(nodes, upper))
   }
 }
 
 // A node's marks are final when it's visited, and the nodes that were passed over have none.
-pub proof fn marks_are_final(
+internal proof fn marks_are_final(
   dag: Dag,
   before: Frontier,
   popped: Frontier,
@@ -256,7 +268,7 @@ pub proof fn marks_are_final(
 
 // A visit keeps track of a mark by passing it to the node's parents. It may also start the mark at
 // that node, which is then one of those that it tracks.
-pub proof fn visit_keeps_track(
+internal proof fn visit_keeps_track(
   dag: Dag,
   before: Frontier,
   popped: Frontier,
@@ -308,7 +320,7 @@ proof fn no_node_waits_twice(dag: Dag, frontier: Frontier) {
 }
 
 // No node is both visited and waiting, or either of them twice.
-pub proof fn visits_and_waits_fit(dag: Dag, frontier: Frontier, region: [Int]) {
+internal proof fn visits_and_waits_fit(dag: Dag, frontier: Frontier, region: [Int]) {
   require frontier.fits(dag), dag.is_in_order(frontier.visited)
   require every node in frontier.visited { not frontier.is_ahead(dag, node) and region.has(node) }
   require every node in 0..dag.depths.size {

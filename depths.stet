@@ -4,7 +4,7 @@
 import ./dag { Id }
 
 // Each node is a child of the next, and the last of the first.
-pub data Cycle { nodes: List<Id> }
+internal data Cycle { nodes: List<Id> }
 
 // An open node is waiting for its parents' depths, and holds its position on the path.
 type Progress = unseen | open(Size) | done
@@ -14,7 +14,7 @@ data Step { node: Id, checked: Size = 0 }
 
 // A depth is the longest way up to a root. By the shortest, a parent could be deeper than its
 // child, and a search that goes by depth would come to it too soon.
-pub fn find_depths(parents: [List<Id>]) -> List<Size> fails Cycle {
+internal fn find_depths(parents: [List<Id>]) -> List<Size> fails Cycle {
   proved require are_nodes(parents)
   claim if fails Cycle(cycle) { is_cycle(cycle.nodes, parents) }
   claim if succeeds {
@@ -90,7 +90,7 @@ fn climb_from(
   }
 }
 
-pub fn depth_below(parents: [Id], depths: [Size]) -> Size {
+internal fn depth_below(parents: [Id], depths: [Size]) -> Size {
   proved require every parent in parents { parent < depths.size and depths[parent] < 1 << 56 }
   claim is_depth(result, parents, depths)
 
@@ -101,13 +101,13 @@ pub fn depth_below(parents: [Id], depths: [Size]) -> Size {
 }
 
 // The depth is one more than the deepest parent's, or 0 if there are none.
-pub spec fn is_depth(depth: Int, parents: [Id], depths: [Size]) -> Bool {
+internal spec fn is_depth(depth: Int, parents: [Id], depths: [Size]) -> Bool {
   (every parent in parents { parent < depths.size and depths[parent] < depth })
     and (depth == 0 or any parent in parents { depths[parent] + 1 == depth })
 }
 
 // Each node is a child of the next, and the last of the first. None is there twice.
-pub spec fn is_cycle(nodes: [Id], parents: [List<Id>]) -> Bool {
+internal spec fn is_cycle(nodes: [Id], parents: [List<Id>]) -> Bool {
   nodes.size > 0
     and (every node in nodes { node < parents.size })
     and (every at in 1..nodes.size { parents[nodes[at - 1]].has(nodes[at]) })
@@ -117,7 +117,7 @@ pub spec fn is_cycle(nodes: [Id], parents: [List<Id>]) -> Bool {
     }
 }
 
-pub spec fn are_nodes(parents: [List<Id>]) -> Bool {
+internal spec fn are_nodes(parents: [List<Id>]) -> Bool {
   every node in 0..parents.size {
     every parent in parents[node] { parent < parents.size }
   }

@@ -4,20 +4,20 @@ part of dag
 
 // The parents and the depths that nodes had, from before a change first overwrote them. So it's as
 // large as the change, and not as the graph.
-pub type Backup {
+internal type Backup {
   parents: Map<Id, List<Id>>,
   depths: Map<Id, Size>,
   pub readonly original: ProofOnly<Dag>,
 }
 
-pub fn Backup.new(take original: ProofOnly<Dag>) -> Backup {
+internal fn Backup.new(take original: ProofOnly<Dag>) -> Backup {
   claim result.covers(original) and identical(result.original, original)
 
   Backup { parents: Map(), depths: Map(), original }
 }
 
 // Adds a node that has no links. Its id is the next one.
-pub fn Dag.grow(edit self) {
+internal fn Dag.grow(edit self) {
   proved require @depths.size < max_nodes
   claim @depths.size == old @depths.size + 1 and @has_same_links(old self)
   claim every backup: Backup {
@@ -29,7 +29,7 @@ pub fn Dag.grow(edit self) {
 }
 
 // Does nothing if the link is there already, or if it fails.
-pub fn Dag.link(edit self, child: Id, parent: Id, edit backup: Backup) fails Cycle {
+internal fn Dag.link(edit self, child: Id, parent: Id, edit backup: Backup) fails Cycle {
   proved require @has(child) and @has(parent) and backup.covers(self)
   claim @depths.size == old @depths.size and backup.covers(self)
   claim if fails Cycle(cycle) { @closes_cycle(cycle.nodes, child, parent) }
@@ -60,7 +60,7 @@ pub fn Dag.link(edit self, child: Id, parent: Id, edit backup: Backup) fails Cyc
   }
 }
 
-pub fn Dag.unlink(edit self, child: Id, parent: Id, edit backup: Backup) {
+internal fn Dag.unlink(edit self, child: Id, parent: Id, edit backup: Backup) {
   proved require @has(child) and @has(parent) and backup.covers(self)
   claim @depths.size == old @depths.size and backup.covers(self)
   claim every lower: Id {
@@ -77,7 +77,7 @@ pub fn Dag.unlink(edit self, child: Id, parent: Id, edit backup: Backup) {
 }
 
 // Links each of the node's children to each of its parents, and leaves it with no links.
-pub fn Dag.bypass(edit self, node: Id, edit backup: Backup) {
+internal fn Dag.bypass(edit self, node: Id, edit backup: Backup) {
   proved require @has(node) and backup.covers(self)
   claim @depths.size == old @depths.size and backup.covers(self)
   claim every lower: Id {
@@ -95,7 +95,7 @@ pub fn Dag.bypass(edit self, node: Id, edit backup: Backup) {
 
 // Gives the duplicate's links to the kept node, and leaves it with none. It fails, and does
 // nothing, if a third node lies between the two, since that would be both above and below.
-pub fn Dag.merge(edit self, duplicate: Id, kept: Id, edit backup: Backup) fails Cycle {
+internal fn Dag.merge(edit self, duplicate: Id, kept: Id, edit backup: Backup) fails Cycle {
   proved require @has(duplicate) and @has(kept) and duplicate != kept and backup.covers(self)
   claim @depths.size == old @depths.size and backup.covers(self)
   claim if fails Cycle(cycle) { @merges_into_cycle(cycle.nodes, duplicate, kept) }
@@ -156,7 +156,7 @@ pub fn Dag.merge(edit self, duplicate: Id, kept: Id, edit backup: Backup) fails 
 }
 
 // Undoes all the edits that were given this backup. Nodes that were added stay, with no links.
-pub fn Dag.restore(edit self, backup: Backup) {
+internal fn Dag.restore(edit self, backup: Backup) {
   proved require backup.covers(self)
   claim @depths.size == old @depths.size and @has_same_links(backup.original)
 
@@ -204,7 +204,7 @@ fn Backup.keep_all_parents(edit self, dag: Dag, nodes: [Id]) {
 }
 
 // Putting back what's been saved would give the original graph, and any new nodes without links.
-pub spec fn Backup.covers(self, dag: Dag) -> Bool {
+internal spec fn Backup.covers(self, dag: Dag) -> Bool {
   @covers_parents(dag.links) and every node: Id {
     if node < dag.depths.size {
       (@depths.get(node) else dag.depths[node]) == @original.depth_or_zero(node)
@@ -232,7 +232,7 @@ spec fn Dag.depth_or_zero(self, node: Id) -> Int {
   if @has(node) { @depths[node] } else { 0 }
 }
 
-pub spec fn Dag.has_same_links(self, other: Dag) -> Bool {
+internal spec fn Dag.has_same_links(self, other: Dag) -> Bool {
   every child: Id {
     every parent: Id {
       @links.joins(child, parent) == other.links.joins(child, parent)
@@ -241,7 +241,7 @@ pub spec fn Dag.has_same_links(self, other: Dag) -> Bool {
 }
 
 // A link from the child to the parent would make these nodes a cycle, which starts with that link.
-pub spec fn Dag.closes_cycle(self, nodes: [Id], child: Id, parent: Id) -> Bool {
+internal spec fn Dag.closes_cycle(self, nodes: [Id], child: Id, parent: Id) -> Bool {
   nodes.size > 0
     and nodes[0] == child
     and (if nodes.size == 1 {
@@ -256,7 +256,7 @@ pub spec fn Dag.closes_cycle(self, nodes: [Id], child: Id, parent: Id) -> Bool {
 }
 
 // Merging the two would make these nodes a cycle, which starts with the kept one.
-pub spec fn Dag.merges_into_cycle(self, nodes: [Id], duplicate: Id, kept: Id) -> Bool {
+internal spec fn Dag.merges_into_cycle(self, nodes: [Id], duplicate: Id, kept: Id) -> Bool {
   nodes.size > 1
     and nodes[0] == kept
     and (every at in 1..nodes.size {

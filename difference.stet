@@ -9,7 +9,7 @@ const left_side = 0
 const right_side = 1
 
 // The ancestors of a left node and of no right one, and then the other way round.
-pub fn between(dag: Dag, left: [Id], right: [Id]) -> (List<Id>, List<Id>) {
+internal fn between(dag: Dag, left: [Id], right: [Id]) -> (List<Id>, List<Id>) {
   proved require dag.has_all(left) and dag.has_all(right)
   claim lists_only(dag, result.0, left, right) and lists_only(dag, result.1, right, left)
   claim is_early(dag, [left, right], Frontier.pop.calls.size)
@@ -73,7 +73,7 @@ pub fn between(dag: Dag, left: [Id], right: [Id]) -> (List<Id>, List<Id>) {
 }
 
 // The list has, in order, just the ancestors of one side that the other lacks.
-pub spec fn lists_only(dag: Dag, listed: [Id], side: [Id], other: [Id]) -> Bool {
+internal spec fn lists_only(dag: Dag, listed: [Id], side: [Id], other: [Id]) -> Bool {
   dag.has_all(listed) and dag.is_in_order(listed) and every node in 0..dag.depths.size {
     (any found in listed { found == node })
       == (dag.any_reaches(side, node) and not dag.any_reaches(other, node))
@@ -91,7 +91,7 @@ spec fn lists_so_far(dag: Dag, frontier: Frontier, listed: [Id], side: [Id], oth
 }
 
 // This search can only stop once both sides allow it.
-pub spec fn is_early(dag: Dag, sides: [List<Id>], visits: Int) -> Bool {
+internal spec fn is_early(dag: Dag, sides: [List<Id>], visits: Int) -> Bool {
   is_early_for(dag, sides, left_side, visits) or is_early_for(dag, sides, right_side, visits)
 }
 
