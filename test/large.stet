@@ -1,5 +1,7 @@
 // Runs each kind of query and edit on hierarchies of up to a million nodes, and prints how long it
-// takes. It fails if one takes far more CPU time than it should.
+// takes. It fails if one takes far more CPU time or memory than it should.
+
+part runs
 
 import ancestors { Edit, Hierarchy }
 import random
@@ -15,15 +17,20 @@ const for_short_climbs = 2s
 const for_small_changes = 5s
 
 data Wrong { what: Text }
-data TooSlow { what: Text }
+data Stopped { what: Text, report: tasks.StopReport }
 
-fn check<E: Copy>(what: Str, is_right: fn() -> Bool fails E, limit: Duration = for_long_climbs) {
+fn check<E: Copy>(
+  what: Str,
+  is_right: fn() -> Bool fails E,
+  limit: Duration = for_long_climbs,
+  memory: Int = Size.max_items(),
+) {
   start = Clock.monotonic()
   was_right = tasks.isolated(
-    limits: tasks.Limits { cpu: :total(limit) },
+    limits: tasks.Limits { cpu: :total(limit), memory },
     () => is_right(),
-  ) catch tasks.StopReport(_) {
-    fail TooSlow { what }
+  ) catch tasks.StopReport(report) {
+    fail Stopped { what, report }
   }
 
   if not was_right { fail Wrong { what } }
@@ -353,6 +360,7 @@ fn check_far_merges() {
 }
 
 fn main() {
+  check_runs()
   check_ladder()
   check_fan()
   check_tree()
