@@ -323,7 +323,7 @@ fn check_far_edits() {
 
     pair.links() == [(size - 1, 0)]
       and numbers(0, 100_000).all(_ => pair.preview([:remove(0)], [(0, 0)]).size == 1)
-  })
+  }, memory: 2_000_000)
 }
 
 // Here a merge has a great many links to move, or a long way to look for a cycle.

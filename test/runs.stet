@@ -49,4 +49,65 @@ fn check_merge_runs() {
   }, 3m, for_merged_categories)
 }
 
-fn check_runs() { check_merge_runs() }
+// A crowd of nodes are all children of one hub, or all its parents. Hubs are numbered from 0, and
+// the crowd has the numbers below.
+const crowd_size = 1000
+
+type Side = children | parents
+type Move = merged | removed | relinked | replaced | refused
+
+fn crowd_links(side: Side, hub: Int) -> List<(Int, Int)> {
+  numbers(-crowd_size, 0).map(member => link_on(side, member, hub))
+}
+
+fn link_on(side: Side, member: Int, hub: Int) -> (Int, Int) {
+  if side is :children { (member, hub) } else { (hub, member) }
+}
+
+fn linking(links: [(Int, Int)]) -> List<Edit<Int>> {
+  links.map(link => Edit<Int>.link(link.0, link.1))
+}
+
+fn removing(nodes: [Int]) -> List<Edit<Int>> { nodes.map(node => Edit<Int>.remove(node)) }
+
+// Moves the crowd to another hub. The one that it leaves is still a node afterward.
+fn Move.edits(self, side: Side, from: Int, to: Int) -> List<Edit<Int>> {
+  match self {
+    :merged => [:merge(from, to), :add(from)]
+    :removed => linking([link_on(side, from, to)]) + [:remove(from), :add(from)]
+    :relinked => crowd_links(side, from).map(link => Edit<Int>.unlink(link.0, link.1))
+      + linking(crowd_links(side, to))
+    :replaced => removing(numbers(-crowd_size, 0)) + linking(crowd_links(side, to))
+    :refused => linking(crowd_links(side, to) + [(to, to)])
+  }
+}
+
+// However links come and go, a node mustn't keep the room for those that it once had.
+fn check_moving_crowd(side: Side, moves: [Move]) {
+  hub_count = 1000
+  most_held = hub_count + 2 * crowd_size
+  check("  {side}, {moves}", () => {
+    var hierarchy = Hierarchy<Int>.new(crowd_links(side, 0), numbers(0, hub_count))
+    var draws = random.new(4), hub = 0
+    for next in 1..hub_count {
+      move = moves[draws.below(moves.size)]
+      if not is_refused(edit hierarchy, move.edits(side, hub, next)) { hub = next }
+    }
+
+    hierarchy.links().sorted() == crowd_links(side, hub)
+  }, memory: 700 * most_held)
+}
+
+fn check_moving_crowds() {
+  Console.print("a crowd that's moved from hub to hub")
+  for side in Side.all {
+    for move in Move.all { check_moving_crowd(side, [move]) }
+
+    check_moving_crowd(side, Move.all)
+  }
+}
+
+fn check_runs() {
+  check_moving_crowds()
+  check_merge_runs()
+}
