@@ -32,6 +32,9 @@ A node counts as its own ancestor.
 18. A merge loses nothing that I filed: every other node that lay above either of the two then lies
     above the kept one, and the same goes for those below.
 19. A preview of a merge shows just the answers that making it would give.
+20. My program can be released with no proof of mine, with any kind of node that README.md lists.
+21. A hierarchy's memory goes by the most nodes and links that it has held at once, however many
+    edits it has been through, accepted or refused.
 
 ## Other rules that a user would notice
 - A link from a node to itself is a cycle, and is refused. A link or a node may be given twice,

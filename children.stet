@@ -2,12 +2,13 @@
 // time that building takes. Their first edit turns them into a set, in which one of a great many
 // can be added or dropped at once.
 
-import ./dag { Id }
+import ./dag { Id, few_links }
 
 internal type Children { kept: Kept }
   claim if @kept is :listed(list) { list.all_distinct(child => child) }
 
-type Kept = listed(List<Id>) | hashed(Set<Id>)
+// A set comes with the most that it has held since it last gave back its spare room.
+type Kept = listed(List<Id>) | hashed(Set<Id>, Size)
 
 internal fn Children.new() -> Children {
   claim every child: Id { not result.has(child) }
@@ -22,14 +23,14 @@ internal fn Children.size(self) -> Size {
 
   match @kept {
     :listed(list) => list.size
-    :hashed(set) => set.size
+    :hashed(set, _) => set.size
   }
 }
 
 internal fn Children.has(self, child: Id) -> Bool {
   match @kept {
     :listed(list) => list.has(child)
-    :hashed(set) => set.has(child)
+    :hashed(set, _) => set.has(child)
   }
 }
 
@@ -40,7 +41,7 @@ internal fn Children.list(self) -> List<Id> {
 
   match @kept {
     :listed(list) => list
-    :hashed(set) => set.keys()
+    :hashed(set, _) => set.keys()
   }
 }
 
@@ -49,10 +50,7 @@ internal fn Children.push(edit self, child: Id) {
   proved require not @has(child)
   claim every other: Id { @has(other) == (other == child or (old self).has(other)) }
 
-  match edit @kept {
-    :listed(list) => list.push(child)
-    :hashed(set) => _ = set.add(child)
-  }
+  if edit @kept is :listed(list) { list.push(child) } else { _ = @add(child) }
 }
 
 // Returns whether the child is new.
@@ -60,18 +58,33 @@ internal fn Children.add(edit self, child: Id) -> Bool {
   claim result == not (old self).has(child)
   claim every other: Id { @has(other) == (other == child or (old self).has(other)) }
 
+  most = @most_held()
   var set = @take_set()
   is_new = set.add(child)
-  @kept = :hashed(set)
+  @kept = :hashed(set, most)
   is_new
 }
 
 internal fn Children.remove(edit self, child: Id) {
   claim every other: Id { @has(other) == (other != child and (old self).has(other)) }
 
-  var set = @take_set()
+  var most = @most_held(), set = @take_set()
   set.swap_remove(child)
-  @kept = :hashed(set)
+
+  // Waiting until most have gone spreads the cost of shrinking over their removals.
+  if most > few_links and set.size < most / 4 {
+    set.shrink_to_fit()
+    most = set.size
+  }
+
+  @kept = :hashed(set, most)
+}
+
+fn Children.most_held(self) -> Size {
+  match @kept {
+    :listed(list) => list.size
+    :hashed(set, most) => max(set.size, most)
+  }
 }
 
 fn Children.take_set(edit self) -> Set<Id> {
@@ -79,6 +92,6 @@ fn Children.take_set(edit self) -> Set<Id> {
 
   match take replace(edit @kept, :listed([])) {
     :listed(list) => Set.of(list)
-    :hashed(set) => set
+    :hashed(set, _) => set
   }
 }

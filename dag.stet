@@ -14,6 +14,9 @@ internal type Id = Size
 // The most that a Map or a Set holds.
 internal const max_nodes = (1 << 32) - 1
 
+// A node may keep room for about this many links that it no longer has. It gives back any more.
+internal const few_links = 8
+
 internal type Dag { pub readonly links: Links, pub readonly depths: List<Size> }
   claim @links.parents.size == @depths.size
   // A node is one deeper than its deepest parent, so there's no cycle.

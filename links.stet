@@ -1,7 +1,7 @@
 // The links between numbered nodes, which can be followed up or down.
 
 import ./children { Children }
-import ./dag { Id, lists_links, max_nodes }
+import ./dag { Id, few_links, lists_links, max_nodes }
 import ./depths { are_nodes }
 
 internal type Links { pub readonly parents: List<List<Id>>, pub readonly children: List<Children> }
@@ -78,7 +78,29 @@ internal fn Links.drop(edit self, child: Id, parent: Id) {
   }
 
   @children[parent].remove(child)
-  @parents[child].retain(other => other != parent)
+  drop_parent(edit @parents[child], parent)
+}
+
+// Drops all the links up to the node at once, so its children needn't be indexed or shrunk.
+fn Links.drop_children(edit self, node: Id) {
+  proved require node < @parents.size
+  claim @parents.size == old @parents.size
+  claim every child in 0..@parents.size {
+    @parents[child] == (old @parents)[child].filter(parent => parent != node)
+  }
+
+  for child in @children[node].list() { drop_parent(edit @parents[child], node) }
+
+  @children[node] = Children.new()
+}
+
+fn drop_parent(edit parents: List<Id>, dropped: Id) {
+  claim parents == (old parents).filter(parent => parent != dropped)
+
+  parents.retain(parent => parent != dropped)
+
+  // A list that dwindles passes each power of two, so it gives back its room as it halves.
+  if parents.size >= few_links and parents.size.is_power_of_two() { parents.shrink_to_fit() }
 }
 
 // Links each of the node's children to each of its parents, and drops its own links.
@@ -125,7 +147,8 @@ internal fn Links.merge(edit self, duplicate: Id, kept: Id) {
 
   parents = @parents[duplicate].filter(parent => parent != kept)
   @set_parents(duplicate, [])
-  @swap_parent(kept, duplicate, parents)
+  if @parents[kept].has(duplicate) { @drop(kept, duplicate) }
+  @add_parents(kept, parents)
   @hand_over(duplicate, [kept])
 }
 
@@ -145,34 +168,32 @@ fn Links.hand_over(edit self, node: Id, parents: [Id]) {
   }
 
   children = @children[node].list()
+  @drop_children(node)
+  spec dropped = self
   for at, child in children {
     invariant every lower in children[..at] {
       every upper: Id {
-        @joins(lower, upper)
-          == ((old self).joins(lower, upper) and upper != node or parents.has(upper))
+        @joins(lower, upper) == (dropped.joins(lower, upper) or parents.has(upper))
       }
     }
 
     invariant every other: Id {
       if other < @parents.size and not children[..at].has(other) {
-        @parents[other] == (old @parents)[other]
+        @parents[other] == dropped.parents[other]
       }
     }
 
-    @swap_parent(child, node, parents)
+    @add_parents(child, parents)
   }
 }
 
-fn Links.swap_parent(edit self, child: Id, dropped: Id, added: [Id]) {
-  proved require child < @parents.size and dropped < @parents.size
-  proved require every parent in added { parent < @parents.size }
+fn Links.add_parents(edit self, child: Id, added: [Id]) {
+  proved require child < @parents.size and every parent in added { parent < @parents.size }
   claim @differs_only_at(child, old self)
   claim every upper: Id {
-    @joins(child, upper)
-      == ((old self).joins(child, upper) and upper != dropped or added.has(upper))
+    @joins(child, upper) == ((old self).joins(child, upper) or added.has(upper))
   }
 
-  @drop(child, dropped)
   for parent in added { @add(child, parent) }
 }
 
