@@ -2,6 +2,9 @@
 
 part of large
 
+// The owner's limit is a few seconds. This leaves room for a slow machine, but not for minutes.
+const for_long_runs = 10s
+
 // The owner's limit for merging 30,000 categories, in bytes.
 const for_merged_categories = 200_000_000
 
@@ -25,14 +28,14 @@ fn check_merge_runs() {
     var merged = categories()
     merged.change(onward)
     are_merged(merged)
-  }, 3m, for_merged_categories)
+  }, for_long_runs, for_merged_categories)
 
   check("  the same, in a change for each", () => {
     var merged = categories()
     for step in onward { merged.change([step]) }
 
     are_merged(merged)
-  }, 3m, for_merged_categories)
+  }, for_long_runs, for_merged_categories)
 
   check("  the same, in one change that's refused", () => {
     var kept = categories()
@@ -46,7 +49,37 @@ fn check_merge_runs() {
     }
 
     false
-  }, 3m, for_merged_categories)
+  }, for_long_runs, for_merged_categories)
+
+  check(
+    "  each merged straight into the last",
+    () => {
+      var merged = categories()
+      for category in 0..29_999 { merged.change([:merge(category, 29_999)]) }
+
+      are_merged(merged)
+    },
+    for_short_climbs,
+    for_merged_categories,
+  )
+}
+
+// The categories share a root and come in any order, and each entry has other parents too.
+fn check_drawn_merges(edit rng: random.Rng) {
+  var links = List<(Int, Int)>(), order = numbers(0, 30_000)
+  for category in order {
+    links.extend([(category, -1), (entry_of(category), category)])
+    for _ in 0..rng.below(3) { links.push((entry_of(category), -2 - rng.below(100))) }
+  }
+
+  rng.shuffle(edit links)
+  rng.shuffle(edit order)
+  check("  with other parents too, each merged into another in a drawn order", () => {
+    var merged = Hierarchy<Int>.new(links)
+    for at in 1..order.size { merged.change([:merge(order[at - 1], order[at])]) }
+
+    merged.children(order[order.size - 1]).size == 30_000 and is_as_rebuilt(merged, [])
+  }, for_long_runs, for_merged_categories)
 }
 
 // A crowd of nodes are all children of one hub, or all its parents. Hubs are numbered from 0, and
@@ -108,6 +141,8 @@ fn check_moving_crowds() {
 }
 
 fn check_runs() {
+  var rng = random.new(5)
   check_moving_crowds()
   check_merge_runs()
+  check_drawn_merges(edit rng)
 }

@@ -288,3 +288,46 @@ test "a merge loses nothing that lay above or below either node" (seed: u32) {
     }
   }
 }
+
+// Of several cycles, the one that's named mustn't depend on how the edits were carried out.
+fn expect_same_refusals(take first: Hierarchy<Int>, take second: Hierarchy<Int>, nodes: [Int]) {
+  for (one, other) in all_pairs(nodes) {
+    for step in [Edit<Int>.link(one, other), Edit<Int>.merge(one, other)] {
+      undone: List<Edit<Int>> = [step, :link(one, one)]
+      expect refusal_of(edit first, undone) == refusal_of(edit second, undone)
+    }
+  }
+}
+
+// Four levels of three nodes, so that there are many ways up of equal length.
+fn random_levels(edit rng: random.Rng) -> Model {
+  var model = Model { nodes: List.filled_by(12, node => node) }
+  rng.shuffle(edit model.nodes)
+  for link in all_pairs(model.nodes) {
+    if link.0 / 3 == link.1 / 3 + 1 and rng.below(3) > 0 { model.links.push(link) }
+  }
+
+  model
+}
+
+test "a duplicate with a crowd of children is merged as any other is" (seed: u32) {
+  var rng = random.new(seed), model = random_levels(edit rng), duplicate = rng.below(12)
+  var plain = model.build(), crowded = model.build()
+  crowd = List.filled_by(400, at => 100 + at)
+  crowded.change(crowd.map(leaf => Edit<Int>.link(leaf, duplicate)))
+  for _ in 0..4 {
+    kept = rng.below(12)
+    step = Edit<Int>.merge(duplicate, kept)
+    expect refusal_of(edit crowded, [step, :remove(-1)]) is not none
+    expect refusal_of(edit crowded, [step]) == refusal_of(edit plain, [step])
+    if model.apply_all([step]) is none { duplicate = kept }
+  }
+
+  expect crowded.nodes() == model.nodes + crowd
+  expect crowded.links() == plain.links() + crowd.map(leaf => (leaf, duplicate))
+  expect crowd.all(leaf => crowded.depth(leaf) == plain.depth(duplicate) + 1)
+  for leaf in crowd { crowded.change([:remove(leaf)]) }
+
+  check_state(crowded, model)
+  expect_same_refusals(crowded, plain, model.nodes)
+}
