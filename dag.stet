@@ -5,6 +5,7 @@ part relink
 
 import ./depths { Cycle, depth_below, find_depths, is_depth }
 import ./links { Links }
+import ./reversed_merge { plan_reversed_merge }
 import ./route { detour, has_detour, way_up }
 import ./settle { are_ranked, settle }
 

@@ -225,11 +225,12 @@ fn Hierarchy.merge(edit self, duplicate: Node, kept: Node, edit backup: Backup<N
   duplicate_id = @id_to_edit(duplicate)
   kept_id = @id_to_edit(kept)
   if duplicate_id == kept_id { return }
-  @dag.merge(duplicate_id, kept_id, edit backup.dag) catch depths.Cycle(cycle) {
+  merged_id = @dag.merge(duplicate_id, kept_id, edit backup.dag) catch depths.Cycle(cycle) {
     fail :cycle(Cycle { nodes: cycle.nodes.map(id => @names.node(id)) })
   }
 
   @names.remove(duplicate_id, edit backup.names)
+  if merged_id != kept_id { @names.move(kept_id, merged_id, edit backup.names) }
 }
 
 fn Hierarchy.restore(edit self, backup: Backup<Node>, original: ProofOnly<Hierarchy<Node>>) {

@@ -208,6 +208,16 @@ internal fn Links.set_parents(edit self, child: Id, parents: [Id]) {
   @parents[child] = parents
 }
 
+// Puts the child's parents in the order in which they first come in `order`, and any others last.
+internal fn Links.sort_parents(edit self, child: Id, order: [Id]) {
+  proved require child < @parents.size
+  claim @differs_only_at(child, old self)
+  claim every upper: Id { @joins(child, upper) == (old self).joins(child, upper) }
+
+  places = Set.of(order)
+  @parents[child].sort_by(parent => places.position(parent) else places.size)
+}
+
 // Puts the child among each of these parents' children, or takes it out.
 fn set_child(edit children: List<Children>, parents: [Id], child: Id, is_linked: Bool) {
   proved require every parent in parents { parent < children.size }
@@ -245,6 +255,14 @@ internal spec fn Links.joins_merged(self, duplicate: Id, kept: Id, child: Id, pa
     and (@joins(child, parent)
       or child == kept and parent != kept and @joins(duplicate, parent)
       or parent == kept and child != kept and @joins(child, duplicate))
+}
+
+internal spec fn Links.are_merged(self, before: Links, duplicate: Id, kept: Id) -> Bool {
+  every child: Id {
+    every parent: Id {
+      @joins(child, parent) == before.joins_merged(duplicate, kept, child, parent)
+    }
+  }
 }
 
 // All the other nodes have the same parents in both.

@@ -122,6 +122,18 @@ internal fn Names.remove(edit self, id: Id, edit backup: Backup<Node>) {
   @vacate(id)
 }
 
+// Gives a node a vacant id in place of its own. It keeps its place in the order first met.
+internal fn Names.move(edit self, from: Id, to: Id, edit backup: Backup<Node>) {
+  proved require @is_used(from) and not @is_used(to) and to < @id_count() and backup.covers(self)
+  claim (old self).moves(from, to, self) and backup.covers(self)
+
+  held = copy @holder(from)
+  _ = backup.holders.get_or_insert(from, held)
+  _ = backup.holders.get_or_insert(to, none)
+  @vacate(from)
+  @occupy(to, held)
+}
+
 // Undoes all the edits that were given this backup. Ids that they made stay, but are vacant.
 internal fn Names.restore(edit self, backup: Backup<Node>) {
   proved require backup.covers(self)
@@ -228,6 +240,19 @@ internal spec fn Names.loses(self, id: Id, after: Names<Node>) -> Bool {
     })
     and (every other: Id { after.is_used(other) == (other != id and @is_used(other)) })
     and every other: Id { other == id or after.rank_of(other) == @rank_of(other) }
+}
+
+// What `move` does: just the node with this id gets another.
+internal spec fn Names.moves(self, from: Id, to: Id, after: Names<Node>) -> Bool {
+  after.id_count() == @id_count()
+    and (every node: Node {
+      after.id(node) == if @id(node) == from { to } else { @id(node) }
+    })
+    and (every id: Id {
+      after.is_used(id) == (id == to or id != from and @is_used(id))
+    })
+    and after.rank_of(to) == @rank_of(from)
+    and every id: Id { id == from or id == to or after.rank_of(id) == @rank_of(id) }
 }
 
 internal spec fn Names.is_same(self, other: Names<Node>) -> Bool {

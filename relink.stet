@@ -93,19 +93,17 @@ internal fn Dag.bypass(edit self, node: Id, edit backup: Backup) {
   settle(@links, relinked, proof_only(@depths.map(_ => true)), edit @depths, edit backup.depths)
 }
 
-// Gives the duplicate's links to the kept node, and leaves it with none. It fails, and does
-// nothing, if a third node lies between the two, since that would be both above and below.
-internal fn Dag.merge(edit self, duplicate: Id, kept: Id, edit backup: Backup) fails Cycle {
+// Gives one of the two ids the links of both, and returns it. The other is left with none. It
+// fails, and does nothing, if a third node lies between the two, since that would be both above and
+// below.
+internal fn Dag.merge(edit self, duplicate: Id, kept: Id, edit backup: Backup) -> Id fails Cycle {
   proved require @has(duplicate) and @has(kept) and duplicate != kept and backup.covers(self)
   claim @depths.size == old @depths.size and backup.covers(self)
   claim if fails Cycle(cycle) { @merges_into_cycle(cycle.nodes, duplicate, kept) }
   claim if fails { identical(self, old self) }
   claim if succeeds {
-    every lower: Id {
-      every upper: Id {
-        @links.joins(lower, upper) == (old @links).joins_merged(duplicate, kept, lower, upper)
-      }
-    }
+    result == kept and @links.are_merged(old @links, duplicate, kept)
+      or result == duplicate and @links.are_merged(old @links, kept, duplicate)
   }
 
   (deeper, shallower) = if @depths[duplicate] > @depths[kept] {
@@ -117,6 +115,31 @@ internal fn Dag.merge(edit self, duplicate: Id, kept: Id, edit backup: Backup) f
   if detour(self, deeper, shallower) is some(way) {
     fail Cycle { nodes: [kept] + way[1..way.size - 1] }
   }
+
+  orders = plan_reversed_merge(@links, duplicate, kept) else {
+    @move_links(duplicate, kept, edit backup)
+    return kept
+  }
+
+  @move_links(kept, duplicate, edit backup)
+  for (child, order) in orders { @sort_parents(child, order, edit backup) }
+
+  duplicate
+}
+
+fn Dag.sort_parents(edit self, child: Id, order: [Id], edit backup: Backup) {
+  proved require @has(child) and backup.covers(self)
+  claim @depths.size == old @depths.size and backup.covers(self) and @has_same_links(old self)
+
+  backup.keep_parents(self, child)
+  @links.sort_parents(child, order)
+}
+
+fn Dag.move_links(edit self, duplicate: Id, kept: Id, edit backup: Backup) {
+  proved require @has(duplicate) and @has(kept) and duplicate != kept and backup.covers(self)
+  proved require not has_detour(self, duplicate, kept) and not has_detour(self, kept, duplicate)
+  claim @depths.size == old @depths.size and backup.covers(self)
+  claim @links.are_merged(old @links, duplicate, kept)
 
   // Once the kept node is in place, only the duplicate and what lies below either can move.
   spec before = self
