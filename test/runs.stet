@@ -82,6 +82,50 @@ fn check_drawn_merges(edit rng: random.Rng) {
   }, for_long_runs, for_merged_categories)
 }
 
+// A history in which each second node is a merge, as a walk down from its root meets the links.
+fn walked_history() -> List<(Int, Int)> {
+  numbers(1, 50_000).map(k => (2 * k, 2 * k - 2))
+    + numbers(1, 50_000).reversed().flat_map(k => [(2 * k - 1, 2 * k - 2), (2 * k, 2 * k - 1)])
+}
+
+fn is_whole_history(history: Hierarchy<Int>) -> Bool {
+  history.nodes().size == 99_999
+    and history.links().size == 149_997
+    and history.depth(99_998) == 99_998
+    and history.nearest([99_998, 99_997]) == [99_997]
+}
+
+fn check_link_runs() {
+  Console.print("a history of 99,999 nodes")
+  links = walked_history()
+  check("  linked depth first, in one change", () => {
+    var history = Hierarchy<Int>.new([])
+    history.change(linking(links))
+    is_whole_history(history)
+  }, for_long_runs)
+
+  check("  the same, with a link near its end that closes a cycle", () => {
+    var history = Hierarchy<Int>.new([])
+    history.change(linking(links[..149_000] + [(0, 4)] + links[149_000..])) catch refused {
+      return refused.position == 149_000
+        and refused.reason is :cycle(cycle)
+        and cycle.nodes == [0, 4, 2]
+        and history.nodes().is_empty()
+    }
+
+    false
+  }, for_long_runs)
+
+  check("  a change for each link, with a node's parents before its children", () => {
+    var history = Hierarchy<Int>.new([])
+    for step in linking(links.sorted()) { history.change([step]) }
+
+    is_whole_history(history)
+  }, for_short_climbs)
+
+  check("  given to `new`", () => is_whole_history(Hierarchy<Int>.new(links)), for_short_climbs)
+}
+
 // A crowd of nodes are all children of one hub, or all its parents. Hubs are numbered from 0, and
 // the crowd has the numbers below.
 const crowd_size = 1000
@@ -145,4 +189,5 @@ fn check_runs() {
   check_moving_crowds()
   check_merge_runs()
   check_drawn_merges(edit rng)
+  check_link_runs()
 }
