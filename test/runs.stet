@@ -126,6 +126,42 @@ fn check_link_runs() {
   check("  given to `new`", () => is_whole_history(Hierarchy<Int>.new(links)), for_short_climbs)
 }
 
+// Each node has one to three parents, drawn from the `reach` nodes before it.
+fn drawn_history(edit rng: random.Rng, reach: Int) -> List<(Int, Int)> {
+  var links = List<(Int, Int)>()
+  for node in 1..100_000 {
+    for _ in 0..=rng.below(3) { links.push((node, node - 1 - rng.below(min(node, reach)))) }
+  }
+
+  links
+}
+
+// One change of links mustn't be slow, whatever their order, even with nodes added among them.
+fn check_linked(what: Str, links: [(Int, Int)]) {
+  edits = links.flat_map(link => [Edit<Int>.add(link.0), Edit<Int>.link(link.0, link.1)])
+  check(what, () => {
+    var history = Hierarchy<Int>.new([])
+    history.change(edits)
+    history.links() == Hierarchy<Int>.new(links).links() and is_as_rebuilt(history, [])
+  }, for_long_runs)
+}
+
+fn check_drawn_history(edit rng: random.Rng, reach: Int) {
+  Console.print("a drawn history whose links go back up to {reach} nodes")
+  var links = drawn_history(edit rng, reach)
+  check_linked("  linked newest first", links.reversed())
+
+  // These links move few nodes, but each has a long search for a cycle.
+  branches = numbers(size, size + 20_000)
+  check_linked(
+    "  linked oldest first, and then branches hung under it",
+    links + branches.flat_map(top => [(-top, top), (top, 99_999)]),
+  )
+
+  rng.shuffle(edit links)
+  check_linked("  linked in a drawn order", links)
+}
+
 // A crowd of nodes are all children of one hub, or all its parents. Hubs are numbered from 0, and
 // the crowd has the numbers below.
 const crowd_size = 1000
@@ -190,4 +226,5 @@ fn check_runs() {
   check_merge_runs()
   check_drawn_merges(edit rng)
   check_link_runs()
+  for reach in [3, 300] { check_drawn_history(edit rng, reach) }
 }
