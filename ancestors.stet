@@ -2,8 +2,9 @@
 
 pub module
 
-part edit_laws, edits, laws
+part edit_laws, edits, laws, run_laws, runs
 
+import ./budget { Budget }
 import ./dag { Dag, Id, reaching_is_transitive }
 import ./depths
 import ./difference

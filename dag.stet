@@ -3,6 +3,7 @@
 
 part relink
 
+import ./budget { Budget }
 import ./depths { Cycle, depth_below, find_depths, is_depth }
 import ./links { Links }
 import ./reversed_merge { plan_reversed_merge }

@@ -77,24 +77,7 @@ pub proof fn edits_have_one_outcome<Node: Key + Copy + Owned>(
   second: Hierarchy<Node>,
 ) {
   require start.leads_to(edits, first), start.leads_to(edits, second)
-  decreases edits.size
   claim first.is_like(second)
-
-  if edits.last() is some(last) {
-    earlier = edits[..edits.size - 1]
-    prove every one: Hierarchy<Node> {
-      every other: Hierarchy<Node> {
-        if start.leads_to(earlier, one)
-            and one.becomes(last, first)
-            and start.leads_to(earlier, other)
-            and other.becomes(last, second) {
-          first.is_like(second)
-        }
-      }
-    } by {
-      edits_have_one_outcome(start, earlier, one, other)
-    }
-  }
 }
 
 // What's read back has no cycle, so `new` accepts it.

@@ -51,23 +51,31 @@ pub fn Hierarchy.change(edit self, edits: [Edit<Node>]) fails RefusedEdit<Node> 
   claim if succeeds { (old self).leads_to(edits, self) }
   claim if fails RefusedEdit(refused) { (old self).refuses(edits, refused) }
   claim if fails { @is_like(old self) }
+  claim if edits.is_empty() { identical(self, old self) }
 
   var backup = Backup {
     names: names.Backup<Node>.new(proof_only(@names)),
-    dag: dag.Backup.new(proof_only(@dag)),
+    dag: dag.Backup.new(proof_only(@dag), @budget_for(edits)),
   }
 
-  for position, step in edits {
-    invariant backup.covers(self) and (old self).leads_to(edits[..position], self)
+  var position: Size = 0
+  while position < edits.size {
+    decreases edits.size - position
+    invariant position <= edits.size and (old self).leads_to(edits[..position], self)
+    invariant backup.covers(self) and (position > 0 or identical(self, old self))
 
     // The backup always leads back to the start of the change, and not just of the latest edit.
     invariant identical(backup.names.original, old @names)
       and identical(backup.dag.original, old @dag)
 
-    @apply(step, edit backup) catch reason {
+    spec before = self
+    made = @apply_next(edits[position..], edit backup) catch reason {
       @restore(backup, proof_only(old self))
       fail RefusedEdit { position, reason }
     }
+
+    proof edits_follow_on(old self, edits, position, before, position + made, self)
+    position += made
   }
 }
 
@@ -127,6 +135,30 @@ fn have_same_members<Node: Key + Copy + Owned>(first: [Node], second: [Node]) ->
   claim result == every node: Node { first.has(node) == second.has(node) }
 
   Set.of(first) == Set.of(second)
+}
+
+// Makes the first of the edits, or a whole run of them if the budget is spent. It returns how many.
+fn Hierarchy.apply_next(edit self, edits: [Edit<Node>], edit backup: Backup<Node>) -> Size
+    fails Refusal<Node> {
+  require edits.size > 0
+  proved require backup.covers(self)
+  claim backup.covers(self) and backup.starts_as(old backup)
+  claim if succeeds {
+    0 < result <= edits.size and (old self).leads_to(edits[..result], self)
+  }
+
+  claim if fails reason { (old self).is_reason(edits[0], reason) }
+
+  if backup.dag.budget.is_spent() {
+    backup.dag.budget = @budget_for(edits)
+    made = @apply_run(edits, edit backup)
+    if made > 0 { return made }
+  }
+
+  @apply(edits[0], edit backup)
+  proof one_edit_leads_to(old self, edits[..1], self)
+  if edits.size > 1 and not edits[1].continues(edits[0]) { backup.dag.budget = @budget_for(edits) }
+  1
 }
 
 // A refused edit may leave new nodes behind, which the backup covers.
@@ -259,14 +291,108 @@ pub spec fn Hierarchy.is_like(self, other: Hierarchy<Node>) -> Bool {
   }
 }
 
-// Each edit makes a hierarchy from the one before, so there's no cycle at any point.
+// The edits can be made in order, and `after` has just what they call for.
 pub spec fn Hierarchy.leads_to(self, edits: [Edit<Node>], after: Hierarchy<Node>) -> Bool {
+  opaque
+
+  @allows(edits) and @gives_nodes(edits, after) and every child: Node {
+    every parent: Node {
+      after.has_link(child, parent) == @has_link_after_all(edits, child, parent)
+    }
+  }
+}
+
+pub spec fn Hierarchy.gives_nodes(self, edits: [Edit<Node>], after: Hierarchy<Node>) -> Bool {
+  (every node: Node { after.has(node) == @has_after_all(edits, node) }) and every first: Node {
+    every second: Node {
+      after.met_before(first, second) == @met_before_after_all(edits, first, second)
+    }
+  }
+}
+
+// Each edit has something to act on, and there's no cycle at any point.
+pub spec fn Hierarchy.allows(self, edits: [Edit<Node>]) -> Bool {
   decreases edits.size
 
-  last = edits.last() else return identical(self, after)
-  any before: Hierarchy<Node> {
-    before.becomes(last, after) and @leads_to(edits[..edits.size - 1], before)
+  last = edits.last() else return true
+  earlier = edits[..edits.size - 1]
+  can_act = match last {
+    :add(_) | :link(_, _) => true
+    :unlink(child, parent) => @has_link_after_all(earlier, child, parent)
+    :remove(node) => @has_after_all(earlier, node)
+    :merge(duplicate, kept) => @has_after_all(earlier, duplicate) and @has_after_all(earlier, kept)
   }
+
+  @allows(earlier) and can_act and every ring: List<Node> { not @is_cycle_after_all(edits, ring) }
+}
+
+pub spec fn Hierarchy.is_cycle_after_all(self, edits: [Edit<Node>], ring: [Node]) -> Bool {
+  ring.size > 0
+    and (every at in 1..ring.size { @has_link_after_all(edits, ring[at - 1], ring[at]) })
+    and @has_link_after_all(edits, ring[ring.size - 1], ring[0])
+}
+
+// These three take the rules of `becomes` through a list of edits. They name no hierarchy along the
+// way, since a run that's made at once never builds those.
+pub spec fn Hierarchy.has_after_all(self, edits: [Edit<Node>], node: Node) -> Bool {
+  decreases edits.size
+
+  last = edits.last() else return @has(node)
+  had = @has_after_all(edits[..edits.size - 1], node)
+  match last {
+    :add(added) => had or node == added
+    :link(child, parent) => had or node == child or node == parent
+    :unlink(_, _) => had
+    :remove(removed) => had and node != removed
+    :merge(duplicate, kept) => had and (node != duplicate or node == kept)
+  }
+}
+
+pub spec fn Hierarchy.has_link_after_all(
+  self,
+  edits: [Edit<Node>],
+  child: Node,
+  parent: Node,
+) -> Bool {
+  decreases edits.size
+
+  last = edits.last() else return @has_link(child, parent)
+  earlier = edits[..edits.size - 1]
+  had = @has_link_after_all(earlier, child, parent)
+  match last {
+    :add(_) => had
+    :link(lower, upper) => had or child == lower and parent == upper
+    :unlink(lower, upper) => had and not (child == lower and parent == upper)
+    :remove(node) => child != node
+      and parent != node
+      and (had
+        or @has_link_after_all(earlier, child, node) and @has_link_after_all(earlier, node, parent))
+    :merge(duplicate, kept) => if duplicate == kept {
+      had
+    } else {
+      child != duplicate
+        and parent != duplicate
+        and (had
+          or child == kept and parent != kept and @has_link_after_all(earlier, duplicate, parent)
+          or parent == kept and child != kept and @has_link_after_all(earlier, child, duplicate))
+    }
+  }
+}
+
+pub spec fn Hierarchy.met_before_after_all(
+  self,
+  edits: [Edit<Node>],
+  first: Node,
+  second: Node,
+) -> Bool {
+  decreases edits.size
+
+  last = edits.last() else return @met_before(first, second)
+  earlier = edits[..edits.size - 1]
+  if not @has_after_all(edits, first) or not @has_after_all(edits, second) { return false }
+  if @has_after_all(earlier, second) { return @met_before_after_all(earlier, first, second) }
+  @has_after_all(earlier, first)
+    or last is :link(child, parent) and first == child and second == parent and child != parent
 }
 
 // The edits before this position can be made, and then the reason is true of the next.
@@ -439,4 +565,9 @@ pub spec fn Hierarchy.is_first_absent(
 
 spec fn Backup.covers(self, hierarchy: Hierarchy<Node>) -> Bool {
   @names.covers(hierarchy.names) and @dag.covers(hierarchy.dag)
+}
+
+// The two lead back to the same hierarchy.
+spec fn Backup.starts_as(self, other: Backup<Node>) -> Bool {
+  identical(@names.original, other.names.original) and identical(@dag.original, other.dag.original)
 }

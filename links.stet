@@ -70,6 +70,20 @@ internal fn Links.add(edit self, child: Id, parent: Id) {
   if @children[parent].add(child) { @parents[child].push(parent) }
 }
 
+// Takes (child, parent) pairs, and adds them in order.
+internal fn Links.with_all(take self, pairs: [(Id, Id)]) -> Links {
+  proved require every pair in pairs { pair.0 < @parents.size and pair.1 < @parents.size }
+  claim result.are_grown(old self, pairs)
+
+  for at, (child, parent) in pairs {
+    invariant @are_grown(old self, pairs[..at])
+
+    @add(child, parent)
+  }
+
+  self
+}
+
 internal fn Links.drop(edit self, child: Id, parent: Id) {
   proved require child < @parents.size and parent < @parents.size
   claim @differs_only_at(child, old self)
@@ -255,6 +269,19 @@ internal spec fn Links.joins_merged(self, duplicate: Id, kept: Id, child: Id, pa
     and (@joins(child, parent)
       or child == kept and parent != kept and @joins(duplicate, parent)
       or parent == kept and child != kept and @joins(child, duplicate))
+}
+
+// The pairs have been added, and only their children's parents differ.
+internal spec fn Links.are_grown(self, before: Links, pairs: [(Id, Id)]) -> Bool {
+  @parents.size == before.parents.size
+    and (every child: Id {
+      every parent: Id {
+        @joins(child, parent) == (before.joins(child, parent) or pairs.has((child, parent)))
+      }
+    })
+    and every node in 0..@parents.size {
+      @parents[node] == before.parents[node] or any pair in pairs { pair.0 == node }
+    }
 }
 
 internal spec fn Links.are_merged(self, before: Links, duplicate: Id, kept: Id) -> Bool {

@@ -3,17 +3,18 @@
 part of dag
 
 // The parents and the depths that nodes had, from before a change first overwrote them. So it's as
-// large as the change, and not as the graph.
+// large as the change, and not as the graph. It also carries the change's budget to each edit.
 internal type Backup {
   parents: Map<Id, List<Id>>,
   depths: Map<Id, Size>,
+  pub budget: Budget,
   pub readonly original: ProofOnly<Dag>,
 }
 
-internal fn Backup.new(take original: ProofOnly<Dag>) -> Backup {
+internal fn Backup.new(take original: ProofOnly<Dag>, budget: Budget) -> Backup {
   claim result.covers(original) and identical(result.original, original)
 
-  Backup { parents: Map(), depths: Map(), original }
+  Backup { parents: Map(), depths: Map(), budget, original }
 }
 
 // Adds a node that has no links. Its id is the next one.
@@ -44,7 +45,7 @@ internal fn Dag.link(edit self, child: Id, parent: Id, edit backup: Backup) fail
   }
 
   if @links.has(child, parent) { return }
-  if way_up(self, parent, child) is some(way) {
+  if way_up(self, parent, child, edit backup.budget) is some(way) {
     fail Cycle { nodes: [child] + way[..way.size - 1] }
   }
 
@@ -56,8 +57,30 @@ internal fn Dag.link(edit self, child: Id, parent: Id, edit backup: Backup) fail
   backup.keep_parents(self, child)
   @links.add(child, parent)
   if @depths[parent] >= @depths[child] {
-    settle(@links, [child], proof_only(movable), edit @depths, edit backup.depths)
+    settle(
+      @links,
+      [child],
+      proof_only(movable),
+      edit @depths,
+      edit backup.depths,
+      edit backup.budget,
+    )
   }
+}
+
+// Adds (child, parent) pairs, and works out all depths afresh. It returns false, and does nothing,
+// if they would close a cycle.
+internal fn Dag.link_all(edit self, pairs: [(Id, Id)], edit backup: Backup) -> Bool {
+  proved require backup.covers(self) and every pair in pairs { @has(pair.0) and @has(pair.1) }
+  claim @depths.size == old @depths.size and backup.covers(self)
+  claim if result { @links.are_grown(old @links, pairs) } else { identical(self, old self) }
+
+  grown = @links.with_all(pairs)
+  depths = find_depths(grown.parents) catch Cycle(_) { return false }
+  backup.keep_all_parents(self, pairs.map(pair => pair.0))
+  backup.keep_all_depths(self)
+  self = Dag { links: grown, depths }
+  true
 }
 
 internal fn Dag.unlink(edit self, child: Id, parent: Id, edit backup: Backup) {
@@ -73,7 +96,14 @@ internal fn Dag.unlink(edit self, child: Id, parent: Id, edit backup: Backup) {
   proof depths_are_small(self)
   backup.keep_parents(self, child)
   @links.drop(child, parent)
-  settle(@links, [child], proof_only(@depths.map(_ => true)), edit @depths, edit backup.depths)
+  settle(
+    @links,
+    [child],
+    proof_only(@depths.map(_ => true)),
+    edit @depths,
+    edit backup.depths,
+    edit backup.budget,
+  )
 }
 
 // Links each of the node's children to each of its parents, and leaves it with no links.
@@ -90,7 +120,14 @@ internal fn Dag.bypass(edit self, node: Id, edit backup: Backup) {
   relinked = @links.children[node].list() + [node]
   backup.keep_all_parents(self, relinked)
   @links.bypass(node)
-  settle(@links, relinked, proof_only(@depths.map(_ => true)), edit @depths, edit backup.depths)
+  settle(
+    @links,
+    relinked,
+    proof_only(@depths.map(_ => true)),
+    edit @depths,
+    edit backup.depths,
+    edit backup.budget,
+  )
 }
 
 // Gives one of the two ids the links of both, and returns it. The other is left with none. It
@@ -112,7 +149,7 @@ internal fn Dag.merge(edit self, duplicate: Id, kept: Id, edit backup: Backup) -
     (kept, duplicate)
   }
 
-  if detour(self, deeper, shallower) is some(way) {
+  if detour(self, deeper, shallower, edit backup.budget) is some(way) {
     fail Cycle { nodes: [kept] + way[1..way.size - 1] }
   }
 
@@ -175,7 +212,7 @@ fn Dag.move_links(edit self, duplicate: Id, kept: Id, edit backup: Backup) {
   }
 
   proof merged_links_are_ranked(before, duplicate, kept, @links, movable, @depths)
-  settle(@links, stale, proof_only(movable), edit @depths, edit backup.depths)
+  settle(@links, stale, proof_only(movable), edit @depths, edit backup.depths, edit backup.budget)
 }
 
 // Undoes all the edits that were given this backup. Nodes that were added stay, with no links.
@@ -224,6 +261,13 @@ fn Backup.keep_all_parents(edit self, dag: Dag, nodes: [Id]) {
   claim @covers(dag) and every node in nodes { @parents.has(node) }
 
   for node in nodes { @keep_parents(dag, node) }
+}
+
+fn Backup.keep_all_depths(edit self, dag: Dag) {
+  proved require @covers(dag)
+  claim @covers(dag) and every node: Id { node >= dag.depths.size or @depths.has(node) }
+
+  for node, depth in dag.depths { _ = @depths.get_or_insert(Id(node), depth) }
 }
 
 // Putting back what's been saved would give the original graph, and any new nodes without links.

@@ -1,9 +1,10 @@
 // Finds a way up from one node to another, which a link back down would close into a cycle.
 
+import ./budget { Budget }
 import ./dag { Dag, Id, max_nodes }
 
 // The nodes on a way up, from `lower` to `upper`. It's none if `upper` isn't an ancestor.
-internal fn way_up(dag: Dag, lower: Id, upper: Id) -> List<Id>? {
+internal fn way_up(dag: Dag, lower: Id, upper: Id, edit budget: Budget) -> List<Id>? {
   proved require dag.has(lower) and dag.has(upper)
   claim if result is some(way) {
     is_way(dag, way, lower, upper)
@@ -14,11 +15,11 @@ internal fn way_up(dag: Dag, lower: Id, upper: Id) -> List<Id>? {
   if lower == upper { return [lower] }
   if dag.depths[lower] <= dag.depths[upper] { return none }
   if dag.links.has(lower, upper) { return [lower, upper] }
-  detour(dag, lower, upper)
+  detour(dag, lower, upper, edit budget)
 }
 
 // A way up that passes through some third node. It makes no use of a direct link between the two.
-internal fn detour(dag: Dag, lower: Id, upper: Id) -> List<Id>? {
+internal fn detour(dag: Dag, lower: Id, upper: Id, edit budget: Budget) -> List<Id>? {
   proved require dag.has(lower) and dag.has(upper) and lower != upper
   claim if result is some(way) {
     is_way(dag, way, lower, upper) and way.size > 2
@@ -56,6 +57,7 @@ internal fn detour(dag: Dag, lower: Id, upper: Id) -> List<Id>? {
     done += 1
   }
 
+  budget.spend(came_from.size)
   prove every parent in dag.links.parents[lower] {
     if parent != upper { not dag.reaches(parent, upper) }
   } by {

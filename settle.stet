@@ -2,6 +2,7 @@
 // depths change.
 
 import sorted { SortedMap }
+import ./budget { Budget }
 import ./dag { Id, max_nodes }
 import ./depths { depth_below, is_depth }
 import ./links { Links }
@@ -17,6 +18,7 @@ internal fn settle(
   movable: ProofOnly<List<Bool>>,
   edit depths: List<Size>,
   edit saved: Map<Id, Size>,
+  edit budget: Budget,
 ) {
   proved require are_ranked(links, movable, depths)
   proved require every node in stale { node < depths.size and movable[node] }
@@ -52,6 +54,7 @@ internal fn settle(
       is_waiting(waiting, id) or is_depth(depths[id], links.parents[id], depths)
     }
 
+    budget.spend(1)
     node = entry.key.1
     spec latest = (Int(entry.key.0), Int(node))
     depth = depth_below(links.parents[node], depths)

@@ -331,3 +331,45 @@ test "a duplicate with a crowd of children is merged as any other is" (seed: u32
   check_state(crowded, model)
   expect_same_refusals(crowded, plain, model.nodes)
 }
+
+// A chain that's grown upward, which spends a change's budget, so that the rest of its run of links
+// is made at once.
+fn costly_links() -> List<Edit<Int>> {
+  List.filled_by(300, at => Edit<Int>.link(100 + at, 101 + at))
+}
+
+// Gives one change to a hierarchy, and checks it against a change for each edit.
+fn check_run(start: Hierarchy<Int>, edits: [Edit<Int>]) {
+  var at_once = copy start, in_turn = copy start, expected: RefusedEdit<Int>? = none
+  for position, step in edits {
+    if refusal_of(edit in_turn, [step]) is some(refused) {
+      expected = RefusedEdit { position, reason: refused.reason }
+      in_turn = start
+      break
+    }
+  }
+
+  // The change is undone once before it's made.
+  expect refusal_of(edit at_once, edits + [Edit<Int>.remove(-1)]) is not none
+  expect refusal_of(edit at_once, edits) == expected
+  expect at_once.nodes() == in_turn.nodes() and at_once.links() == in_turn.links()
+  expect at_once.nodes().all(node => at_once.depth(node) == in_turn.depth(node))
+  expect_same_refusals(at_once, in_turn, in_turn.nodes().filter(node => node < 100))
+}
+
+test "a run of links that's made at once ends as it would one at a time" (seed: u32) {
+  set_time_limit(120s)
+  var rng = random.new(seed), edits = costly_links()
+  start = random_levels(edit rng).build()
+  for _ in 0..rng.below(100) {
+    // Nearly all lead one level up, or few runs would get far.
+    child = 3 + rng.below(15)
+    edits.push(match rng.below(20) {
+      0 => :add(rng.below(20))
+      1 => :link(child, rng.below(20))
+      else => :link(child, child / 3 * 3 - 1 - rng.below(3))
+    })
+  }
+
+  check_run(start, edits)
+}

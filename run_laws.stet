@@ -1,0 +1,131 @@
+// Proofs about lists of edits. None of this is compiled.
+
+part of ancestors
+
+// The rules for a list of edits agree with those for one.
+pub proof fn one_edit_leads_to<Node: Key + Copy + Owned>(
+  before: Hierarchy<Node>,
+  edits: [Edit<Node>],
+  after: Hierarchy<Node>,
+) {
+  require edits.size == 1
+  claim before.leads_to(edits, after) == before.becomes(edits[0], after)
+
+  if before.becomes(edits[0], after) { rising_links_have_no_cycle(before, edits, after) }
+}
+
+// Making the edits up to `from`, and then those up to `to`, is making all of those.
+proof fn edits_follow_on<Node: Key + Copy + Owned>(
+  start: Hierarchy<Node>,
+  edits: [Edit<Node>],
+  from: Int,
+  middle: Hierarchy<Node>,
+  to: Int,
+  after: Hierarchy<Node>,
+) {
+  require 0 <= from <= to <= edits.size
+  require start.leads_to(edits[..from], middle), middle.leads_to(edits[from..to], after)
+  claim start.leads_to(edits[..to], after)
+
+  later_edits_agree(start, edits, from, middle, to)
+}
+
+proof fn later_edits_agree<Node: Key + Copy + Owned>(
+  start: Hierarchy<Node>,
+  edits: [Edit<Node>],
+  from: Int,
+  middle: Hierarchy<Node>,
+  to: Int,
+) {
+  require 0 <= from <= to <= edits.size
+  require start.leads_to(edits[..from], middle), middle.allows(edits[from..to])
+  decreases to - from
+  claim start.allows(edits[..to]) and start.ends_like(edits[..to], middle, edits[from..to])
+
+  if from < to {
+    (all, later) = (edits[..to], edits[from..to])
+    prove all[..all.size - 1] == edits[..to - 1] and later[..later.size - 1] == edits[from..to - 1]
+    later_edits_agree(start, edits, from, middle, to - 1)
+    last_edits_agree(start, all, middle, later)
+  }
+}
+
+proof fn last_edits_agree<Node: Key + Copy + Owned>(
+  start: Hierarchy<Node>,
+  all: [Edit<Node>],
+  middle: Hierarchy<Node>,
+  later: [Edit<Node>],
+) {
+  require all.size > 0, later.size > 0, identical(all[all.size - 1], later[later.size - 1])
+  require start.ends_like(all[..all.size - 1], middle, later[..later.size - 1])
+  require start.allows(all[..all.size - 1]), middle.allows(later)
+  claim start.ends_like(all, middle, later)
+  claim start.allows(all)
+}
+
+// The two call for the same nodes, order and links, each after its own edits.
+spec fn Hierarchy.ends_like(
+  self,
+  edits: [Edit<Node>],
+  other: Hierarchy<Node>,
+  others: [Edit<Node>],
+) -> Bool {
+  (every node: Node {
+    @has_after_all(edits, node) == other.has_after_all(others, node)
+  })
+    and every first: Node {
+      every second: Node {
+        @has_link_after_all(edits, first, second) == other.has_link_after_all(others, first, second)
+          and @met_before_after_all(edits, first, second)
+            == other.met_before_after_all(others, first, second)
+      }
+    }
+}
+
+// Links that all lead upward in some hierarchy have no cycle.
+proof fn rising_links_have_no_cycle<Node: Key + Copy + Owned>(
+  start: Hierarchy<Node>,
+  edits: [Edit<Node>],
+  other: Hierarchy<Node>,
+) {
+  require start.links_rise_in(edits, other)
+  claim every ring: List<Node> { not start.is_cycle_after_all(edits, ring) } by {
+    if start.is_cycle_after_all(edits, ring) {
+      prove every at in 1..ring.size { other.depth_of(ring[at]) < other.depth_of(ring[at - 1]) }
+    }
+  }
+}
+
+spec fn Hierarchy.links_rise_in(self, edits: [Edit<Node>], other: Hierarchy<Node>) -> Bool {
+  every child: Node {
+    every parent: Node {
+      if @has_link_after_all(edits, child, parent) {
+        other.depth_of(parent) < other.depth_of(child)
+      }
+    }
+  }
+}
+
+// If links are only added, and end up with no cycle, they never had one.
+proof fn growth_is_allowed<Node: Key + Copy + Owned>(
+  start: Hierarchy<Node>,
+  run: [Edit<Node>],
+  grown: Hierarchy<Node>,
+) {
+  require start.links_rise_in(run, grown), every step in run { step.only_adds() }
+  decreases run.size
+  claim start.allows(run)
+
+  if run.size > 0 {
+    rising_links_have_no_cycle(start, run, grown)
+    prove every child: Node {
+      every parent: Node {
+        if start.has_link_after_all(run[..run.size - 1], child, parent) {
+          start.has_link_after_all(run, child, parent)
+        }
+      }
+    }
+
+    growth_is_allowed(start, run[..run.size - 1], grown)
+  }
+}

@@ -1,0 +1,113 @@
+// Making a run of edits at once. One at a time, each has to bring depths up to date, so a run may
+// move the same nodes over and over. At once, it costs a pass over the whole hierarchy. So that's
+// only done to the rest of a run that has already cost far more.
+
+part of ancestors
+
+// A run may spend this many passes' worth of steps. Fewer edits than this aren't worth a pass.
+const passes = 16
+
+fn Hierarchy.budget_for(self, edits: [Edit<Node>]) -> Budget {
+  Budget.new(passes * (@names.id_count() + edits.size))
+}
+
+// Makes any long run that the edits start with, and returns how many it made. It stops short of one
+// that would be refused, which is left to give its own reason.
+fn Hierarchy.apply_run(edit self, edits: [Edit<Node>], edit backup: Backup<Node>) -> Size {
+  proved require backup.covers(self)
+  claim backup.covers(self) and backup.starts_as(old backup)
+  claim result <= edits.size and (old self).leads_to(edits[..result], self)
+  claim result > 0 or identical(self, old self)
+
+  @grow_up_to_cycle(edits, edit backup)
+}
+
+fn Edit.only_adds(self) -> Bool { self is :add(_) | :link(_, _) }
+
+fn Edit.continues(self, earlier: Edit<Node>) -> Bool { @only_adds() and earlier.only_adds() }
+
+// If the run has a cycle, this closes in on it by halves.
+fn Hierarchy.grow_up_to_cycle(edit self, edits: [Edit<Node>], edit backup: Backup<Node>) -> Size {
+  proved require backup.covers(self)
+  claim backup.covers(self) and backup.starts_as(old backup)
+  claim result <= edits.size and (old self).leads_to(edits[..result], self)
+  claim result > 0 or identical(self, old self)
+
+  var end = edits.find_where(step => not step.only_adds()) else edits.size
+  var done: Size = 0, goal = end
+  while goal - done >= passes {
+    decreases (end - done, goal - done)
+    invariant done <= goal <= end <= edits.size and every at in 0..end { edits[at].only_adds() }
+    invariant backup.covers(self) and backup.starts_as(old backup)
+    invariant (old self).leads_to(edits[..done], self) and (done > 0 or identical(self, old self))
+
+    spec before = self
+    if @try_to_grow(edits[done..goal], edit backup) {
+      proof edits_follow_on(old self, edits, done, before, goal, self)
+      done = goal
+    } else {
+      end = goal
+    }
+
+    goal = done + (end - done) / 2
+  }
+
+  done
+}
+
+// Returns false, and changes nothing, if the run would close a cycle.
+fn Hierarchy.try_to_grow(edit self, run: [Edit<Node>], edit backup: Backup<Node>) -> Bool {
+  proved require backup.covers(self) and every step in run { step.only_adds() }
+  claim backup.covers(self) and backup.starts_as(old backup)
+  claim if result { (old self).leads_to(run, self) } else { identical(self, old self) }
+
+  var grown = copy self, grown_backup = copy backup
+  pairs = grown.add_all(run, edit grown_backup)
+  if not grown.dag.link_all(pairs, edit grown_backup.dag) { return false }
+  proof growth_is_allowed(self, run, grown)
+  self = grown
+  backup = grown_backup
+  true
+}
+
+// Adds just the run's nodes, and returns its links by their ids.
+fn Hierarchy.add_all(edit self, run: [Edit<Node>], edit backup: Backup<Node>) -> List<(Id, Id)> {
+  proved require backup.covers(self) and every step in run { step.only_adds() }
+  claim backup.covers(self) and backup.starts_as(old backup)
+  claim (old self).gives_nodes(run, self) and (old self).gives_links_with(run, self, result)
+
+  var pairs = List<(Id, Id)>()
+  for at, step in run {
+    invariant backup.covers(self) and backup.starts_as(old backup)
+    invariant (old self).gives_nodes(run[..at], self)
+    invariant (old self).gives_links_with(run[..at], self, pairs)
+
+    if step is :add(node) { _ = @add(node, edit backup) }
+    if step is :link(child, parent) {
+      lower = @add(child, edit backup)
+      upper = @add(parent, edit backup)
+      pairs.push((lower, upper))
+    }
+  }
+
+  pairs
+}
+
+// The links that the edits call for are those of `after`, along with these pairs of its ids.
+spec fn Hierarchy.gives_links_with(
+  self,
+  edits: [Edit<Node>],
+  after: Hierarchy<Node>,
+  pairs: [(Id, Id)],
+) -> Bool {
+  (every pair in pairs { after.names.is_used(pair.0) and after.names.is_used(pair.1) })
+    and every child: Node {
+      every parent: Node {
+        @has_link_after_all(edits, child, parent)
+          == (after.has_link(child, parent)
+            or after.names.id(child) is some(lower)
+              and after.names.id(parent) is some(upper)
+              and pairs.has((lower, upper)))
+      }
+    }
+}
