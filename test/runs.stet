@@ -162,6 +162,48 @@ fn check_drawn_history(edit rng: random.Rng, reach: Int) {
   check_linked("  linked in a drawn order", links)
 }
 
+fn is_cut_short(chain: Hierarchy<Int>) -> Bool {
+  not chain.has(0) and chain.depth(20_000) == 0 and chain.depth(199_999) == 179_999
+}
+
+fn check_dropping_oldest() {
+  chain = build("a chain of 200,000", numbers(1, 200_000).map(node => (node, node - 1)))
+  check("  its first 20,000 removed, oldest first, in one change", () => {
+    var edited = copy chain
+    edited.change(removing(numbers(0, 20_000)))
+    is_cut_short(edited)
+  }, for_long_runs)
+
+  check("  those unlinked from the rest, and removed newest first, in a change for each", () => {
+    var edited = copy chain
+    edited.change([:unlink(20_000, 19_999)])
+    for node in reverse 0..20_000 { edited.change([:remove(node)]) }
+
+    is_cut_short(edited)
+  }, for_short_climbs)
+}
+
+fn check_emptying() {
+  pedigree = build("a pedigree of 100,000", numbers(5000, 100_000).flat_map(node => {
+    parent = node / 5000 * 5000 - 5000 + 2 * node % 5000
+    [(node, parent), (node, parent + 1)]
+  }))
+
+  // The links that these removals would make along the way take 1 GB.
+  check("  emptied in no particular order, in one change", () => {
+    var edited = copy pedigree
+    edited.change(removing(numbers(0, 100_000).map(k => 61_803 * k % 100_000)))
+    edited.nodes().is_empty() and edited.links().is_empty()
+  }, for_long_runs, 200_000_000)
+
+  check("  emptied from the leaves up, in a change for each", () => {
+    var edited = copy pedigree
+    for node in reverse 0..100_000 { edited.change([:remove(node)]) }
+
+    edited.nodes().is_empty()
+  }, for_short_climbs)
+}
+
 // A crowd of nodes are all children of one hub, or all its parents. Hubs are numbered from 0, and
 // the crowd has the numbers below.
 const crowd_size = 1000
@@ -227,4 +269,7 @@ fn check_runs() {
   check_drawn_merges(edit rng)
   check_link_runs()
   for reach in [3, 300] { check_drawn_history(edit rng, reach) }
+
+  check_dropping_oldest()
+  check_emptying()
 }
