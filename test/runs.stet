@@ -146,6 +146,17 @@ fn check_linked(what: Str, links: [(Int, Int)]) {
   }, for_long_runs)
 }
 
+// One change that removes the oldest or the newest part mustn't be slow, whatever its order.
+fn check_removed(what: Str, links: [(Int, Int)], nodes: [Int]) {
+  gone = Set.of(nodes)
+  check(what, () => {
+    var history = Hierarchy<Int>.new(links)
+    left = history.links().filter(link => not gone.has(link.0) and not gone.has(link.1))
+    history.change(removing(nodes))
+    history.links() == left and is_as_rebuilt(history, [])
+  }, for_long_runs, 200_000_000)
+}
+
 fn check_drawn_history(edit rng: random.Rng, reach: Int) {
   Console.print("a drawn history whose links go back up to {reach} nodes")
   var links = drawn_history(edit rng, reach)
@@ -160,6 +171,12 @@ fn check_drawn_history(edit rng: random.Rng, reach: Int) {
 
   rng.shuffle(edit links)
   check_linked("  linked in a drawn order", links)
+  for (from, to) in [(0, 50_000), (50_000, 100_000), (0, 100_000)] {
+    var nodes = numbers(from, to)
+    check_removed("  {from} up to {to} removed, oldest first", links, nodes)
+    rng.shuffle(edit nodes)
+    check_removed("  the same, in a drawn order", links, nodes)
+  }
 }
 
 fn is_cut_short(chain: Hierarchy<Int>) -> Bool {
