@@ -5,7 +5,7 @@ pub module
 part edit_laws, edits, laws, run_laws, runs
 
 import ./budget { Budget }
-import ./dag { Dag, Id, reaching_is_transitive }
+import ./dag { Dag, Id, one_more_is_bypassed, reaching_is_transitive }
 import ./depths
 import ./difference
 import ./names { Names }

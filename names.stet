@@ -242,6 +242,16 @@ internal spec fn Names.loses(self, id: Id, after: Names<Node>) -> Bool {
     and every other: Id { other == id or after.rank_of(other) == @rank_of(other) }
 }
 
+// The same, for all of these ids.
+internal spec fn Names.loses_all(self, ids: [Id], after: Names<Node>) -> Bool {
+  after.id_count() == @id_count()
+    and (every node: Node {
+      after.id(node) == if @id(node) is some(id) and ids.has(id) { none } else { @id(node) }
+    })
+    and (every id: Id { after.is_used(id) == (not ids.has(id) and @is_used(id)) })
+    and every id: Id { ids.has(id) or after.rank_of(id) == @rank_of(id) }
+}
+
 // What `move` does: just the node with this id gets another.
 internal spec fn Names.moves(self, from: Id, to: Id, after: Names<Node>) -> Bool {
   after.id_count() == @id_count()

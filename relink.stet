@@ -119,6 +119,8 @@ internal fn Dag.bypass(edit self, node: Id, edit backup: Backup) {
   proof depths_are_small(self)
   relinked = @links.children[node].list() + [node]
   backup.keep_all_parents(self, relinked)
+  for _ in relinked { backup.budget.spend(@links.parents[node].size) }
+
   @links.bypass(node)
   settle(
     @links,

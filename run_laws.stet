@@ -129,3 +129,63 @@ proof fn growth_is_allowed<Node: Key + Copy + Owned>(
     growth_is_allowed(start, run[..run.size - 1], grown)
   }
 }
+
+// Removing nodes one at a time calls for the links that go around them all.
+proof fn removals_go_around<Node: Key + Copy + Owned>(
+  start: Hierarchy<Node>,
+  run: [Edit<Node>],
+  ids: [Id],
+) {
+  require start.are_removals(run, ids)
+  decreases run.size
+  claim start.allows(run) and start.loses_nodes(run, ids) and start.loses_links(run, ids)
+
+  if run.size > 0 {
+    last = run.size - 1
+    removals_go_around(start, run[..last], ids[..last])
+    last_removal_goes_around(start, run, ids)
+    rising_links_have_no_cycle(start, run, start)
+  }
+}
+
+proof fn last_removal_goes_around<Node: Key + Copy + Owned>(
+  start: Hierarchy<Node>,
+  run: [Edit<Node>],
+  ids: [Id],
+) {
+  spec last = run.size - 1
+
+  require run.size > 0, start.are_removals(run, ids)
+  require start.loses_nodes(run[..last], ids[..last]), start.loses_links(run[..last], ids[..last])
+
+  claim start.loses_nodes(run, ids)
+  claim start.loses_links(run, ids)
+
+  prove ids == ids[..last] + [ids[last]]
+  one_more_is_bypassed(start.dag, ids[..last], ids[last])
+}
+
+spec fn Hierarchy.loses_nodes(self, run: [Edit<Node>], ids: [Id]) -> Bool {
+  (every node: Node {
+    @has_after_all(run, node) == (@names.id(node) is some(id) and not ids.has(id))
+  })
+    and every first: Node {
+      every second: Node {
+        @met_before_after_all(run, first, second)
+          == (@has_after_all(run, first)
+            and @has_after_all(run, second)
+            and @met_before(first, second))
+      }
+    }
+}
+
+spec fn Hierarchy.loses_links(self, run: [Edit<Node>], ids: [Id]) -> Bool {
+  every child: Node {
+    every parent: Node {
+      @has_link_after_all(run, child, parent)
+        == (@names.id(child) is some(lower)
+          and @names.id(parent) is some(upper)
+          and @dag.joins_around(ids, lower, upper))
+    }
+  }
+}

@@ -1,6 +1,6 @@
 // Making a run of edits at once. One at a time, each has to bring depths up to date, so a run may
-// move the same nodes over and over. At once, it costs a pass over the whole hierarchy. So that's
-// only done to the rest of a run that has already cost far more.
+// move the same nodes over and over. At once, it may cost a pass over the whole hierarchy. So
+// that's only done to the rest of a run that has already cost far more.
 
 part of ancestors
 
@@ -11,7 +11,7 @@ fn Hierarchy.budget_for(self, edits: [Edit<Node>]) -> Budget {
   Budget.new(passes * (@names.id_count() + edits.size))
 }
 
-// Makes any long run that the edits start with, and returns how many it made. It stops short of one
+// Makes the run that the edits start with, and returns how many it made. It stops short of one
 // that would be refused, which is left to give its own reason.
 fn Hierarchy.apply_run(edit self, edits: [Edit<Node>], edit backup: Backup<Node>) -> Size {
   proved require backup.covers(self)
@@ -19,12 +19,43 @@ fn Hierarchy.apply_run(edit self, edits: [Edit<Node>], edit backup: Backup<Node>
   claim result <= edits.size and (old self).leads_to(edits[..result], self)
   claim result > 0 or identical(self, old self)
 
+  if edits is [:remove(_), ..] { return @remove_up_to_unknown(edits, edit backup) }
   @grow_up_to_cycle(edits, edit backup)
 }
 
 fn Edit.only_adds(self) -> Bool { self is :add(_) | :link(_, _) }
 
-fn Edit.continues(self, earlier: Edit<Node>) -> Bool { @only_adds() and earlier.only_adds() }
+fn Edit.continues(self, earlier: Edit<Node>) -> Bool {
+  @only_adds() and earlier.only_adds() or self is :remove(_) and earlier is :remove(_)
+}
+
+fn Hierarchy.remove_up_to_unknown(
+  edit self,
+  edits: [Edit<Node>],
+  edit backup: Backup<Node>,
+) -> Size {
+  proved require backup.covers(self)
+  claim backup.covers(self) and backup.starts_as(old backup)
+  claim result <= edits.size and (old self).leads_to(edits[..result], self)
+  claim result > 0 or identical(self, old self)
+
+  var ids = List<Id>()
+  while edits.get(ids.size) is some(:remove(node)) and @names.id(node) is some(id) {
+    decreases edits.size - ids.size
+    invariant ids.size <= edits.size and (old self).are_removals(edits[..ids.size], ids)
+    invariant (old @names).loses_all(ids, @names)
+      and (ids.size > 0 or identical(@names, old @names))
+    invariant backup.names.covers(@names) and backup.starts_as(old backup)
+
+    @names.remove(id, edit backup.names)
+    ids.push(id)
+  }
+
+  proof removals_go_around(old self, edits[..ids.size], ids)
+  if ids.is_empty() { return 0 }
+  @dag.bypass_all(ids, edit backup.dag)
+  ids.size
+}
 
 // If the run has a cycle, this closes in on it by halves.
 fn Hierarchy.grow_up_to_cycle(edit self, edits: [Edit<Node>], edit backup: Backup<Node>) -> Size {
@@ -110,4 +141,11 @@ spec fn Hierarchy.gives_links_with(
               and pairs.has((lower, upper)))
       }
     }
+}
+
+// The edits remove the nodes that have these ids, and none of them twice.
+spec fn Hierarchy.are_removals(self, run: [Edit<Node>], ids: [Id]) -> Bool {
+  run.size == ids.size and every at in 0..run.size {
+    run[at] is :remove(node) and @names.id(node) == ids[at] and not ids[..at].has(ids[at])
+  }
 }

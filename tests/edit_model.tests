@@ -332,7 +332,7 @@ test "a duplicate with a crowd of children is merged as any other is" (seed: u32
   expect_same_refusals(crowded, plain, model.nodes)
 }
 
-// A chain that's grown upward, which spends a change's budget, so that the rest of its run of links
+// A chain that's grown upward, which spends the budget, so that the rest of its run of links
 // is made at once.
 fn costly_links() -> List<Edit<Int>> {
   List.filled_by(300, at => Edit<Int>.link(100 + at, 101 + at))
@@ -371,5 +371,18 @@ test "a run of links that's made at once ends as it would one at a time" (seed: 
     })
   }
 
+  check_run(start, edits)
+}
+
+test "a run of removals that's made at once ends as it would one at a time" (seed: u32) {
+  set_time_limit(120s)
+  var rng = random.new(seed), model = random_levels(edit rng), start = model.build()
+  start.change(costly_links())
+
+  // Removing that chain from its top spends the budget. A node that's drawn twice is refused.
+  var edits = List.filled_by(300, at => Edit<Int>.remove(400 - at))
+  for _ in 0..rng.below(6) { edits.push(:remove(rng.below(12))) }
+
+  edits.push(random_edit(edit rng, model, 14))
   check_run(start, edits)
 }
