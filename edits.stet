@@ -180,7 +180,7 @@ fn Hierarchy.apply(edit self, step: Edit<Node>, edit backup: Backup<Node>) fails
 fn Hierarchy.add(edit self, node: Node, edit backup: Backup<Node>) -> Id {
   proved require backup.covers(self)
   claim backup.covers(self) and (old self).becomes(:add(node), self)
-  claim @names.id(node) == result
+  claim @names.id(node) == result and (not (old self).has(node) or (old @names).id(node) == result)
   claim every other: Node { other == node or @names.id(other) == (old @names).id(other) }
 
   id = @names.add(node, edit backup.names)

@@ -95,6 +95,10 @@ internal spec fn Dag.climbs_through(self, gone: [Id], child: Id, parent: Id) -> 
     @has(child) and @has(parent) and @depths[parent] < @depths[child]
   }
 
+  claim if result {
+    (any lower: Id { @links.joins(lower, parent) }) and any upper: Id { @links.joins(child, upper) }
+  }
+
   @has(child) and any next in @links.parents[child] {
     next == parent or gone.has(next) and @climbs_through(gone, next, parent)
   }

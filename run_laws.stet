@@ -106,6 +106,33 @@ spec fn Hierarchy.links_rise_in(self, edits: [Edit<Node>], other: Hierarchy<Node
   }
 }
 
+// A new node takes an id that's in none of the pairs.
+proof fn adding_keeps_links<Node: Key + Copy + Owned>(
+  start: Hierarchy<Node>,
+  edits: [Edit<Node>],
+  pairs: [(Id, Id)],
+  before: Hierarchy<Node>,
+  added: Node,
+  after: Hierarchy<Node>,
+) {
+  require start.gives_links_with(edits, before, pairs), before.becomes(:add(added), after)
+  require every node: Node {
+    not before.has(node) or after.names.id(node) == before.names.id(node)
+  }
+
+  claim start.gives_links_with(edits, after, pairs)
+
+  prove every id: Id {
+    if before.names.is_used(id) {
+      after.names.id(before.names.node(id)) == id and after.names.is_used(id)
+    }
+  }
+
+  prove every node: Node {
+    if after.names.id(node) is some(id) and before.names.is_used(id) { before.names.id(node) == id }
+  }
+}
+
 // If links are only added, and end up with no cycle, they never had one.
 proof fn growth_is_allowed<Node: Key + Copy + Owned>(
   start: Hierarchy<Node>,
@@ -163,6 +190,16 @@ proof fn last_removal_goes_around<Node: Key + Copy + Owned>(
 
   prove ids == ids[..last] + [ids[last]]
   one_more_is_bypassed(start.dag, ids[..last], ids[last])
+}
+
+proof fn ways_around_join_nodes<Node: Key + Copy + Owned>(start: Hierarchy<Node>, gone: [Id]) {
+  claim every child: Id {
+    every parent: Id {
+      if start.dag.climbs_through(gone, child, parent) {
+        start.names.is_used(child) and start.names.is_used(parent)
+      }
+    }
+  }
 }
 
 spec fn Hierarchy.loses_nodes(self, run: [Edit<Node>], ids: [Id]) -> Bool {

@@ -54,6 +54,7 @@ fn Hierarchy.remove_up_to_unknown(
   proof removals_go_around(old self, edits[..ids.size], ids)
   if ids.is_empty() { return 0 }
   @dag.bypass_all(ids, edit backup.dag)
+  proof ways_around_join_nodes(old self, ids)
   ids.size
 }
 
@@ -95,6 +96,12 @@ fn Hierarchy.try_to_grow(edit self, run: [Edit<Node>], edit backup: Backup<Node>
   var grown = copy self, grown_backup = copy backup
   pairs = grown.add_all(run, edit grown_backup)
   if not grown.dag.link_all(pairs, edit grown_backup.dag) { return false }
+  prove every child: Node {
+    every parent: Node {
+      grown.has_link(child, parent) == @has_link_after_all(run, child, parent)
+    }
+  }
+
   proof growth_is_allowed(self, run, grown)
   self = grown
   backup = grown_backup
@@ -113,10 +120,19 @@ fn Hierarchy.add_all(edit self, run: [Edit<Node>], edit backup: Backup<Node>) ->
     invariant (old self).gives_nodes(run[..at], self)
     invariant (old self).gives_links_with(run[..at], self, pairs)
 
-    if step is :add(node) { _ = @add(node, edit backup) }
+    spec before = self
+    if step is :add(node) {
+      _ = @add(node, edit backup)
+      proof adding_keeps_links(old self, run[..at], pairs, before, node, self)
+    }
+
     if step is :link(child, parent) {
       lower = @add(child, edit backup)
+      proof adding_keeps_links(old self, run[..at], pairs, before, child, self)
+      spec with_child = self
       upper = @add(parent, edit backup)
+      proof adding_keeps_links(old self, run[..at], pairs, with_child, parent, self)
+      prove @names.id(child) == lower and @names.id(parent) == upper
       pairs.push((lower, upper))
     }
   }
