@@ -1,50 +1,14 @@
 // Runs each kind of query and edit on hierarchies of up to a million nodes, and prints how long it
 // takes. It fails if one takes far more CPU time or memory than it should.
 
-part runs
-
 import ancestors { Edit, Hierarchy }
 import random
-import tasks
+import ./checks { build, check, for_short_climbs, is_as_rebuilt, is_refused, numbers }
 
 const size = 1_000_000
 
-// Each is 30 to 50 times what the slowest check that has it takes.
-const for_long_climbs = 20s
-const for_short_climbs = 2s
-
 // The owner's limit for 10,000 changes is a few seconds.
 const for_small_changes = 5s
-
-data Wrong { what: Text }
-data Stopped { what: Text, report: tasks.StopReport }
-
-fn check<E: Copy>(
-  what: Str,
-  is_right: fn() -> Bool fails E,
-  limit: Duration = for_long_climbs,
-  memory: Int = Size.max_items(),
-) {
-  start = Clock.monotonic()
-  was_right = tasks.isolated(
-    limits: tasks.Limits { cpu: :total(limit), memory },
-    () => is_right(),
-  ) catch tasks.StopReport(report) {
-    fail Stopped { what, report }
-  }
-
-  if not was_right { fail Wrong { what } }
-  Console.print("{what}: {(Clock.monotonic() - start).ms()} ms")
-}
-
-fn build(shape: Str, links: [(Int, Int)]) -> Hierarchy<Int> {
-  start = Clock.monotonic()
-  hierarchy = Hierarchy<Int>.new(links)
-  Console.print("{shape}, built from {links.size} links: {(Clock.monotonic() - start).ms()} ms")
-  hierarchy
-}
-
-fn numbers(from: Int, to: Int) -> List<Int> { List.filled_by(to - from, at => from + at) }
 
 // Each level has two nodes, and both are children of both above. So the ways up double each level.
 fn check_ladder() {
@@ -176,14 +140,6 @@ fn check_ring() {
   })
 }
 
-fn is_refused<Node: Key + Copy + Owned>(
-  edit hierarchy: Hierarchy<Node>,
-  edits: [Edit<Node>],
-) -> Bool {
-  hierarchy.change(edits) catch _ { return true }
-  false
-}
-
 // Where each of 12 levels starts, and the last ends. Each is about three times the one above.
 const level_starts = [0, 1, 5, 17, 53, 160, 480, 1440, 4320, 12_960, 38_880, 116_640, 350_000]
 
@@ -247,12 +203,6 @@ fn check_classification(edit rng: random.Rng) {
 
     is_as_rebuilt(edited, pairs)
   }, for_small_changes)
-}
-
-fn is_as_rebuilt(edited: Hierarchy<Int>, pairs: [(Int, Int)]) -> Bool {
-  fresh = Hierarchy<Int>.new(edited.links(), edited.nodes())
-  fresh.audit(pairs) == edited.audit(pairs)
-    and edited.nodes().all(node => edited.depth(node) == fresh.depth(node))
 }
 
 // One node has all the others as children.
@@ -360,7 +310,6 @@ fn check_far_merges() {
 }
 
 fn main() {
-  check_runs()
   check_ladder()
   check_fan()
   check_tree()

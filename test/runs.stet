@@ -1,6 +1,9 @@
-// Long runs of edits, whose costs mustn't add up.
+// Makes long runs of edits, whose costs mustn't add up, and prints how long they take. It fails if
+// one takes far more CPU time or memory than it should.
 
-part of large
+import ancestors { Edit, Hierarchy }
+import random
+import ./checks { build, check, for_short_climbs, is_as_rebuilt, is_refused, numbers }
 
 // The owner's limit is a few seconds. This leaves room for a slow machine, but not for minutes.
 const for_long_runs = 10s
@@ -163,7 +166,7 @@ fn check_drawn_history(edit rng: random.Rng, reach: Int) {
   check_linked("  linked newest first", links.reversed())
 
   // These links move few nodes, but each has a long search for a cycle.
-  branches = numbers(size, size + 20_000)
+  branches = numbers(1_000_000, 1_020_000)
   check_linked(
     "  linked oldest first, and then branches hung under it",
     links + branches.flat_map(top => [(-top, top), (top, 99_999)]),
@@ -279,7 +282,7 @@ fn check_moving_crowds() {
   }
 }
 
-fn check_runs() {
+fn main() {
   var rng = random.new(5)
   check_moving_crowds()
   check_merge_runs()

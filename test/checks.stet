@@ -1,0 +1,52 @@
+// What the scripts that time large hierarchies share.
+
+import ancestors { Edit, Hierarchy }
+import tasks
+
+// Each is 30 to 50 times what the slowest check that has it takes.
+pub const for_long_climbs = 20s
+pub const for_short_climbs = 2s
+
+pub data Wrong { what: Text }
+pub data Stopped { what: Text, report: tasks.StopReport }
+
+pub fn check<E: Copy>(
+  what: Str,
+  is_right: fn() -> Bool fails E,
+  limit: Duration = for_long_climbs,
+  memory: Int = Size.max_items(),
+) {
+  start = Clock.monotonic()
+  was_right = tasks.isolated(
+    limits: tasks.Limits { cpu: :total(limit), memory },
+    () => is_right(),
+  ) catch tasks.StopReport(report) {
+    fail Stopped { what, report }
+  }
+
+  if not was_right { fail Wrong { what } }
+  Console.print("{what}: {(Clock.monotonic() - start).ms()} ms")
+}
+
+pub fn build(shape: Str, links: [(Int, Int)]) -> Hierarchy<Int> {
+  start = Clock.monotonic()
+  hierarchy = Hierarchy<Int>.new(links)
+  Console.print("{shape}, built from {links.size} links: {(Clock.monotonic() - start).ms()} ms")
+  hierarchy
+}
+
+pub fn numbers(from: Int, to: Int) -> List<Int> { List.filled_by(to - from, at => from + at) }
+
+pub fn is_refused<Node: Key + Copy + Owned>(
+  edit hierarchy: Hierarchy<Node>,
+  edits: [Edit<Node>],
+) -> Bool {
+  hierarchy.change(edits) catch _ { return true }
+  false
+}
+
+pub fn is_as_rebuilt(edited: Hierarchy<Int>, pairs: [(Int, Int)]) -> Bool {
+  fresh = Hierarchy<Int>.new(edited.links(), edited.nodes())
+  fresh.audit(pairs) == edited.audit(pairs)
+    and edited.nodes().all(node => edited.depth(node) == fresh.depth(node))
+}
