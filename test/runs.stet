@@ -129,6 +129,21 @@ fn check_link_runs() {
   check("  given to `new`", () => is_whole_history(Hierarchy<Int>.new(links)), for_short_climbs)
 }
 
+// A run that's costly for so few nodes still mustn't pay for a great many links elsewhere.
+fn check_run_beside_links() {
+  dense = build(
+    "2,000 nodes",
+    numbers(1000, 2000).flat_map(child => numbers(0, 1000).map(parent => (child, parent))),
+  )
+
+  // A copy takes 16 MB, so there's only room for this one.
+  check("  a chain grown upward beside them, in one change", () => {
+    var edited = copy dense
+    edited.change(linking(numbers(5000, 5500).map(node => (node, node + 1))))
+    edited.depth(5000) == 500
+  }, for_short_climbs, 24_000_000)
+}
+
 // Each node has one to three parents, drawn from the `reach` nodes before it.
 fn drawn_history(edit rng: random.Rng, reach: Int) -> List<(Int, Int)> {
   var links = List<(Int, Int)>()
@@ -288,6 +303,7 @@ fn main() {
   check_merge_runs()
   check_drawn_merges(edit rng)
   check_link_runs()
+  check_run_beside_links()
   for reach in [3, 300] { check_drawn_history(edit rng, reach) }
 
   check_dropping_oldest()
