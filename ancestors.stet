@@ -4,7 +4,7 @@ pub module
 
 part edit_laws, edits, laws, run_laws, runs
 
-import ./budget { Budget }
+import ./budget { Budget, passes }
 import ./dag { Dag, Id, one_more_is_bypassed, reaching_is_transitive }
 import ./depths
 import ./difference

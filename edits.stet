@@ -149,6 +149,11 @@ fn Hierarchy.apply_next(edit self, edits: [Edit<Node>], edit backup: Backup<Node
 
   claim if fails reason { (old self).is_reason(edits[0], reason) }
 
+  // Linking at once goes through all the links, but removing doesn't.
+  if backup.dag.budget.is_spent() and edits[0].only_adds() {
+    backup.dag.budget.count_links(@dag.links)
+  }
+
   if backup.dag.budget.is_spent() {
     backup.dag.budget = @budget_for(edits)
     made = @apply_run(edits, edit backup)

@@ -4,9 +4,6 @@
 
 part of ancestors
 
-// A run may spend this many passes' worth of steps. Fewer edits than this aren't worth a pass.
-const passes = 16
-
 fn Hierarchy.budget_for(self, edits: [Edit<Node>]) -> Budget {
   Budget.new(passes * (@names.id_count() + edits.size))
 }
