@@ -16,6 +16,9 @@ fn Hierarchy.apply_run(edit self, edits: [Edit<Node>], edit backup: Backup<Node>
   claim result <= edits.size and (old self).leads_to(edits[..result], self)
   claim result > 0 or identical(self, old self)
 
+  // A spent budget only pays for one pass, even if that finds a cycle.
+  claim Hierarchy.try_to_grow.calls.size <= 1
+
   if edits is [:remove(_), ..] { return @remove_up_to_unknown(edits, edit backup) }
   @grow_up_to_cycle(edits, edit backup)
 }
