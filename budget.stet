@@ -12,9 +12,19 @@ const steps_per_link = 4
 // A step is a visit to a node, or a link that's made.
 type Steps = Int where it >= 0
 
-internal type Budget { steps: Steps, counts_links: Bool = false }
+internal type Budget {
+  steps: Steps,
+  counts_links: Bool = false,
+  // The most links to try at once. It only falls after a cycle has been found.
+  pub most_at_once: Size = Size.max_items(),
+}
 
 internal fn Budget.new(steps: Size) -> Budget { Budget { steps } }
+
+internal fn Budget.refill(edit self, steps: Size) {
+  @steps = steps
+  @counts_links = false
+}
 
 internal fn Budget.spend(edit self, steps: Size) { @steps -= min(steps, @steps) }
 

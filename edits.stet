@@ -55,7 +55,7 @@ pub fn Hierarchy.change(edit self, edits: [Edit<Node>]) fails RefusedEdit<Node> 
 
   var backup = Backup {
     names: names.Backup<Node>.new(proof_only(@names)),
-    dag: dag.Backup.new(proof_only(@dag), @budget_for(edits)),
+    dag: dag.Backup.new(proof_only(@dag), Budget.new(@steps_for(edits))),
   }
 
   var position: Size = 0
@@ -155,14 +155,17 @@ fn Hierarchy.apply_next(edit self, edits: [Edit<Node>], edit backup: Backup<Node
   }
 
   if backup.dag.budget.is_spent() {
-    backup.dag.budget = @budget_for(edits)
+    backup.dag.budget.refill(@steps_for(edits))
     made = @apply_run(edits, edit backup)
     if made > 0 { return made }
   }
 
   @apply(edits[0], edit backup)
   proof one_edit_leads_to(old self, edits[..1], self)
-  if edits.size > 1 and not edits[1].continues(edits[0]) { backup.dag.budget = @budget_for(edits) }
+  if edits.size > 1 and not edits[1].continues(edits[0]) {
+    backup.dag.budget.refill(@steps_for(edits))
+  }
+
   1
 }
 

@@ -4,12 +4,12 @@
 
 part of ancestors
 
-fn Hierarchy.budget_for(self, edits: [Edit<Node>]) -> Budget {
-  Budget.new(passes * (@names.id_count() + edits.size))
+fn Hierarchy.steps_for(self, edits: [Edit<Node>]) -> Size {
+  passes * (@names.id_count() + edits.size)
 }
 
-// Makes the run that the edits start with, and returns how many it made. It stops short of one
-// that would be refused, which is left to give its own reason.
+// Makes some or all of the run that the edits start with, and returns how many it made. It stops
+// short of one that would be refused, which is left to give its own reason.
 fn Hierarchy.apply_run(edit self, edits: [Edit<Node>], edit backup: Backup<Node>) -> Size {
   proved require backup.covers(self)
   claim backup.covers(self) and backup.starts_as(old backup)
@@ -58,33 +58,19 @@ fn Hierarchy.remove_up_to_unknown(
   ids.size
 }
 
-// If the run has a cycle, this closes in on it by halves.
+// Once it has found a cycle, each call closes in on that by trying half as many edits as the last.
 fn Hierarchy.grow_up_to_cycle(edit self, edits: [Edit<Node>], edit backup: Backup<Node>) -> Size {
   proved require backup.covers(self)
   claim backup.covers(self) and backup.starts_as(old backup)
   claim result <= edits.size and (old self).leads_to(edits[..result], self)
   claim result > 0 or identical(self, old self)
 
-  var end = edits.find_where(step => not step.only_adds()) else edits.size
-  var done: Size = 0, goal = end
-  while goal - done >= passes {
-    decreases (end - done, goal - done)
-    invariant done <= goal <= end <= edits.size and every at in 0..end { edits[at].only_adds() }
-    invariant backup.covers(self) and backup.starts_as(old backup)
-    invariant (old self).leads_to(edits[..done], self) and (done > 0 or identical(self, old self))
-
-    spec before = self
-    if @try_to_grow(edits[done..goal], edit backup) {
-      proof edits_follow_on(old self, edits, done, before, goal, self)
-      done = goal
-    } else {
-      end = goal
-    }
-
-    goal = done + (end - done) / 2
-  }
-
-  done
+  end = edits.find_where(step => not step.only_adds()) else edits.size
+  tried = min(end, backup.dag.budget.most_at_once)
+  if tried < passes { return 0 }
+  is_made = @try_to_grow(edits[..tried], edit backup)
+  if not is_made or tried < end { backup.dag.budget.most_at_once = tried / 2 }
+  if is_made { tried } else { 0 }
 }
 
 // Returns false, and changes nothing, if the run would close a cycle.

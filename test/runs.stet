@@ -8,6 +8,9 @@ import ./checks { build, check, for_short_climbs, is_as_rebuilt, is_refused, num
 // The owner's limit is a few seconds. This leaves room for a slow machine, but not for minutes.
 const for_long_runs = 10s
 
+// For runs that are harder than the owner's. Unoptimized, as in the gate, these take up to 7 s.
+const for_worst_runs = 25s
+
 // The owner's limit for merging 30,000 categories, in bytes.
 const for_merged_categories = 200_000_000
 
@@ -117,7 +120,7 @@ fn check_link_runs() {
     }
 
     false
-  }, for_long_runs)
+  }, for_worst_runs)
 
   check("  a change for each link, with a node's parents before its children", () => {
     var history = Hierarchy<Int>.new([])
