@@ -7,6 +7,12 @@ import tasks
 pub const for_long_climbs = 20s
 pub const for_short_climbs = 2s
 
+// The owner's limit is a few seconds. This leaves room for a slow machine, but not for minutes.
+pub const for_long_runs = 10s
+
+// For runs that are harder than the owner's. Unoptimized, as in the gate, these take up to 7 s.
+pub const for_worst_runs = 25s
+
 pub data Wrong { what: Text }
 pub data Stopped { what: Text, report: tasks.StopReport }
 
@@ -36,6 +42,12 @@ pub fn build(shape: Str, links: [(Int, Int)]) -> Hierarchy<Int> {
 }
 
 pub fn numbers(from: Int, to: Int) -> List<Int> { List.filled_by(to - from, at => from + at) }
+
+pub fn linking(links: [(Int, Int)]) -> List<Edit<Int>> {
+  links.map(link => Edit<Int>.link(link.0, link.1))
+}
+
+pub fn removing(nodes: [Int]) -> List<Edit<Int>> { nodes.map(node => Edit<Int>.remove(node)) }
 
 pub fn is_refused<Node: Key + Copy + Owned>(
   edit hierarchy: Hierarchy<Node>,

@@ -3,13 +3,10 @@
 
 import ancestors { Edit, Hierarchy }
 import random
-import ./checks { build, check, for_short_climbs, is_as_rebuilt, is_refused, numbers }
-
-// The owner's limit is a few seconds. This leaves room for a slow machine, but not for minutes.
-const for_long_runs = 10s
-
-// For runs that are harder than the owner's. Unoptimized, as in the gate, these take up to 7 s.
-const for_worst_runs = 25s
+import ./checks {
+  build, check, for_long_runs, for_short_climbs, for_worst_runs, is_refused, linking, numbers,
+  removing,
+}
 
 // The owner's limit for merging 30,000 categories, in bytes.
 const for_merged_categories = 200_000_000
@@ -68,24 +65,6 @@ fn check_merge_runs() {
     for_short_climbs,
     for_merged_categories,
   )
-}
-
-// The categories share a root and come in any order, and each entry has other parents too.
-fn check_drawn_merges(edit rng: random.Rng) {
-  var links = List<(Int, Int)>(), order = numbers(0, 30_000)
-  for category in order {
-    links.extend([(category, -1), (entry_of(category), category)])
-    for _ in 0..rng.below(3) { links.push((entry_of(category), -2 - rng.below(100))) }
-  }
-
-  rng.shuffle(edit links)
-  rng.shuffle(edit order)
-  check("  with other parents too, each merged into another in a drawn order", () => {
-    var merged = Hierarchy<Int>.new(links)
-    for at in 1..order.size { merged.change([:merge(order[at - 1], order[at])]) }
-
-    merged.children(order[order.size - 1]).size == 30_000 and is_as_rebuilt(merged, [])
-  }, for_long_runs, for_merged_categories)
 }
 
 // A history in which each second node is a merge, as a walk down from its root meets the links.
@@ -147,59 +126,6 @@ fn check_run_beside_links() {
   }, for_short_climbs, 24_000_000)
 }
 
-// Each node has one to three parents, drawn from the `reach` nodes before it.
-fn drawn_history(edit rng: random.Rng, reach: Int) -> List<(Int, Int)> {
-  var links = List<(Int, Int)>()
-  for node in 1..100_000 {
-    for _ in 0..=rng.below(3) { links.push((node, node - 1 - rng.below(min(node, reach)))) }
-  }
-
-  links
-}
-
-// One change of links mustn't be slow, whatever their order, even with nodes added among them.
-fn check_linked(what: Str, links: [(Int, Int)]) {
-  edits = links.flat_map(link => [Edit<Int>.add(link.0), Edit<Int>.link(link.0, link.1)])
-  check(what, () => {
-    var history = Hierarchy<Int>.new([])
-    history.change(edits)
-    history.links() == Hierarchy<Int>.new(links).links() and is_as_rebuilt(history, [])
-  }, for_long_runs)
-}
-
-// One change that removes the oldest or the newest part mustn't be slow, whatever its order.
-fn check_removed(what: Str, links: [(Int, Int)], nodes: [Int]) {
-  gone = Set.of(nodes)
-  check(what, () => {
-    var history = Hierarchy<Int>.new(links)
-    left = history.links().filter(link => not gone.has(link.0) and not gone.has(link.1))
-    history.change(removing(nodes))
-    history.links() == left and is_as_rebuilt(history, [])
-  }, for_long_runs, 200_000_000)
-}
-
-fn check_drawn_history(edit rng: random.Rng, reach: Int) {
-  Console.print("a drawn history whose links go back up to {reach} nodes")
-  var links = drawn_history(edit rng, reach)
-  check_linked("  linked newest first", links.reversed())
-
-  // These links move few nodes, but each has a long search for a cycle.
-  branches = numbers(1_000_000, 1_020_000)
-  check_linked(
-    "  linked oldest first, and then branches hung under it",
-    links + branches.flat_map(top => [(-top, top), (top, 99_999)]),
-  )
-
-  rng.shuffle(edit links)
-  check_linked("  linked in a drawn order", links)
-  for (from, to) in [(0, 50_000), (50_000, 100_000), (0, 100_000)] {
-    var nodes = numbers(from, to)
-    check_removed("  {from} up to {to} removed, oldest first", links, nodes)
-    rng.shuffle(edit nodes)
-    check_removed("  the same, in a drawn order", links, nodes)
-  }
-}
-
 fn is_cut_short(chain: Hierarchy<Int>) -> Bool {
   not chain.has(0) and chain.depth(20_000) == 0 and chain.depth(199_999) == 179_999
 }
@@ -257,12 +183,6 @@ fn link_on(side: Side, member: Int, hub: Int) -> (Int, Int) {
   if side is :children { (member, hub) } else { (hub, member) }
 }
 
-fn linking(links: [(Int, Int)]) -> List<Edit<Int>> {
-  links.map(link => Edit<Int>.link(link.0, link.1))
-}
-
-fn removing(nodes: [Int]) -> List<Edit<Int>> { nodes.map(node => Edit<Int>.remove(node)) }
-
 // Moves the crowd to another hub. The one that it leaves is still a node afterward.
 fn Move.edits(self, side: Side, from: Int, to: Int) -> List<Edit<Int>> {
   match self {
@@ -301,14 +221,10 @@ fn check_moving_crowds() {
 }
 
 fn main() {
-  var rng = random.new(5)
   check_moving_crowds()
   check_merge_runs()
-  check_drawn_merges(edit rng)
   check_link_runs()
   check_run_beside_links()
-  for reach in [3, 300] { check_drawn_history(edit rng, reach) }
-
   check_dropping_oldest()
   check_emptying()
 }
