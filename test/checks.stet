@@ -62,3 +62,26 @@ pub fn is_as_rebuilt(edited: Hierarchy<Int>, pairs: [(Int, Int)]) -> Bool {
   fresh.audit(pairs) == edited.audit(pairs)
     and edited.nodes().all(node => edited.depth(node) == fresh.depth(node))
 }
+
+// The orders that README.md advises for edits that each have a change of their own.
+pub fn check_advised_orders(whole: Hierarchy<Int>) {
+  top_down = whole.links().sorted_by(link => depth_in(whole, link.0))
+  check("  linked with a node's parents before its children, in a change for each", () => {
+    var grown = Hierarchy<Int>.new([], whole.nodes())
+    for step in linking(top_down) { grown.change([step]) }
+
+    grown.links() == whole.links()
+  }, for_long_runs)
+
+  leaves_up = whole.nodes().sorted_by(node => -depth_in(whole, node))
+  check("  emptied from the leaves up, in a change for each", () => {
+    var edited = copy whole
+    for step in removing(leaves_up) { edited.change([step]) }
+
+    edited.nodes().is_empty()
+  }, for_short_climbs)
+}
+
+fn depth_in(hierarchy: Hierarchy<Int>, node: Int) -> Int {
+  hierarchy.depth(node) catch _ { panic("only its own nodes are looked up") }
+}

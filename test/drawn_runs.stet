@@ -2,7 +2,7 @@
 
 import ancestors { Edit, Hierarchy }
 import random
-import ./checks { check, for_worst_runs, is_as_rebuilt, numbers, removing }
+import ./checks { check, check_advised_orders, for_worst_runs, is_as_rebuilt, numbers, removing }
 
 const most_bytes = 200_000_000
 
@@ -59,6 +59,7 @@ fn check_removed(what: Str, links: [(Int, Int)], nodes: [Int]) {
 fn check_drawn_history(edit rng: random.Rng, reach: Int) {
   Console.print("a drawn history whose links go back up to {reach} nodes")
   var links = drawn_history(edit rng, reach)
+  check_advised_orders(Hierarchy<Int>.new(links))
   check_linked("  linked newest first", links.reversed())
 
   // These links move few nodes, but each has a long search for a cycle.

@@ -4,8 +4,8 @@
 import ancestors { Edit, Hierarchy }
 import random
 import ./checks {
-  build, check, for_long_runs, for_short_climbs, for_worst_runs, is_refused, linking, numbers,
-  removing,
+  build, check, check_advised_orders, for_long_runs, for_short_climbs, for_worst_runs, is_refused,
+  linking, numbers, removing,
 }
 
 // The owner's limit for merging 30,000 categories, in bytes.
@@ -65,6 +65,19 @@ fn check_merge_runs() {
     for_short_climbs,
     for_merged_categories,
   )
+
+  check(
+    "  the same, in one change",
+    () => {
+      var merged = categories()
+      merged.change(numbers(0, 29_999).map(category => Edit<Int>.merge(category, 29_999)))
+      are_merged(merged)
+    },
+    for_short_climbs,
+    for_merged_categories,
+  )
+
+  check_advised_orders(categories())
 }
 
 // A history in which each second node is a merge, as a walk down from its root meets the links.
@@ -109,6 +122,7 @@ fn check_link_runs() {
   }, for_short_climbs)
 
   check("  given to `new`", () => is_whole_history(Hierarchy<Int>.new(links)), for_short_climbs)
+  check_advised_orders(Hierarchy<Int>.new(links))
 }
 
 // A run that's costly for so few nodes still mustn't pay for a great many links elsewhere.
@@ -145,13 +159,20 @@ fn check_dropping_oldest() {
 
     is_cut_short(edited)
   }, for_short_climbs)
+
+  check_advised_orders(chain)
+}
+
+// It has 20 levels of 5,000 nodes.
+fn pedigree_links() -> List<(Int, Int)> {
+  numbers(5000, 100_000).flat_map(node => {
+    parent = node / 5000 * 5000 - 5000 + 2 * node % 5000
+    [(node, parent), (node, parent + 1)]
+  })
 }
 
 fn check_emptying() {
-  pedigree = build("a pedigree of 100,000", numbers(5000, 100_000).flat_map(node => {
-    parent = node / 5000 * 5000 - 5000 + 2 * node % 5000
-    [(node, parent), (node, parent + 1)]
-  }))
+  pedigree = build("a pedigree of 100,000", pedigree_links())
 
   // The links that these removals would make along the way take 1 GB.
   check("  emptied in no particular order, in one change", () => {
@@ -160,12 +181,24 @@ fn check_emptying() {
     edited.nodes().is_empty() and edited.links().is_empty()
   }, for_long_runs, 200_000_000)
 
-  check("  emptied from the leaves up, in a change for each", () => {
-    var edited = copy pedigree
-    for node in reverse 0..100_000 { edited.change([:remove(node)]) }
+  check_advised_orders(pedigree)
+}
 
-    edited.nodes().is_empty()
-  }, for_short_climbs)
+// If nodes stay both above and below, README.md advises starting from the side that has fewer.
+fn check_hollowing() {
+  (top, foot) = (-1, -2)
+  (highest, lowest) = (numbers(0, 5000), numbers(95_000, 100_000))
+  check("  all but its lowest level removed from under one node, from the top down", () => {
+    var edited = Hierarchy<Int>.new(pedigree_links() + highest.map(node => (node, top)))
+    edited.change(removing(numbers(0, 95_000)))
+    edited.links() == lowest.map(node => (node, top))
+  }, for_long_runs, 200_000_000)
+
+  check("  all but its highest level removed from above one node, from the bottom up", () => {
+    var edited = Hierarchy<Int>.new(pedigree_links() + lowest.map(node => (foot, node)))
+    edited.change(removing(numbers(5000, 100_000).reversed()))
+    edited.links().sorted() == highest.map(node => (foot, node))
+  }, for_worst_runs, 200_000_000)
 }
 
 // A crowd of nodes are all children of one hub, or all its parents. Hubs are numbered from 0, and
@@ -227,4 +260,5 @@ fn main() {
   check_run_beside_links()
   check_dropping_oldest()
   check_emptying()
+  check_hollowing()
 }

@@ -311,6 +311,15 @@ test "a child and its direct parent can be merged either way, and their link goe
   expect downward.children("salad") == ["tomato", "cucumber", "fruit", "lettuce"]
 }
 
+test "a merge of a chain's two ends is refused as a cycle" {
+  links: List<(Text, Text)> = [("lettuce", "salad"), ("salad", "food")]
+  var chain = Hierarchy<Text>.new(links)
+  var refusal: RefusedEdit<Text>? = none
+  chain.change([:merge("lettuce", "food")]) catch refused { refusal = refused }
+  expect refusal == cycle_at(0, ["food", "salad"])
+  expect chain.nodes() == ["lettuce", "salad", "food"] and chain.links() == links
+}
+
 test "two nodes with a third between them can't be merged, even if they're linked directly too" {
   expect refusal_of([:merge("lettuce", "food")]) == cycle_at(0, ["food", "salad"])
   expect refusal_of([:merge("food", "lettuce")]) == cycle_at(0, ["lettuce", "salad"])
