@@ -1,7 +1,9 @@
 #!/bin/sh
 # For each kind of node, makes fresh projects that add this package, releases them and runs them.
+# The arguments name the programs to try. slow/release.sh tries the one that's left out here.
 set -eu
 
+programs=${*:-one_query every_call}
 package=$PWD
 scratch=$(mktemp -d)
 trap 'rm -rf "$scratch"' EXIT
@@ -52,9 +54,22 @@ fn is_right(tomato: Node, cucumber: Node, fruit: Node, salad: Node, food: Node) 
 END
 }
 
+# Any claim at all has a release prove the package's claims again, for the program's kind of node.
+with_claim() {
+  every_call
+  cat <<'END'
+
+pub fn half(n: u8) -> u8 {
+  claim result <= n
+
+  n / 2
+}
+END
+}
+
 # Takes the declaration of Node, an expression for the node numbered `n`, and perhaps an import.
 check() {
-  for program in one_query every_call; do
+  for program in $programs; do
     rm -rf "$scratch/user"
     stet new "$scratch/user" tool empty >/dev/null
     cat >"$scratch/user/src/main.stet" <<END
@@ -79,10 +94,11 @@ END
   done
 }
 
-# A proof that's found for one kind of node may not be found for the next. So a release mustn't have
-# to look for any of this package's, even if it would find them all for the kinds below.
+# A proof that's found for one kind of node may not be found for the next. So a program that claims
+# nothing mustn't have to look for any of this package's, even if it would find them all.
 release_and_run() {
   stet add "$package" my/ancestors && stet release && out/main || return 1
+  if [ "$program" = with_claim ]; then return 0; fi
   if ! grep -q '^claims: .* not proved here, because they all belong to packages' out/main.report
   then
     echo 'The release proved claims of the package. Does a `pub fn` have a `proved require`?'
