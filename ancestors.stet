@@ -93,12 +93,15 @@ pub fn Hierarchy.new(links: [(Node, Node)], nodes: [Node] = []) -> Hierarchy<Nod
 
   (known, numbered) = number(links, nodes)
   dag = Dag.new(known.id_count(), numbered) catch depths.Cycle(cycle) {
-    named: List<Node> = cycle.nodes.map(id => known.node(id))
+    proof cycle_has_nodes(known, links, numbered, cycle.nodes)
+    named = known.nodes(cycle.nodes)
     proof cycle_keeps_its_links(known, links, numbered, cycle.nodes, named)
     fail Cycle<Node> { nodes: named }
   }
 
+  proof only_nodes_are_linked(known, links, numbered, dag)
   hierarchy = Hierarchy { names: known, dag }
+  proof given_links_are_kept(hierarchy, links, numbered)
   prove every ring: List<Node> { not is_cycle(ring, links) } by {
     no_cycle_is_kept(hierarchy, links, ring)
   }
@@ -313,6 +316,7 @@ fn Hierarchy.answer(self, query: [Node]) -> List<Node> fails UnknownNode<Node> {
   spec found_ids = found
   answers = @nodes_of(found)
   prove every id in found_ids { answers.has(@names.node(id)) }
+  proof answers_cover_as_ids_do(self, ids, query, found_ids, answers)
   answers
 }
 

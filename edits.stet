@@ -227,7 +227,9 @@ fn Hierarchy.link_ids(edit self, lower: Id, upper: Id, edit backup: Backup<Node>
   claim if fails reason { (old self).is_reason(:link(child, parent), reason) }
 
   @dag.link(lower, upper, edit backup.dag) catch depths.Cycle(cycle) {
-    fail :cycle(Cycle { nodes: cycle.nodes.map(id => @names.node(id)) })
+    nodes = @names.nodes(cycle.nodes)
+    proof closed_cycle_is_named(old self, cycle.nodes, nodes, child, parent)
+    fail :cycle(Cycle { nodes })
   }
 }
 
@@ -266,11 +268,15 @@ fn Hierarchy.merge(edit self, duplicate: Node, kept: Node, edit backup: Backup<N
   kept_id = @id_to_edit(kept)
   if duplicate_id == kept_id { return }
   merged_id = @dag.merge(duplicate_id, kept_id, edit backup.dag) catch depths.Cycle(cycle) {
-    fail :cycle(Cycle { nodes: cycle.nodes.map(id => @names.node(id)) })
+    proof merged_cycle_has_nodes(old self, cycle.nodes, duplicate_id, kept_id)
+    nodes = @names.nodes(cycle.nodes)
+    proof merged_cycle_is_named(old self, cycle.nodes, nodes, duplicate, kept)
+    fail :cycle(Cycle { nodes })
   }
 
-  @names.remove(duplicate_id, edit backup.names)
-  if merged_id != kept_id { @names.move(kept_id, merged_id, edit backup.names) }
+  @names.merge(duplicate_id, kept_id, merged_id, edit backup.names)
+  proof only_merged_nodes_are_linked(old self, duplicate_id, kept_id, merged_id, @names, @dag)
+  proof merged_ids_merge_nodes(old self, duplicate, kept, self)
 }
 
 fn Hierarchy.restore(edit self, backup: Backup<Node>, original: ProofOnly<Hierarchy<Node>>) {

@@ -197,6 +197,39 @@ proof fn ancestors_are_nodes<Node: Key + Copy + Owned>(hierarchy: Hierarchy<Node
   }
 }
 
+proof fn answers_cover_as_ids_do<Node: Key + Copy + Owned>(
+  hierarchy: Hierarchy<Node>,
+  ids: [Id],
+  query: [Node],
+  found: [Id],
+  answers: [Node],
+) {
+  require hierarchy.are_ids(ids, query), query.size > 0
+  require every id in found {
+    hierarchy.names.is_used(id) and answers.has(hierarchy.names.node(id))
+  }
+
+  require every upper: Id {
+    if (every id in ids { hierarchy.dag.reaches(id, upper) }) {
+      hierarchy.dag.any_reaches(found, upper)
+    }
+  }
+
+  claim every ancestor: Node {
+    if hierarchy.is_shared(ancestor, query) { hierarchy.is_ancestor_of_any(ancestor, answers) }
+  } by {
+    if hierarchy.is_shared(ancestor, query) and hierarchy.names.id(ancestor) is some(upper) {
+      prove every at in 0..ids.size { hierarchy.dag.reaches(ids[at], upper) } by {
+        prove hierarchy.is_ancestor(ancestor, query[at])
+      }
+
+      if found.first_where(id => hierarchy.dag.reaches(id, upper)) is some(lower) {
+        prove hierarchy.is_ancestor(ancestor, hierarchy.names.node(lower))
+      }
+    }
+  }
+}
+
 proof fn ids_stand_for_side<Node: Key + Copy + Owned>(
   hierarchy: Hierarchy<Node>,
   ids: [Id],
@@ -215,6 +248,71 @@ proof fn ids_stand_for_side<Node: Key + Copy + Owned>(
   ancestors_are_nodes(hierarchy)
 }
 
+proof fn only_nodes_are_linked<Node: Key + Copy + Owned>(
+  known: Names<Node>,
+  links: [(Node, Node)],
+  numbered: [(Int, Int)],
+  built: Dag,
+) {
+  require are_numbered(known, links, numbered), dag.lists_links(built.links.parents, numbered)
+  claim every child: Id {
+    every parent: Id {
+      if built.links.joins(child, parent) { known.is_used(child) and known.is_used(parent) }
+    }
+  } by {
+    if numbered.find((child, parent)) is some(at) {
+      prove known.id(links[at].0) == child and known.id(links[at].1) == parent
+    }
+  }
+}
+
+proof fn given_links_are_kept<Node: Key + Copy + Owned>(
+  hierarchy: Hierarchy<Node>,
+  links: [(Node, Node)],
+  numbered: [(Int, Int)],
+) {
+  require are_numbered(hierarchy.names, links, numbered)
+  require dag.lists_links(hierarchy.dag.links.parents, numbered)
+  claim every link in links { hierarchy.has_link(link.0, link.1) }
+  claim every child: Node {
+    every parent: Node {
+      hierarchy.has_link(child, parent) == links.has((child, parent))
+    }
+  }
+
+  prove every at in 0..links.size { hierarchy.has_link(links[at].0, links[at].1) } by {
+    prove numbered.has(numbered[at])
+    prove hierarchy.dag.links.joins(Id(numbered[at].0), Id(numbered[at].1))
+  }
+
+  prove every child: Node {
+    every parent: Node {
+      if hierarchy.has_link(child, parent) { links.has((child, parent)) }
+    }
+  } by {
+    if hierarchy.names.id(child) is some(lower) and hierarchy.names.id(parent) is some(upper) {
+      prove numbered.has((lower, upper))
+      if numbered.find((lower, upper)) is some(at) {
+        prove links[at].0 == child and links[at].1 == parent
+      }
+    }
+  }
+}
+
+proof fn cycle_has_nodes<Node: Key + Copy + Owned>(
+  known: Names<Node>,
+  links: [(Node, Node)],
+  numbered: [(Int, Int)],
+  ids: [Id],
+) {
+  require are_numbered(known, links, numbered), dag.is_cycle_of(ids, numbered)
+  claim every at in 0..ids.size { known.is_used(ids[at]) } by {
+    next = if at + 1 < ids.size { ids[at + 1] } else { ids[0] }
+    prove numbered.has((ids[at], next))
+    if numbered.find((ids[at], next)) is some(found) { prove known.id(links[found].0) == ids[at] }
+  }
+}
+
 proof fn cycle_keeps_its_links<Node: Key + Copy + Owned>(
   known: Names<Node>,
   links: [(Node, Node)],
@@ -231,6 +329,19 @@ proof fn cycle_keeps_its_links<Node: Key + Copy + Owned>(
       if numbered.has((ids[i], ids[j])) { links.has((nodes[i], nodes[j])) }
     }
   } by {
-    if numbered.find((ids[i], ids[j])) is some(at) { prove links[at] == (nodes[i], nodes[j]) }
+    if numbered.find((ids[i], ids[j])) is some(at) {
+      one_node_has_an_id(known, links[at].0, nodes[i])
+      one_node_has_an_id(known, links[at].1, nodes[j])
+      prove links[at] == (nodes[i], nodes[j])
+    }
   }
+}
+
+proof fn one_node_has_an_id<Node: Key + Copy + Owned>(
+  known: Names<Node>,
+  first: Node,
+  second: Node,
+) {
+  require known.id(first) is some(id) and known.id(second) == id
+  claim first == second
 }

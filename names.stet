@@ -60,6 +60,13 @@ internal fn Names.node(self, id: Id) -> read Node {
   @holder(id).node
 }
 
+internal fn Names.nodes(self, ids: [Id]) -> List<Node> {
+  proved require every id in ids { @is_used(id) }
+  claim result.size == ids.size and every at in 0..ids.size { @id(result[at]) == ids[at] }
+
+  ids.map(id => @node(id))
+}
+
 internal fn Names.rank(self, id: Id) -> Int {
   proved require @is_used(id)
   claim result == @rank_of(id)
@@ -122,8 +129,18 @@ internal fn Names.remove(edit self, id: Id, edit backup: Backup<Node>) {
   @vacate(id)
 }
 
+// Drops the duplicate, and leaves the kept node with `merged`, which is one of their two ids.
+internal fn Names.merge(edit self, duplicate: Id, kept: Id, merged: Id, edit backup: Backup<Node>) {
+  proved require @is_used(duplicate) and @is_used(kept) and duplicate != kept
+  proved require (merged == duplicate or merged == kept) and backup.covers(self)
+  claim (old self).merges(duplicate, kept, merged, self) and backup.covers(self)
+
+  @remove(duplicate, edit backup)
+  if merged != kept { @move(kept, merged, edit backup) }
+}
+
 // Gives a node a vacant id in place of its own. It keeps its place in the order first met.
-internal fn Names.move(edit self, from: Id, to: Id, edit backup: Backup<Node>) {
+fn Names.move(edit self, from: Id, to: Id, edit backup: Backup<Node>) {
   proved require @is_used(from) and not @is_used(to) and to < @id_count() and backup.covers(self)
   claim (old self).moves(from, to, self) and backup.covers(self)
 
@@ -252,8 +269,36 @@ internal spec fn Names.loses_all(self, ids: [Id], after: Names<Node>) -> Bool {
     and every id: Id { ids.has(id) or after.rank_of(id) == @rank_of(id) }
 }
 
+// What `merge` does: the duplicate goes, and the kept node keeps its place under the merged id.
+internal spec fn Names.merges(
+  self,
+  duplicate: Id,
+  kept: Id,
+  merged: Id,
+  after: Names<Node>,
+) -> Bool {
+  after.id_count() == @id_count()
+    and (every node: Node {
+      after.id(node)
+        == if @id(node) == duplicate {
+          none
+        } else if @id(node) == kept {
+          merged
+        } else {
+          @id(node)
+        }
+    })
+    and (every id: Id {
+      after.is_used(id) == (id == merged or id != duplicate and id != kept and @is_used(id))
+    })
+    and after.rank_of(merged) == @rank_of(kept)
+    and every id: Id {
+      id == duplicate or id == kept or after.rank_of(id) == @rank_of(id)
+    }
+}
+
 // What `move` does: just the node with this id gets another.
-internal spec fn Names.moves(self, from: Id, to: Id, after: Names<Node>) -> Bool {
+spec fn Names.moves(self, from: Id, to: Id, after: Names<Node>) -> Bool {
   after.id_count() == @id_count()
     and (every node: Node {
       after.id(node) == if @id(node) == from { to } else { @id(node) }

@@ -1,5 +1,6 @@
 // This file is only here for its proofs, and the package's users can't import it.
 
+import uuid { Uuid }
 import ./ancestors {
   Edit, Hierarchy, Shift, ancestors_follow_links, deeper_comes_first, edits_have_one_outcome,
   first_mention, likes_agree, likes_shift_alike, merge_keeps_ancestry, one_edit_leads_to, one_order,
@@ -209,7 +210,7 @@ pub fn audit_alike<Node: Key + Copy + Owned>(
 }
 
 // Generic code is only proved for the types that it's used with. README.md promises Text and Int,
-// so these use every public call and law with both. A new one has to be added to `use_all`.
+// so these use every public call and law with both. A new one has to be added below.
 pub fn use_all_with_text(links: [(Text, Text)], first: Text, second: Text) {
   use_all(links, first, second)
 }
@@ -218,16 +219,41 @@ pub fn use_all_with_int(links: [(Int, Int)], first: Int, second: Int) {
   use_all(links, first, second)
 }
 
-fn use_all<Node: Key + Copy + Owned>(links: [(Node, Node)], first: Node, second: Node) {
-  hierarchy = Hierarchy<Node>.new(links, nodes: [first])
+pub data Code { scheme: Text, number: Int }
+pub data Number { number: Int }
+pub type Place = leaf(Int) | top
+pub type ShortText = Text where 1 <= it.size <= 320
+pub type SmallInt = Int where 1 <= it <= 999
+
+// A program that has claims of its own proves the calls again, for its kind of node. A proof that's
+// found for one kind may not be for the next, so these try them on README.md's other ten.
+pub fn use_with_codes(first: Code, second: Code) { use_calls(first, second) }
+pub fn use_with_numbers(first: Number, second: Number) { use_calls(first, second) }
+pub fn use_with_tuples(first: (Text, Int), second: (Text, Int)) { use_calls(first, second) }
+pub fn use_with_places(first: Place, second: Place) { use_calls(first, second) }
+pub fn use_with_lists(first: List<Text>, second: List<Text>) { use_calls(first, second) }
+pub fn use_with_u32(first: u32, second: u32) { use_calls(first, second) }
+pub fn use_with_u64(first: u64, second: u64) { use_calls(first, second) }
+pub fn use_with_uuids(first: Uuid, second: Uuid) { use_calls(first, second) }
+pub fn use_with_short_texts(first: ShortText, second: ShortText) { use_calls(first, second) }
+pub fn use_with_small_ints(first: SmallInt, second: SmallInt) { use_calls(first, second) }
+
+fn use_calls<Node: Key + Copy + Owned>(first: Node, second: Node) {
+  var hierarchy = Hierarchy<Node>.new([(first, second)])
   _ = hierarchy.has(second)
   _ = hierarchy.depth(second)
+  _ = hierarchy.nearest([first, second])
   _ = hierarchy.most_specific([first, second])
   _ = hierarchy.one_sided([first], [second])
   _ = hierarchy.audit([(first, second)])
   _ = hierarchy.parents(first) + hierarchy.children(first) + hierarchy.nodes()
-  _ = hierarchy.links()
-  _ = hierarchy.preview([:link(first, second)], links)
+  _ = hierarchy.preview([:link(first, second)], hierarchy.links())
+  hierarchy.change([:link(first, second)])
+}
+
+fn use_all<Node: Key + Copy + Owned>(links: [(Node, Node)], first: Node, second: Node) {
+  use_calls(first, second)
+  hierarchy = Hierarchy<Node>.new(links, nodes: [first])
   _ = same_answers(hierarchy, [first, second], [second, first])
 
   var fresh = rebuilt(hierarchy)

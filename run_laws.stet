@@ -61,6 +61,17 @@ proof fn last_edits_agree<Node: Key + Copy + Owned>(
   require start.allows(all[..all.size - 1]), middle.allows(later)
   claim start.ends_like(all, middle, later)
   claim start.allows(all)
+
+  prove every first: Node {
+    every second: Node {
+      start.has_link_after_all(all, first, second)
+        == middle.has_link_after_all(later, first, second)
+    }
+  }
+
+  prove every ring: List<Node> { not start.is_cycle_after_all(all, ring) } by {
+    prove not middle.is_cycle_after_all(later, ring)
+  }
 }
 
 // The two call for the same nodes, order and links, each after its own edits.
@@ -130,6 +141,50 @@ proof fn adding_keeps_links<Node: Key + Copy + Owned>(
 
   prove every node: Node {
     if after.names.id(node) is some(id) and before.names.is_used(id) { before.names.id(node) == id }
+  }
+}
+
+proof fn next_adds_no_pair<Node: Key + Copy + Owned>(
+  start: Hierarchy<Node>,
+  run: [Edit<Node>],
+  at: Int,
+  pairs: [(Id, Id)],
+  after: Hierarchy<Node>,
+) {
+  require 0 <= at < run.size, run[at] is :add(_), start.gives_links_with(run[..at], after, pairs)
+  claim start.gives_links_with(run[..at + 1], after, pairs)
+
+  prove every child: Node {
+    every parent: Node {
+      start.has_link_after_all(run[..at + 1], child, parent)
+        == start.has_link_after_all(run[..at], child, parent)
+    }
+  }
+}
+
+proof fn next_adds_a_pair<Node: Key + Copy + Owned>(
+  start: Hierarchy<Node>,
+  run: [Edit<Node>],
+  at: Int,
+  pairs: [(Id, Id)],
+  after: Hierarchy<Node>,
+  lower: Id,
+  upper: Id,
+) {
+  require 0 <= at < run.size, start.gives_links_with(run[..at], after, pairs)
+  require run[at] is :link(child, parent)
+    and after.names.id(child) == lower
+    and after.names.id(parent) == upper
+
+  claim start.gives_links_with(run[..at + 1], after, pairs + [(lower, upper)])
+
+  prove after.names.is_used(lower) and after.names.is_used(upper)
+  prove every first: Node {
+    every second: Node {
+      start.has_link_after_all(run[..at + 1], first, second)
+        == (start.has_link_after_all(run[..at], first, second)
+          or after.names.id(first) == lower and after.names.id(second) == upper)
+    }
   }
 }
 

@@ -110,6 +110,7 @@ fn Hierarchy.add_all(edit self, run: [Edit<Node>], edit backup: Backup<Node>) ->
     if step is :add(node) {
       _ = @add(node, edit backup)
       proof adding_keeps_links(old self, run[..at], pairs, before, node, self)
+      proof next_adds_no_pair(old self, run, at, pairs, self)
     }
 
     if step is :link(child, parent) {
@@ -118,7 +119,7 @@ fn Hierarchy.add_all(edit self, run: [Edit<Node>], edit backup: Backup<Node>) ->
       spec with_child = self
       upper = @add(parent, edit backup)
       proof adding_keeps_links(old self, run[..at], pairs, with_child, parent, self)
-      prove @names.id(child) == lower and @names.id(parent) == upper
+      proof next_adds_a_pair(old self, run, at, pairs, self, lower, upper)
       pairs.push((lower, upper))
     }
   }
@@ -133,6 +134,8 @@ spec fn Hierarchy.gives_links_with(
   after: Hierarchy<Node>,
   pairs: [(Id, Id)],
 ) -> Bool {
+  opaque
+
   (every pair in pairs { after.names.is_used(pair.0) and after.names.is_used(pair.1) })
     and every child: Node {
       every parent: Node {
