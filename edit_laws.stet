@@ -249,11 +249,7 @@ proof fn merged_cycle_has_nodes<Node: Key + Copy + Owned>(
   kept: Id,
 ) {
   require hierarchy.names.is_used(kept), hierarchy.dag.merges_into_cycle(ids, duplicate, kept)
-  claim every at in 0..ids.size { hierarchy.names.is_used(ids[at]) } by {
-    if at > 0 {
-      prove hierarchy.dag.links.joins_merged(duplicate, kept, ids[at - 1], ids[at])
-    }
-  }
+  claim every at in 0..ids.size { hierarchy.names.is_used(ids[at]) }
 }
 
 proof fn merged_cycle_is_named<Node: Key + Copy + Owned>(
@@ -272,19 +268,10 @@ proof fn merged_cycle_is_named<Node: Key + Copy + Owned>(
   claim hierarchy.merges_into_cycle(nodes, duplicate, kept)
 
   prove nodes[0] == kept
-  prove every j in 0..nodes.size {
-    every i in 0..j { nodes[i] != nodes[j] }
-  } by {
-    prove hierarchy.names.id(nodes[i]) != hierarchy.names.id(nodes[j])
-  }
 
   prove every at in 1..nodes.size {
     hierarchy.has_link_after(:merge(duplicate, kept), nodes[at - 1], nodes[at])
-  } by {
-    merged_link_is_named(hierarchy, duplicate, kept, nodes[at - 1], nodes[at])
   }
-
-  merged_link_is_named(hierarchy, duplicate, kept, nodes[nodes.size - 1], kept)
 }
 
 proof fn merged_link_is_named<Node: Key + Copy + Owned>(

@@ -61,7 +61,11 @@ pub fn Hierarchy.change(edit self, edits: [Edit<Node>]) fails RefusedEdit<Node> 
   var position: Size = 0
   while position < edits.size {
     decreases edits.size - position
+
+    // The edits so far have had just their effect, whether they were made singly or at once.
     invariant position <= edits.size and (old self).leads_to(edits[..position], self)
+
+    // All of that can still be undone.
     invariant backup.covers(self) and (position > 0 or identical(self, old self))
 
     // The backup always leads back to the start of the change, and not just of the latest edit.

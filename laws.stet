@@ -259,10 +259,6 @@ proof fn only_nodes_are_linked<Node: Key + Copy + Owned>(
     every parent: Id {
       if built.links.joins(child, parent) { known.is_used(child) and known.is_used(parent) }
     }
-  } by {
-    if numbered.find((child, parent)) is some(at) {
-      prove known.id(links[at].0) == child and known.id(links[at].1) == parent
-    }
   }
 }
 
@@ -279,24 +275,6 @@ proof fn given_links_are_kept<Node: Key + Copy + Owned>(
       hierarchy.has_link(child, parent) == links.has((child, parent))
     }
   }
-
-  prove every at in 0..links.size { hierarchy.has_link(links[at].0, links[at].1) } by {
-    prove numbered.has(numbered[at])
-    prove hierarchy.dag.links.joins(Id(numbered[at].0), Id(numbered[at].1))
-  }
-
-  prove every child: Node {
-    every parent: Node {
-      if hierarchy.has_link(child, parent) { links.has((child, parent)) }
-    }
-  } by {
-    if hierarchy.names.id(child) is some(lower) and hierarchy.names.id(parent) is some(upper) {
-      prove numbered.has((lower, upper))
-      if numbered.find((lower, upper)) is some(at) {
-        prove links[at].0 == child and links[at].1 == parent
-      }
-    }
-  }
 }
 
 proof fn cycle_has_nodes<Node: Key + Copy + Owned>(
@@ -309,7 +287,6 @@ proof fn cycle_has_nodes<Node: Key + Copy + Owned>(
   claim every at in 0..ids.size { known.is_used(ids[at]) } by {
     next = if at + 1 < ids.size { ids[at + 1] } else { ids[0] }
     prove numbered.has((ids[at], next))
-    if numbered.find((ids[at], next)) is some(found) { prove known.id(links[found].0) == ids[at] }
   }
 }
 

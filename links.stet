@@ -75,11 +75,7 @@ internal fn Links.with_all(take self, pairs: [(Id, Id)]) -> Links {
   proved require every pair in pairs { pair.0 < @parents.size and pair.1 < @parents.size }
   claim result.are_grown(old self, pairs)
 
-  for at, (child, parent) in pairs {
-    invariant @are_grown(old self, pairs[..at])
-
-    @add(child, parent)
-  }
+  for (child, parent) in pairs { @add(child, parent) }
 
   self
 }

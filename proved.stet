@@ -3,7 +3,7 @@
 import uuid { Uuid }
 import ./ancestors {
   Edit, Hierarchy, Shift, ancestors_follow_links, deeper_comes_first, edits_have_one_outcome,
-  first_mention, likes_agree, likes_shift_alike, merge_keeps_ancestry, one_edit_leads_to, one_order,
+  first_mention, likes_agree, likes_shift_alike, merge_keeps_ancestry, one_order,
   order_never_matters, own_links_have_no_cycle, removal_keeps_ancestry,
 }
 
@@ -35,7 +35,6 @@ pub fn remove_one<Node: Key + Copy + Owned>(edit hierarchy: Hierarchy<Node>, rem
   }
 
   hierarchy.change([:remove(removed)])
-  proof one_edit_leads_to(old hierarchy, [:remove(removed)], hierarchy)
   prove (old hierarchy).becomes(:remove(removed), hierarchy)
   prove every ancestor: Node {
     every node: Node {
@@ -68,7 +67,6 @@ pub fn merge_two<Node: Key + Copy + Owned>(
   }
 
   hierarchy.change([:merge(duplicate, kept)])
-  proof one_edit_leads_to(old hierarchy, [:merge(duplicate, kept)], hierarchy)
   prove every ancestor: Node {
     every node: Node {
       if (old hierarchy).is_ancestor(ancestor, node) {
@@ -99,6 +97,7 @@ pub fn preview_and_change<Node: Key + Copy + Owned>(
       before.are_shifts(hierarchy, shifts, pairs)
     }
   } by {
+    // The hierarchy that was previewed is like the one that's made.
     edits_have_one_outcome(before, edits, previewed, hierarchy)
     likes_shift_alike(before, previewed, hierarchy, shifts, pairs)
   }

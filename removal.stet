@@ -27,9 +27,7 @@ fn Dag.with_children(self, nodes: [Id]) -> List<Id> {
   claim @has_all(result) and every id: Id { result.has(id) == @is_relinked(nodes, id) }
 
   var found = List<Id>()
-  for at, node in nodes {
-    invariant @has_all(found) and every id: Id { found.has(id) == @is_relinked(nodes[..at], id) }
-
+  for node in nodes {
     found.push(node)
     found.append(@links.children[node].list())
   }
@@ -45,19 +43,14 @@ fn bypass_ends_first(edit links: Links, nodes: [Id], depths: [Size], start: Proo
   claim start.is_bypassed(nodes, links)
 
   spec var gone = List<Id>()
-  proof none_is_bypassed(start)
   top_down = nodes.sorted_by(node => depths[node])
   for node in reverse top_down {
-    invariant start.is_bypassed(gone, links) and every id in gone { nodes.has(id) }
-
     if links.children[node].size() > 0 { continue }
     bypass_another(edit links, node, proof_only(start), proof_only(gone))
     spec gone = gone + [node]
   }
 
   for node in top_down {
-    invariant start.is_bypassed(gone, links) and every id in gone { nodes.has(id) }
-
     if not links.parents[node].is_empty() { continue }
     bypass_another(edit links, node, proof_only(start), proof_only(gone))
     spec gone = gone + [node]
@@ -126,8 +119,6 @@ spec fn Dag.is_bypassed(self, gone: [Id], links: Links) -> Bool {
     not @has(node) or @is_relinked(gone, node) or links.parents[node] == @links.parents[node]
   }
 }
-
-proof fn none_is_bypassed(dag: Dag) { claim dag.is_bypassed([], dag.links) }
 
 // `joins_around` follows the rule for bypassing one node.
 internal proof fn one_more_is_bypassed(dag: Dag, gone: [Id], node: Id) {

@@ -44,7 +44,6 @@ proof fn later_edits_agree<Node: Key + Copy + Owned>(
 
   if from < to {
     (all, later) = (edits[..to], edits[from..to])
-    prove all[..all.size - 1] == edits[..to - 1] and later[..later.size - 1] == edits[from..to - 1]
     later_edits_agree(start, edits, from, middle, to - 1)
     last_edits_agree(start, all, middle, later)
   }
@@ -62,6 +61,7 @@ proof fn last_edits_agree<Node: Key + Copy + Owned>(
   claim start.ends_like(all, middle, later)
   claim start.allows(all)
 
+  // The two have the same links.
   prove every first: Node {
     every second: Node {
       start.has_link_after_all(all, first, second)
@@ -69,6 +69,7 @@ proof fn last_edits_agree<Node: Key + Copy + Owned>(
     }
   }
 
+  // So a cycle of one would be a cycle of the other. Optional nodes need this spelled out.
   prove every ring: List<Node> { not start.is_cycle_after_all(all, ring) } by {
     prove not middle.is_cycle_after_all(later, ring)
   }
@@ -153,13 +154,6 @@ proof fn next_adds_no_pair<Node: Key + Copy + Owned>(
 ) {
   require 0 <= at < run.size, run[at] is :add(_), start.gives_links_with(run[..at], after, pairs)
   claim start.gives_links_with(run[..at + 1], after, pairs)
-
-  prove every child: Node {
-    every parent: Node {
-      start.has_link_after_all(run[..at + 1], child, parent)
-        == start.has_link_after_all(run[..at], child, parent)
-    }
-  }
 }
 
 proof fn next_adds_a_pair<Node: Key + Copy + Owned>(
@@ -200,14 +194,6 @@ proof fn growth_is_allowed<Node: Key + Copy + Owned>(
 
   if run.size > 0 {
     rising_links_have_no_cycle(start, run, grown)
-    prove every child: Node {
-      every parent: Node {
-        if start.has_link_after_all(run[..run.size - 1], child, parent) {
-          start.has_link_after_all(run, child, parent)
-        }
-      }
-    }
-
     growth_is_allowed(start, run[..run.size - 1], grown)
   }
 }
