@@ -259,6 +259,11 @@ proof fn only_nodes_are_linked<Node: Key + Copy + Owned>(
     every parent: Id {
       if built.links.joins(child, parent) { known.is_used(child) and known.is_used(parent) }
     }
+  } by {
+    // Each link was given, so its ids are those of two nodes. Bytes as nodes need this said.
+    if numbered.find((child, parent)) is some(at) {
+      prove known.id(links[at].0) == child and known.id(links[at].1) == parent
+    }
   }
 }
 

@@ -99,6 +99,8 @@ internal fn Names.meet(edit self, node: Node) -> Id {
     other == result or identical(@holder_of(other), (old self).holder_of(other))
   }
 
+  // A known node's id is in use. Bytes as nodes need this said.
+  prove if @ids.get(node) is some(known) { @holder_of(known) is some(held) and held.node == node }
   if @id(node) is some(id) { return id }
   id = if @vacant.is_empty() { @holders.size } else { @vacant.key_at(@vacant.size - 1) }
   @next_rank += 1

@@ -104,8 +104,27 @@ proof fn rising_links_have_no_cycle<Node: Key + Copy + Owned>(
   claim every ring: List<Node> { not start.is_cycle_after_all(edits, ring) } by {
     if start.is_cycle_after_all(edits, ring) {
       prove every at in 1..ring.size { other.depth_of(ring[at]) < other.depth_of(ring[at - 1]) }
+
+      // So the last can't be a child of the first.
+      climb_ends_no_deeper(other, ring, ring.size - 1)
     }
   }
+}
+
+proof fn climb_ends_no_deeper<Node: Key + Copy + Owned>(
+  hierarchy: Hierarchy<Node>,
+  way: [Node],
+  end: Int,
+) {
+  require 0 <= end < way.size
+  require every at in 1..way.size {
+    hierarchy.depth_of(way[at]) < hierarchy.depth_of(way[at - 1])
+  }
+
+  decreases end
+  claim hierarchy.depth_of(way[end]) <= hierarchy.depth_of(way[0])
+
+  if end > 0 { climb_ends_no_deeper(hierarchy, way, end - 1) }
 }
 
 spec fn Hierarchy.links_rise_in(self, edits: [Edit<Node>], other: Hierarchy<Node>) -> Bool {
