@@ -1,10 +1,7 @@
 # Notes
 
 ## Open questions
-- **What should a merge do when a third node lies between the two?** The ticket doesn't say. Merging
-  tomato into food would put fruit both above and below food, which is a cycle, and dropping one of
-  those links would lose something that was filed. So it's refused as a cycle, by rule 13. Two nodes
-  that are only linked directly can be merged, and that link goes.
+None.
 
 ## Rules that must always hold
 A node counts as its own ancestor.
@@ -28,13 +25,15 @@ A node counts as its own ancestor.
 15. Removing a node never changes whether one remaining node is an ancestor of another.
 16. A preview reports exactly those of my pairs whose set of answers would change.
 17. A change's time, refused or not, depends on the nodes above and below those that it touches,
-    and not on the whole hierarchy. Queries are as fast after many changes as before.
+    and not on the whole hierarchy. It only goes through the whole once it has already cost several
+    times as much. Queries are as fast after many changes as before.
 18. A merge loses nothing that I filed: every other node that lay above either of the two then lies
     above the kept one, and the same goes for those below.
 19. A preview of a merge shows just the answers that making it would give.
 20. My program can be released with no proof of mine, with any kind of node that README.md lists.
 21. A hierarchy's memory goes by the most nodes and links that it has held at once, however many
     edits it has been through, accepted or refused.
+22. Each order of edits that README.md advises is quick.
 
 ## Other rules that a user would notice
 - A link from a node to itself is a cycle, and is refused. A link or a node may be given twice,
@@ -49,6 +48,8 @@ A node counts as its own ancestor.
 - An audit reports a pair each time that it's given.
 - The cycle that refuses a link starts with its child and parent. One that refuses a merge starts
   with the kept node, and then has the nodes on one way between the two, lowest first.
+- Where a link or a merge would close several cycles, the one that's named doesn't depend on how
+  the earlier edits were grouped into changes.
 - A merge names an unknown duplicate before an unknown kept node. Merging a known node into itself
   does nothing.
 - Unlinking names an unknown child before an unknown parent. One unlink undoes a link, however often
