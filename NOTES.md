@@ -1,8 +1,5 @@
 # Notes
 
-## Open questions
-None.
-
 ## Rules that must always hold
 A node counts as its own ancestor.
 
@@ -23,38 +20,31 @@ A node counts as its own ancestor.
     node, or unlinks a link that isn't there. The first that's refused refuses the whole change.
 14. A refused change, or any preview, leaves the hierarchy exactly as it was.
 15. Removing a node never changes whether one remaining node is an ancestor of another.
-16. A preview reports exactly those of my pairs whose set of answers would change.
+16. A preview of any edits, merges included, reports exactly those of my pairs whose set of answers
+    would change, and shows just the answers that making the edits would give.
 17. A change's time, refused or not, depends on the nodes above and below those that it touches,
     and not on the whole hierarchy. It only goes through the whole once it has already cost several
     times as much. Queries are as fast after many changes as before.
 18. A merge loses nothing that I filed: every other node that lay above either of the two then lies
     above the kept one, and the same goes for those below.
-19. A preview of a merge shows just the answers that making it would give.
-20. My program can be released with no proof of mine, with any kind of node that README.md lists.
-21. A hierarchy's memory goes by the most nodes and links that it has held at once, however many
+19. My program can be released with no proof of mine, with any kind of node that README.md lists.
+20. A hierarchy's memory goes by the most nodes and links that it has held at once, however many
     edits it has been through, accepted or refused.
-22. Each order of edits that README.md advises is quick.
+21. Each order of edits that README.md advises is quick.
 
 ## Other rules that a user would notice
-- A link from a node to itself is a cycle, and is refused. A link or a node may be given twice,
-  and repeating a link doesn't slow a query.
-- If there are several cycles, the failure names one, which may not be the shortest.
-- Answers of equal depth come in the order first met: `nodes`, then the links, and then the edits,
-  child before parent. A node that's removed or merged away, and then added again, is new. A merge's
-  kept node keeps its own place. A refused change meets none.
-- One unknown node refuses a whole call, even an audit. The failure names the first that was given,
-  and a left side comes before a right one.
+- A link from a node to itself is a cycle.
+- A link or a node may be given twice. Repeating a link doesn't slow a query, and one unlink undoes
+  it, however often it was given.
+- The order first met is that of `nodes`, then the links, and then the edits, child before parent.
+  A node that's removed or merged away, and then added again, is new.
+- One unknown node refuses a whole call, even an audit. A left side's is named before a right
+  side's.
 - Trimming an empty set gives an empty list, and an empty side has no ancestors.
-- An audit reports a pair each time that it's given.
+- An audit or a preview reports a pair each time that it's given.
+- A preview refuses a node that's absent both before and after, even if the edits add it for a
+  while.
 - The cycle that refuses a link starts with its child and parent. One that refuses a merge starts
   with the kept node, and then has the nodes on one way between the two, lowest first.
-- Where a link or a merge would close several cycles, the one that's named doesn't depend on how
-  the earlier edits were grouped into changes.
-- A merge names an unknown duplicate before an unknown kept node. Merging a known node into itself
-  does nothing.
-- Unlinking names an unknown child before an unknown parent. One unlink undoes a link, however often
-  it was given.
-- A preview reports a pair each time that it's given. It checks the edits before the pairs, and
-  refuses a node that's absent both before and after, even if the edits add it for a while.
-- A hierarchy holds at most 2^32 - 1 nodes at once, which is the limit of Stet's Map. Giving it more
-  is like running out of memory. So is adding 2^63 nodes over its life.
+- If there are several cycles, the one that's named may not be the shortest. It doesn't depend on
+  how the earlier edits were grouped into changes.
