@@ -1,4 +1,4 @@
-fn foods() -> Hierarchy<Text> {
+fn subjects() -> Hierarchy<Text> {
   Hierarchy<Text>.new(
     [
       ("tomato", "fruit"),
@@ -16,8 +16,8 @@ fn foods() -> Hierarchy<Text> {
 }
 
 test "a hierarchy has the nodes of its links, and those that were listed" {
-  expect foods().has("tomato") and foods().has("food") and foods().has("granite")
-  expect not foods().has("Tomato")
+  expect subjects().has("tomato") and subjects().has("food") and subjects().has("granite")
+  expect not subjects().has("Tomato")
   expect not Hierarchy<Text>.new([]).has("")
 }
 
@@ -51,21 +51,21 @@ test "a failure says what's wrong" {
 }
 
 test "two nodes can have one nearest ancestor, several or none" {
-  expect foods().nearest(["tomato", "lettuce"]) == ["salad"]
-  expect foods().nearest(["apple", "lettuce"]) == ["food"]
-  expect foods().nearest(["tomato", "cucumber"]) == ["fruit", "salad"]
-  expect foods().nearest(["tomato", "granite"]) == []
+  expect subjects().nearest(["tomato", "lettuce"]) == ["salad"]
+  expect subjects().nearest(["apple", "lettuce"]) == ["food"]
+  expect subjects().nearest(["tomato", "cucumber"]) == ["fruit", "salad"]
+  expect subjects().nearest(["tomato", "granite"]) == []
 }
 
 test "a node is its own ancestor" {
-  expect foods().nearest(["tomato"]) == ["tomato"]
-  expect foods().nearest(["tomato", "tomato"]) == ["tomato"]
-  expect foods().nearest(["cherry tomato", "tomato"]) == ["tomato"]
+  expect subjects().nearest(["tomato"]) == ["tomato"]
+  expect subjects().nearest(["tomato", "tomato"]) == ["tomato"]
+  expect subjects().nearest(["cherry tomato", "tomato"]) == ["tomato"]
 }
 
 test "a third node can settle a tie, or move the answer up" {
-  expect foods().nearest(["tomato", "cucumber", "apple"]) == ["fruit"]
-  expect foods().nearest(["tomato", "apple", "lettuce"]) == ["food"]
+  expect subjects().nearest(["tomato", "cucumber", "apple"]) == ["fruit"]
+  expect subjects().nearest(["tomato", "apple", "lettuce"]) == ["food"]
 }
 
 test "a shortcut to the root doesn't make the root an answer" {
@@ -109,35 +109,35 @@ test "a large query in which every node rules out an answer of its own" {
 }
 
 test "a query that's empty or names an unknown node is refused" {
-  expect foods().nearest([]) fails EmptyQuery {}
-  expect foods().nearest(["tomato", "granite", "kale"]) fails UnknownNode { node: "kale" }
+  expect subjects().nearest([]) fails EmptyQuery {}
+  expect subjects().nearest(["tomato", "granite", "kale"]) fails UnknownNode { node: "kale" }
 }
 
 test "trimming drops the members that lie above another, and repeats" {
-  expect foods().most_specific(["food", "apple", "salad", "cherry tomato", "apple", "granite"])
+  expect subjects().most_specific(["food", "apple", "salad", "cherry tomato", "apple", "granite"])
     == ["cherry tomato", "apple", "granite"]
-  expect foods().most_specific(["salad", "fruit"]) == ["fruit", "salad"]
-  expect foods().most_specific([]) == []
-  expect foods().most_specific(["kale"]) fails UnknownNode { node: "kale" }
+  expect subjects().most_specific(["salad", "fruit"]) == ["fruit", "salad"]
+  expect subjects().most_specific([]) == []
+  expect subjects().most_specific(["kale"]) fails UnknownNode { node: "kale" }
 }
 
 test "each side gets the ancestors that the other lacks" {
-  expect foods().one_sided(["cherry tomato"], ["lettuce"])
+  expect subjects().one_sided(["cherry tomato"], ["lettuce"])
     == OneSided<Text> { left: ["cherry tomato", "tomato", "fruit"], right: ["lettuce"] }
-  expect foods().one_sided(["food"], ["apple"])
+  expect subjects().one_sided(["food"], ["apple"])
     == OneSided<Text> { left: [], right: ["apple", "fruit"] }
-  expect foods().one_sided(["apple"], ["apple"]) == OneSided<Text> { left: [], right: [] }
-  expect foods().one_sided(["apple"], ["kale"]) fails UnknownNode { node: "kale" }
+  expect subjects().one_sided(["apple"], ["apple"]) == OneSided<Text> { left: [], right: [] }
+  expect subjects().one_sided(["apple"], ["kale"]) fails UnknownNode { node: "kale" }
 }
 
 test "a side can have several nodes, or none" {
-  expect foods().one_sided(["apple", "lettuce"], ["tomato"])
+  expect subjects().one_sided(["apple", "lettuce"], ["tomato"])
     == OneSided<Text> { left: ["lettuce", "apple"], right: ["tomato"] }
-  expect foods().one_sided(["apple"], []).left == ["apple", "fruit", "food"]
+  expect subjects().one_sided(["apple"], []).left == ["apple", "fruit", "food"]
 }
 
 test "an audit reports the pairs with several answers, and apart from them those with none" {
-  audit = foods()
+  audit = subjects()
     .audit([("tomato", "apple"), ("cucumber", "tomato"), ("granite", "food"), ("apple", "apple")])
   expect audit.ambiguous
     == [Ambiguity<Text> { pair: ("cucumber", "tomato"), nearest: ["fruit", "salad"] }]
@@ -145,18 +145,20 @@ test "an audit reports the pairs with several answers, and apart from them those
 }
 
 test "an audit of an unknown node is refused" {
-  expect foods().audit([("tomato", "apple"), ("apple", "kale")]) fails UnknownNode { node: "kale" }
+  expect subjects().audit([("tomato", "apple"), ("apple", "kale")]) fails UnknownNode {
+    node: "kale",
+  }
 }
 
 test "a failure names the first unknown node that was given" {
   (first, second) = each(("kale", "okra"), ("okra", "kale"))
-  expect foods().nearest(["apple", first, second]) fails UnknownNode { node: first }
-  expect foods().most_specific(["apple", first, second]) fails UnknownNode { node: first }
-  expect foods().one_sided(["apple", first], [second]) fails UnknownNode { node: first }
-  expect foods().one_sided([first, second], []) fails UnknownNode { node: first }
-  expect foods().one_sided(["apple"], [first, second]) fails UnknownNode { node: first }
-  expect foods().audit([(first, second)]) fails UnknownNode { node: first }
-  expect foods().audit([("apple", first), (second, "apple")]) fails UnknownNode { node: first }
+  expect subjects().nearest(["apple", first, second]) fails UnknownNode { node: first }
+  expect subjects().most_specific(["apple", first, second]) fails UnknownNode { node: first }
+  expect subjects().one_sided(["apple", first], [second]) fails UnknownNode { node: first }
+  expect subjects().one_sided([first, second], []) fails UnknownNode { node: first }
+  expect subjects().one_sided(["apple"], [first, second]) fails UnknownNode { node: first }
+  expect subjects().audit([(first, second)]) fails UnknownNode { node: first }
+  expect subjects().audit([("apple", first), (second, "apple")]) fails UnknownNode { node: first }
 }
 
 data Subject { scheme: Text, code: Int }

@@ -1,8 +1,9 @@
-// Compares changes and previews with a slow model that's written from the words of their tickets.
+// Compares changes and previews with a slow model that's written from README.md's words.
 // It's just a list of nodes and a list of links, and knows nothing of ids, depths or undoing.
 
 import ancestors { Edit, Hierarchy, NoSuchLink, Refusal, RefusedEdit, Shift, UnknownNode }
 import random
+import ./helpers { refusal_of }
 
 // The nodes are in the order first met.
 type Model { nodes: List<Int> = [], links: List<(Int, Int)> = [] }
@@ -179,11 +180,6 @@ fn check_change(edit hierarchy: Hierarchy<Int>, edit model: Model, edits: [Edit<
   }
 
   check_state(hierarchy, model)
-}
-
-fn refusal_of(edit hierarchy: Hierarchy<Int>, edits: [Edit<Int>]) -> RefusedEdit<Int>? {
-  hierarchy.change(edits) catch refused { return refused }
-  none
 }
 
 fn all_edits(nodes: [Int]) -> List<Edit<Int>> {

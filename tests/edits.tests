@@ -1,6 +1,7 @@
-// The cases from the tickets that asked for edits, and others that a caller would try.
+// Worked cases of changes and previews, most of them on README.md's hierarchy of foods.
 
 import ancestors { Cycle, Edit, Hierarchy, NoSuchLink, RefusedEdit, Shift, UnknownNode }
+import ./helpers { refusal_of }
 
 fn foods() -> Hierarchy<Text> {
   Hierarchy<Text>.new([
@@ -29,14 +30,11 @@ fn expect_unchanged(hierarchy: Hierarchy<Text>) {
 }
 
 // Why the edits are refused. It checks that they leave no trace.
-fn refusal_of(edits: [Edit<Text>]) -> RefusedEdit<Text>? {
+fn refusal_in_foods(edits: [Edit<Text>]) -> RefusedEdit<Text>? {
   var hierarchy = foods()
-  hierarchy.change(edits) catch refused {
-    expect_unchanged(hierarchy)
-    return refused
-  }
-
-  none
+  refused = try refusal_of(edit hierarchy, edits)
+  expect_unchanged(hierarchy)
+  refused
 }
 
 fn cycle_at(position: Size, nodes: [Text]) -> RefusedEdit<Text> {
@@ -91,7 +89,7 @@ test "a link that would close a cycle refuses the whole change" {
 
 test "a link from a node to itself is a cycle, even if the node is new" {
   node = each("food", "tomato", "kale")
-  expect refusal_of([:link(node, node)]) == cycle_at(0, [node])
+  expect refusal_in_foods([:link(node, node)]) == cycle_at(0, [node])
 }
 
 test "a refused change gives depths back, and its nodes count as never met" {
@@ -107,15 +105,16 @@ test "a link can be turned round, but only once it's gone" {
   turned = changed([:unlink("salad", "food"), :link("food", "salad")])
   expect turned.depth("tomato") == 3 and turned.depth("lettuce") == 1
   expect turned.nearest(["tomato", "cucumber"]) == ["fruit"]
-  expect refusal_of([:link("food", "salad"), :unlink("salad", "food")])
+  expect refusal_in_foods([:link("food", "salad"), :unlink("salad", "food")])
     == cycle_at(0, ["food", "salad"])
 }
 
 test "only a direct link can be unlinked, and an unknown child is named first" {
-  expect refusal_of([:unlink("tomato", "food")]) == no_link_at(0, "tomato", "food")
-  expect refusal_of([:unlink("food", "fruit")]) == no_link_at(0, "food", "fruit")
-  expect refusal_of([:unlink("kale", "okra")]) == unknown_at(0, "kale")
-  expect refusal_of([:unlink("fruit", "food"), :unlink("fruit", "okra")]) == unknown_at(1, "okra")
+  expect refusal_in_foods([:unlink("tomato", "food")]) == no_link_at(0, "tomato", "food")
+  expect refusal_in_foods([:unlink("food", "fruit")]) == no_link_at(0, "food", "fruit")
+  expect refusal_in_foods([:unlink("kale", "okra")]) == unknown_at(0, "kale")
+  expect refusal_in_foods([:unlink("fruit", "food"), :unlink("fruit", "okra")])
+    == unknown_at(1, "okra")
 }
 
 test "one unlink undoes a link that was given twice, and both nodes stay" {
@@ -147,12 +146,17 @@ test "a removed node's children move up to its parents" {
 }
 
 test "a removed node is unknown to later edits, and comes back if one is refused" {
-  expect refusal_of([:remove("kale")]) == unknown_at(0, "kale")
-  expect refusal_of([:remove("lettuce"), :unlink("lettuce", "salad")]) == unknown_at(1, "lettuce")
+  expect refusal_in_foods([:remove("kale")]) == unknown_at(0, "kale")
+  expect refusal_in_foods([:remove("lettuce"), :unlink("lettuce", "salad")])
+    == unknown_at(1, "lettuce")
 
   // Here the two come back in each other's places before the refusal.
-  expect refusal_of([:remove("fruit"), :remove("salad"), :link("fruit", "salad"), :remove("kale")])
-    == unknown_at(3, "kale")
+  expect refusal_in_foods([
+    :remove("fruit"),
+    :remove("salad"),
+    :link("fruit", "salad"),
+    :remove("kale"),
+  ]) == unknown_at(3, "kale")
 }
 
 fn renew_fruit() -> List<Edit<Text>> {
@@ -256,9 +260,9 @@ test "the kept node keeps its own place, even if the duplicate is older" {
 }
 
 test "a merge needs two known nodes, and an unknown duplicate is named first" {
-  expect refusal_of([:merge("okra", "kale")]) == unknown_at(0, "okra")
-  expect refusal_of([:merge("tomato", "kale")]) == unknown_at(0, "kale")
-  expect refusal_of([:merge("okra", "okra")]) == unknown_at(0, "okra")
+  expect refusal_in_foods([:merge("okra", "kale")]) == unknown_at(0, "okra")
+  expect refusal_in_foods([:merge("tomato", "kale")]) == unknown_at(0, "kale")
+  expect refusal_in_foods([:merge("okra", "okra")]) == unknown_at(0, "okra")
 }
 
 test "merging a known node into itself does nothing" {
@@ -314,15 +318,13 @@ test "a child and its direct parent can be merged either way, and their link goe
 test "a merge of a chain's two ends is refused as a cycle" {
   links: List<(Text, Text)> = [("lettuce", "salad"), ("salad", "food")]
   var chain = Hierarchy<Text>.new(links)
-  var refusal: RefusedEdit<Text>? = none
-  chain.change([:merge("lettuce", "food")]) catch refused { refusal = refused }
-  expect refusal == cycle_at(0, ["food", "salad"])
+  expect refusal_of(edit chain, [:merge("lettuce", "food")]) == cycle_at(0, ["food", "salad"])
   expect chain.nodes() == ["lettuce", "salad", "food"] and chain.links() == links
 }
 
 test "two nodes with a third between them can't be merged, even if they're linked directly too" {
-  expect refusal_of([:merge("lettuce", "food")]) == cycle_at(0, ["food", "salad"])
-  expect refusal_of([:merge("food", "lettuce")]) == cycle_at(0, ["lettuce", "salad"])
-  expect refusal_of([:link("cos", "lettuce"), :link("cos", "food"), :merge("cos", "food")])
+  expect refusal_in_foods([:merge("lettuce", "food")]) == cycle_at(0, ["food", "salad"])
+  expect refusal_in_foods([:merge("food", "lettuce")]) == cycle_at(0, ["lettuce", "salad"])
+  expect refusal_in_foods([:link("cos", "lettuce"), :link("cos", "food"), :merge("cos", "food")])
     == cycle_at(2, ["food", "lettuce", "salad"])
 }
