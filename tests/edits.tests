@@ -328,3 +328,90 @@ test "two nodes with a third between them can't be merged, even if they're linke
   expect refusal_in_foods([:link("cos", "lettuce"), :link("cos", "food"), :merge("cos", "food")])
     == cycle_at(2, ["food", "lettuce", "salad"])
 }
+
+test "a preview of an unlink reports an answer that moves up, and a tie that's settled" {
+  pairs: List<(Text, Text)> = [
+    ("tomato", "lettuce"),
+    ("cucumber", "lettuce"),
+    ("tomato", "cucumber"),
+  ]
+  expect foods().preview([:unlink("tomato", "salad")], pairs) == [
+    Shift<Text> { pair: ("tomato", "lettuce"), before: ["salad"], after: ["food"] },
+    Shift<Text> { pair: ("tomato", "cucumber"), before: ["fruit", "salad"], after: ["fruit"] },
+  ]
+}
+
+test "an audit after a change reports a pair each time that it's given" {
+  tied: (Text, Text) = ("tomato", "cucumber")
+  turned: (Text, Text) = ("cucumber", "tomato")
+  apart: (Text, Text) = ("granite", "food")
+  audit =
+    changed([:add("granite")]).audit([tied, apart, turned, ("granite", "granite"), tied, apart])
+  expect audit.ambiguous.map(found => found.pair) == [tied, turned, tied]
+  expect audit.ambiguous.all(found => found.nearest == ["fruit", "salad"])
+  expect audit.unrelated == [apart, apart]
+}
+
+test "removing the only root makes roots of its children" {
+  rootless = changed([:remove("food")])
+  expect rootless.depth("fruit") == 0 and rootless.depth("salad") == 0
+  expect rootless.depth("tomato") == 1
+  expect rootless.nearest(["fruit", "lettuce"]) == []
+  expect rootless.nearest(["tomato", "cucumber"]) == ["fruit", "salad"]
+  sides = rootless.one_sided(["tomato"], ["lettuce"])
+  expect sides.left == ["tomato", "fruit"] and sides.right == ["lettuce"]
+}
+
+test "a node that's removed and linked again is read back last, even after a rebuild" {
+  edited = changed([
+    :remove("fruit"),
+    :add("salt"),
+    :link("fruit", "food"),
+    :link("tomato", "fruit"),
+    :link("cucumber", "fruit"),
+  ])
+
+  for hierarchy in [edited, Hierarchy<Text>.new(edited.links(), edited.nodes())] {
+    expect hierarchy.nodes() == ["tomato", "salad", "cucumber", "lettuce", "food", "salt", "fruit"]
+    expect hierarchy.links() == [
+      ("tomato", "salad"),
+      ("tomato", "food"),
+      ("tomato", "fruit"),
+      ("salad", "food"),
+      ("cucumber", "salad"),
+      ("cucumber", "food"),
+      ("cucumber", "fruit"),
+      ("lettuce", "salad"),
+      ("fruit", "food"),
+    ]
+
+    expect hierarchy.nearest(["tomato", "cucumber"]) == ["salad", "fruit"]
+  }
+}
+
+test "making a link again can change which of two cycles is named" {
+  expect refusal_in_foods([:link("food", "tomato")]) == cycle_at(0, ["food", "tomato", "fruit"])
+
+  var relinked = changed([:unlink("tomato", "fruit"), :link("tomato", "fruit")])
+  expect refusal_of(edit relinked, [:link("food", "tomato")])
+    == cycle_at(0, ["food", "tomato", "salad"])
+}
+
+// Each link moves all the nodes below it, so the end of this run is made at once.
+fn chain_upward() -> List<Edit<Int>> { List.filled_by(1000, k => Edit<Int>.link(k, k + 1)) }
+
+test "a preview of a costly run of links changes nothing" {
+  apart = Hierarchy<Int>.new([], nodes: [0, 500])
+  expect apart.preview(chain_upward(), [(0, 500)])
+    == [Shift<Int> { pair: (0, 500), before: [], after: [500] }]
+  expect apart.nodes() == [0, 500] and apart.links() == []
+}
+
+test "one change can have a costly run of links, an unlink and a costly run of removals" {
+  var chain = Hierarchy<Int>.new([])
+  removals = List.filled_by(500, at => Edit<Int>.remove(1000 - at))
+  chain.change(chain_upward() + [Edit<Int>.unlink(499, 500)] + removals)
+  expect chain.nodes().size == 501 and chain.links().size == 499
+  expect chain.depth(0) == 499 and chain.depth(500) == 0
+  expect chain.nearest([0, 500]) == []
+}
