@@ -5,10 +5,10 @@ pub module
 part edit_laws, edits, laws, run_laws, runs
 
 import ./budget { Budget, passes }
-import ./dag { Dag, Id, one_more_is_bypassed, reaching_is_transitive }
+import ./dag { Dag, DagBackup, Id, one_more_is_bypassed, reaching_is_transitive }
 import ./depths
 import ./difference
-import ./names { Names }
+import ./names { Names, NamesBackup }
 import ./nearest
 import ./route { only_parents_are_reached }
 

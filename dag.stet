@@ -1,7 +1,7 @@
 // The hierarchy with numbers in place of its nodes' names: a graph with no cycles, in which each
 // node knows its links and its depth.
 
-part relink, removal
+part bulk_removal, relink
 
 import ./budget { Budget }
 import ./depths { Cycle, depth_below, find_depths, is_depth }

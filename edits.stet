@@ -42,7 +42,7 @@ RefusedEdit<Node: Owned + Shown + Copy> is Shown {
 }
 
 // All that a change has overwritten so far.
-data Backup<Node: Key + Copy + Owned> { names: names.Backup<Node>, dag: dag.Backup }
+data Backup<Node: Key + Copy + Owned> { names: NamesBackup<Node>, dag: DagBackup }
 
 // Makes the edits in order. If one is refused, none of them takes effect.
 pub fn Hierarchy.change(edit self, edits: [Edit<Node>]) fails RefusedEdit<Node> {
@@ -54,8 +54,8 @@ pub fn Hierarchy.change(edit self, edits: [Edit<Node>]) fails RefusedEdit<Node> 
   claim if edits.is_empty() { identical(self, old self) }
 
   var backup = Backup {
-    names: names.Backup<Node>.new(proof_only(@names)),
-    dag: dag.Backup.new(proof_only(@dag), Budget.new(@steps_for(edits))),
+    names: NamesBackup<Node>.new(proof_only(@names)),
+    dag: DagBackup.new(proof_only(@dag), Budget.new(@steps_for(edits))),
   }
 
   var position: Size = 0
@@ -196,7 +196,7 @@ fn Hierarchy.add(edit self, node: Node, edit backup: Backup<Node>) -> Id {
   claim every other: Node { other == node or @names.id(other) == (old @names).id(other) }
 
   id = @names.add(node, edit backup.names)
-  if id == @dag.depths.size { @dag.grow() }
+  if id == @dag.depths.size { @dag.add_node() }
   id
 }
 

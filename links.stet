@@ -73,7 +73,7 @@ internal fn Links.add(edit self, child: Id, parent: Id) {
 // Takes (child, parent) pairs, and adds them in order.
 internal fn Links.with_all(take self, pairs: [(Id, Id)]) -> Links {
   proved require every pair in pairs { pair.0 < @parents.size and pair.1 < @parents.size }
-  claim result.are_grown(old self, pairs)
+  claim result.are_extended(old self, pairs)
 
   for (child, parent) in pairs { @add(child, parent) }
 
@@ -239,7 +239,7 @@ fn set_child(edit children: List<Children>, parents: [Id], child: Id, is_linked:
 }
 
 // Adds a node that has no links.
-internal fn Links.grow(edit self) {
+internal fn Links.add_node(edit self) {
   proved require @parents.size < max_nodes
   claim @parents == old @parents + [List<Id>()]
 
@@ -268,7 +268,7 @@ internal spec fn Links.joins_merged(self, duplicate: Id, kept: Id, child: Id, pa
 }
 
 // The pairs have been added, and only their children's parents differ.
-internal spec fn Links.are_grown(self, before: Links, pairs: [(Id, Id)]) -> Bool {
+internal spec fn Links.are_extended(self, before: Links, pairs: [(Id, Id)]) -> Bool {
   @parents.size == before.parents.size
     and (every child: Id {
       every parent: Id {

@@ -33,15 +33,15 @@ internal type Names<Node: Key + Copy + Owned> {
 data Holder<Node: Owned> { node: Node, rank: Int }
 
 // Who held each id before a change first gave it out or took it back.
-internal type Backup<Node: Key + Copy + Owned> {
+internal type NamesBackup<Node: Key + Copy + Owned> {
   holders: Map<Id, Holder<Node>?>,
   pub readonly original: ProofOnly<Names<Node>>,
 }
 
-internal fn Backup.new(take original: ProofOnly<Names<Node>>) -> Backup<Node> {
+internal fn NamesBackup.new(take original: ProofOnly<Names<Node>>) -> NamesBackup<Node> {
   claim result.covers(original) and identical(result.original, original)
 
-  Backup { holders: Map(), original }
+  NamesBackup { holders: Map(), original }
 }
 
 internal fn Names.new() -> Names<Node> {
@@ -109,7 +109,7 @@ internal fn Names.meet(edit self, node: Node) -> Id {
 }
 
 // The same as `meet`, but it can be undone.
-internal fn Names.add(edit self, node: Node, edit backup: Backup<Node>) -> Id {
+internal fn Names.add(edit self, node: Node, edit backup: NamesBackup<Node>) -> Id {
   proved require backup.covers(self)
   claim (old self).gains(node, result, self) and backup.covers(self)
 
@@ -123,7 +123,7 @@ internal fn Names.add(edit self, node: Node, edit backup: Backup<Node>) -> Id {
 // Adding a node every nanosecond would get here in 292 years.
 internal fn out_of_ranks() -> never { panic("2^63 nodes have been added to this hierarchy") }
 
-internal fn Names.remove(edit self, id: Id, edit backup: Backup<Node>) {
+internal fn Names.remove(edit self, id: Id, edit backup: NamesBackup<Node>) {
   proved require @is_used(id) and backup.covers(self)
   claim (old self).loses(id, self) and backup.covers(self)
 
@@ -132,7 +132,13 @@ internal fn Names.remove(edit self, id: Id, edit backup: Backup<Node>) {
 }
 
 // Drops the duplicate, and leaves the kept node with `merged`, which is one of their two ids.
-internal fn Names.merge(edit self, duplicate: Id, kept: Id, merged: Id, edit backup: Backup<Node>) {
+internal fn Names.merge(
+  edit self,
+  duplicate: Id,
+  kept: Id,
+  merged: Id,
+  edit backup: NamesBackup<Node>,
+) {
   proved require @is_used(duplicate) and @is_used(kept) and duplicate != kept
   proved require (merged == duplicate or merged == kept) and backup.covers(self)
   claim (old self).merges(duplicate, kept, merged, self) and backup.covers(self)
@@ -142,7 +148,7 @@ internal fn Names.merge(edit self, duplicate: Id, kept: Id, merged: Id, edit bac
 }
 
 // Gives a node a vacant id in place of its own. It keeps its place in the order first met.
-fn Names.move(edit self, from: Id, to: Id, edit backup: Backup<Node>) {
+fn Names.move(edit self, from: Id, to: Id, edit backup: NamesBackup<Node>) {
   proved require @is_used(from) and not @is_used(to) and to < @id_count() and backup.covers(self)
   claim (old self).moves(from, to, self) and backup.covers(self)
 
@@ -154,7 +160,7 @@ fn Names.move(edit self, from: Id, to: Id, edit backup: Backup<Node>) {
 }
 
 // Undoes all the edits that were given this backup. Ids that they made stay, but are vacant.
-internal fn Names.restore(edit self, backup: Backup<Node>) {
+internal fn Names.restore(edit self, backup: NamesBackup<Node>) {
   proved require backup.covers(self)
   claim @id_count() == old @id_count() and @is_same(backup.original)
 
@@ -319,7 +325,7 @@ internal spec fn Names.is_same(self, other: Names<Node>) -> Bool {
 }
 
 // Putting back what's been saved would give each id its original holder.
-internal spec fn Backup.covers(self, names: Names<Node>) -> Bool {
+internal spec fn NamesBackup.covers(self, names: Names<Node>) -> Bool {
   @original.next_rank <= names.next_rank and every id: Id {
     if @holders.get(id) is some(saved) {
       id < names.holders.size and identical(saved, @original.holder_of(id))

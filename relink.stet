@@ -4,33 +4,33 @@ part of dag
 
 // The parents and the depths that nodes had, from before a change first overwrote them. So it's as
 // large as the change, and not as the graph. It also carries the change's budget to each edit.
-internal type Backup {
+internal type DagBackup {
   parents: Map<Id, List<Id>>,
   depths: Map<Id, Size>,
   pub budget: Budget,
   pub readonly original: ProofOnly<Dag>,
 }
 
-internal fn Backup.new(take original: ProofOnly<Dag>, budget: Budget) -> Backup {
+internal fn DagBackup.new(take original: ProofOnly<Dag>, budget: Budget) -> DagBackup {
   claim result.covers(original) and identical(result.original, original)
 
-  Backup { parents: Map(), depths: Map(), budget, original }
+  DagBackup { parents: Map(), depths: Map(), budget, original }
 }
 
 // Adds a node that has no links. Its id is the next one.
-internal fn Dag.grow(edit self) {
+internal fn Dag.add_node(edit self) {
   proved require @depths.size < max_nodes
   claim @depths.size == old @depths.size + 1 and @has_same_links(old self)
-  claim every backup: Backup {
+  claim every backup: DagBackup {
     if backup.covers(old self) { backup.covers(self) }
   }
 
-  @links.grow()
+  @links.add_node()
   @depths.push(0)
 }
 
 // Does nothing if the link is there already, or if it fails.
-internal fn Dag.link(edit self, child: Id, parent: Id, edit backup: Backup) fails Cycle {
+internal fn Dag.link(edit self, child: Id, parent: Id, edit backup: DagBackup) fails Cycle {
   proved require @has(child) and @has(parent) and backup.covers(self)
   claim @depths.size == old @depths.size and backup.covers(self)
   claim if fails Cycle(cycle) { @closes_cycle(cycle.nodes, child, parent) }
@@ -70,20 +70,20 @@ internal fn Dag.link(edit self, child: Id, parent: Id, edit backup: Backup) fail
 
 // Adds (child, parent) pairs, and works out all depths afresh. It returns false, and does nothing,
 // if they would close a cycle.
-internal fn Dag.link_all(edit self, pairs: [(Id, Id)], edit backup: Backup) -> Bool {
+internal fn Dag.link_all(edit self, pairs: [(Id, Id)], edit backup: DagBackup) -> Bool {
   proved require backup.covers(self) and every pair in pairs { @has(pair.0) and @has(pair.1) }
   claim @depths.size == old @depths.size and backup.covers(self)
-  claim if result { @links.are_grown(old @links, pairs) } else { identical(self, old self) }
+  claim if result { @links.are_extended(old @links, pairs) } else { identical(self, old self) }
 
-  grown = @links.with_all(pairs)
-  depths = find_depths(grown.parents) catch Cycle(_) { return false }
+  linked = @links.with_all(pairs)
+  depths = find_depths(linked.parents) catch Cycle(_) { return false }
   backup.keep_all_parents(self, pairs.map(pair => pair.0))
   backup.keep_all_depths(self)
-  self = Dag { links: grown, depths }
+  self = Dag { links: linked, depths }
   true
 }
 
-internal fn Dag.unlink(edit self, child: Id, parent: Id, edit backup: Backup) {
+internal fn Dag.unlink(edit self, child: Id, parent: Id, edit backup: DagBackup) {
   proved require @has(child) and @has(parent) and backup.covers(self)
   claim @depths.size == old @depths.size and backup.covers(self)
   claim every lower: Id {
@@ -107,7 +107,7 @@ internal fn Dag.unlink(edit self, child: Id, parent: Id, edit backup: Backup) {
 }
 
 // Links each of the node's children to each of its parents, and leaves it with no links.
-internal fn Dag.bypass(edit self, node: Id, edit backup: Backup) {
+internal fn Dag.bypass(edit self, node: Id, edit backup: DagBackup) {
   proved require @has(node) and backup.covers(self)
   claim @depths.size == old @depths.size and backup.covers(self)
   claim every lower: Id {
@@ -135,7 +135,8 @@ internal fn Dag.bypass(edit self, node: Id, edit backup: Backup) {
 // Gives one of the two ids the links of both, and returns it. The other is left with none. It
 // fails, and does nothing, if a third node lies between the two, since that would be both above and
 // below.
-internal fn Dag.merge(edit self, duplicate: Id, kept: Id, edit backup: Backup) -> Id fails Cycle {
+internal fn Dag.merge(edit self, duplicate: Id, kept: Id, edit backup: DagBackup) -> Id
+    fails Cycle {
   proved require @has(duplicate) and @has(kept) and duplicate != kept and backup.covers(self)
   claim @depths.size == old @depths.size and backup.covers(self)
   claim if fails Cycle(cycle) { @merges_into_cycle(cycle.nodes, duplicate, kept) }
@@ -166,7 +167,7 @@ internal fn Dag.merge(edit self, duplicate: Id, kept: Id, edit backup: Backup) -
   duplicate
 }
 
-fn Dag.sort_parents(edit self, child: Id, order: [Id], edit backup: Backup) {
+fn Dag.sort_parents(edit self, child: Id, order: [Id], edit backup: DagBackup) {
   proved require @has(child) and backup.covers(self)
   claim @depths.size == old @depths.size and backup.covers(self) and @has_same_links(old self)
 
@@ -174,7 +175,7 @@ fn Dag.sort_parents(edit self, child: Id, order: [Id], edit backup: Backup) {
   @links.sort_parents(child, order)
 }
 
-fn Dag.move_links(edit self, duplicate: Id, kept: Id, edit backup: Backup) {
+fn Dag.move_links(edit self, duplicate: Id, kept: Id, edit backup: DagBackup) {
   proved require @has(duplicate) and @has(kept) and duplicate != kept and backup.covers(self)
   proved require not has_detour(self, duplicate, kept) and not has_detour(self, kept, duplicate)
   claim @depths.size == old @depths.size and backup.covers(self)
@@ -218,7 +219,7 @@ fn Dag.move_links(edit self, duplicate: Id, kept: Id, edit backup: Backup) {
 }
 
 // Undoes all the edits that were given this backup. Nodes that were added stay, with no links.
-internal fn Dag.restore(edit self, backup: Backup) {
+internal fn Dag.restore(edit self, backup: DagBackup) {
   proved require backup.covers(self)
   claim @depths.size == old @depths.size and @has_same_links(backup.original)
 
@@ -232,7 +233,7 @@ internal fn Dag.restore(edit self, backup: Backup) {
   }
 }
 
-fn restore_parents(edit links: Links, backup: Backup) {
+fn restore_parents(edit links: Links, backup: DagBackup) {
   proved require backup.covers_parents(links)
   claim links.parents.size == old links.parents.size
   claim every id: Id {
@@ -250,7 +251,7 @@ fn restore_parents(edit links: Links, backup: Backup) {
   }
 }
 
-fn Backup.keep_parents(edit self, dag: Dag, node: Id) {
+fn DagBackup.keep_parents(edit self, dag: Dag, node: Id) {
   proved require @covers(dag) and dag.has(node)
   claim @covers(dag)
   claim every id: Id { @parents.has(id) == (id == node or (old @parents).has(id)) }
@@ -258,14 +259,14 @@ fn Backup.keep_parents(edit self, dag: Dag, node: Id) {
   if not @parents.has(node) { @parents[node] = dag.links.parents[node] }
 }
 
-fn Backup.keep_all_parents(edit self, dag: Dag, nodes: [Id]) {
+fn DagBackup.keep_all_parents(edit self, dag: Dag, nodes: [Id]) {
   proved require @covers(dag) and dag.has_all(nodes)
   claim @covers(dag) and every node in nodes { @parents.has(node) }
 
   for node in nodes { @keep_parents(dag, node) }
 }
 
-fn Backup.keep_all_depths(edit self, dag: Dag) {
+fn DagBackup.keep_all_depths(edit self, dag: Dag) {
   proved require @covers(dag)
   claim @covers(dag) and every node: Id { node >= dag.depths.size or @depths.has(node) }
 
@@ -273,7 +274,7 @@ fn Backup.keep_all_depths(edit self, dag: Dag) {
 }
 
 // Putting back what's been saved would give the original graph, and any new nodes without links.
-internal spec fn Backup.covers(self, dag: Dag) -> Bool {
+internal spec fn DagBackup.covers(self, dag: Dag) -> Bool {
   @covers_parents(dag.links) and every node: Id {
     if node < dag.depths.size {
       (@depths.get(node) else dag.depths[node]) == @original.depth_or_zero(node)
@@ -283,7 +284,7 @@ internal spec fn Backup.covers(self, dag: Dag) -> Bool {
   }
 }
 
-spec fn Backup.covers_parents(self, links: Links) -> Bool {
+spec fn DagBackup.covers_parents(self, links: Links) -> Bool {
   @original.depths.size <= links.parents.size and every node: Id {
     if @parents.get(node) is some(saved) {
       node < links.parents.size and saved == @original.parents_or_none(node)

@@ -202,18 +202,18 @@ proof fn next_adds_a_pair<Node: Key + Copy + Owned>(
 }
 
 // If links are only added, and end up with no cycle, they never had one.
-proof fn growth_is_allowed<Node: Key + Copy + Owned>(
+proof fn additions_are_allowed<Node: Key + Copy + Owned>(
   start: Hierarchy<Node>,
   run: [Edit<Node>],
-  grown: Hierarchy<Node>,
+  linked: Hierarchy<Node>,
 ) {
-  require start.links_rise_in(run, grown), every step in run { step.only_adds() }
+  require start.links_rise_in(run, linked), every step in run { step.only_adds() }
   decreases run.size
   claim start.allows(run)
 
   if run.size > 0 {
-    rising_links_have_no_cycle(start, run, grown)
-    growth_is_allowed(start, run[..run.size - 1], grown)
+    rising_links_have_no_cycle(start, run, linked)
+    additions_are_allowed(start, run[..run.size - 1], linked)
   }
 }
 

@@ -17,10 +17,10 @@ fn Hierarchy.apply_run(edit self, edits: [Edit<Node>], edit backup: Backup<Node>
   claim result > 0 or identical(self, old self)
 
   // A spent budget only pays for one pass, even if that finds a cycle.
-  claim Hierarchy.try_to_grow.calls.size <= 1
+  claim Hierarchy.try_to_link.calls.size <= 1
 
   if edits is [:remove(_), ..] { return @remove_up_to_unknown(edits, edit backup) }
-  @grow_up_to_cycle(edits, edit backup)
+  @link_up_to_cycle(edits, edit backup)
 }
 
 fn Edit.only_adds(self) -> Bool { self is :add(_) | :link(_, _) }
@@ -59,7 +59,7 @@ fn Hierarchy.remove_up_to_unknown(
 }
 
 // Once it has found a cycle, each call closes in on that by trying half as many edits as the last.
-fn Hierarchy.grow_up_to_cycle(edit self, edits: [Edit<Node>], edit backup: Backup<Node>) -> Size {
+fn Hierarchy.link_up_to_cycle(edit self, edits: [Edit<Node>], edit backup: Backup<Node>) -> Size {
   proved require backup.covers(self)
   claim backup.covers(self) and backup.starts_as(old backup)
   claim result <= edits.size and (old self).leads_to(edits[..result], self)
@@ -68,29 +68,29 @@ fn Hierarchy.grow_up_to_cycle(edit self, edits: [Edit<Node>], edit backup: Backu
   end = edits.find_where(step => not step.only_adds()) else edits.size
   tried = min(end, backup.dag.budget.most_at_once)
   if tried < passes { return 0 }
-  is_made = @try_to_grow(edits[..tried], edit backup)
+  is_made = @try_to_link(edits[..tried], edit backup)
   if not is_made or tried < end { backup.dag.budget.most_at_once = tried / 2 }
   if is_made { tried } else { 0 }
 }
 
 // Returns false, and changes nothing, if the run would close a cycle.
-fn Hierarchy.try_to_grow(edit self, run: [Edit<Node>], edit backup: Backup<Node>) -> Bool {
+fn Hierarchy.try_to_link(edit self, run: [Edit<Node>], edit backup: Backup<Node>) -> Bool {
   proved require backup.covers(self) and every step in run { step.only_adds() }
   claim backup.covers(self) and backup.starts_as(old backup)
   claim if result { (old self).leads_to(run, self) } else { identical(self, old self) }
 
-  var grown = copy self, grown_backup = copy backup
-  pairs = grown.add_all(run, edit grown_backup)
-  if not grown.dag.link_all(pairs, edit grown_backup.dag) { return false }
+  var linked = copy self, linked_backup = copy backup
+  pairs = linked.add_all(run, edit linked_backup)
+  if not linked.dag.link_all(pairs, edit linked_backup.dag) { return false }
   prove every child: Node {
     every parent: Node {
-      grown.has_link(child, parent) == @has_link_after_all(run, child, parent)
+      linked.has_link(child, parent) == @has_link_after_all(run, child, parent)
     }
   }
 
-  proof growth_is_allowed(self, run, grown)
-  self = grown
-  backup = grown_backup
+  proof additions_are_allowed(self, run, linked)
+  self = linked
+  backup = linked_backup
   true
 }
 

@@ -1,9 +1,10 @@
-// Bypassing many nodes at once. The links that are left don't depend on the order, so this can pick
-// one that makes fewer links along the way, and bring depths up to date just once.
+// Bypassing many nodes at once, for a run of removals. The links that are left don't depend on the
+// order, so this can pick one that makes fewer links along the way, and bring depths up to date
+// just once. A single removal is `Dag.bypass`, in relink.stet.
 
 part of dag
 
-internal fn Dag.bypass_all(edit self, nodes: [Id], edit backup: Backup) {
+internal fn Dag.bypass_all(edit self, nodes: [Id], edit backup: DagBackup) {
   proved require @has_all(nodes) and backup.covers(self)
   claim @depths.size == old @depths.size and backup.covers(self)
   claim (old self).leaves_links(nodes, @links)
