@@ -134,32 +134,32 @@ internal fn Links.bypass(edit self, node: Id) {
   @hand_over(node, parents)
 }
 
-// Gives the duplicate's parents and children to the kept node, and drops its own links. A link
-// between the two just goes.
-internal fn Links.merge(edit self, duplicate: Id, kept: Id) {
-  proved require duplicate < @parents.size and kept < @parents.size and duplicate != kept
-  proved require not @joins(duplicate, duplicate)
+// Gives the parents and children of `from` to `to`, and leaves `from` with no links. A link between
+// the two just goes.
+internal fn Links.move_all(edit self, from: Id, to: Id) {
+  proved require from < @parents.size and to < @parents.size and from != to
+  proved require not @joins(from, from)
   claim @parents.size == old @parents.size
   claim every child: Id {
     every parent: Id {
-      @joins(child, parent) == (old self).joins_merged(duplicate, kept, child, parent)
+      @joins(child, parent) == (old self).joins_merged(from, to, child, parent)
     }
   }
 
   claim every other: Id {
     if other < @parents.size
-        and other != duplicate
-        and other != kept
-        and not (old self).joins(other, duplicate) {
+        and other != from
+        and other != to
+        and not (old self).joins(other, from) {
       @parents[other] == (old @parents)[other]
     }
   }
 
-  parents = @parents[duplicate].filter(parent => parent != kept)
-  @set_parents(duplicate, [])
-  if @parents[kept].has(duplicate) { @drop(kept, duplicate) }
-  @add_parents(kept, parents)
-  @hand_over(duplicate, [kept])
+  parents = @parents[from].filter(parent => parent != to)
+  @set_parents(from, [])
+  if @parents[to].has(from) { @drop(to, from) }
+  @add_parents(to, parents)
+  @hand_over(from, [to])
 }
 
 // Moves each of the node's children to these parents.
@@ -258,13 +258,13 @@ internal spec fn Links.joins_without(self, node: Id, child: Id, parent: Id) -> B
     and (@joins(child, parent) or @joins(child, node) and @joins(node, parent))
 }
 
-// The links that there are once the duplicate has been merged into another node.
-internal spec fn Links.joins_merged(self, duplicate: Id, kept: Id, child: Id, parent: Id) -> Bool {
-  child != duplicate
-    and parent != duplicate
+// The links that there are once those of `from` have been moved to `to`.
+internal spec fn Links.joins_merged(self, from: Id, to: Id, child: Id, parent: Id) -> Bool {
+  child != from
+    and parent != from
     and (@joins(child, parent)
-      or child == kept and parent != kept and @joins(duplicate, parent)
-      or parent == kept and child != kept and @joins(child, duplicate))
+      or child == to and parent != to and @joins(from, parent)
+      or parent == to and child != to and @joins(child, from))
 }
 
 // The pairs have been added, and only their children's parents differ.
@@ -280,10 +280,10 @@ internal spec fn Links.are_extended(self, before: Links, pairs: [(Id, Id)]) -> B
     }
 }
 
-internal spec fn Links.are_merged(self, before: Links, duplicate: Id, kept: Id) -> Bool {
+internal spec fn Links.are_merged(self, before: Links, from: Id, to: Id) -> Bool {
   every child: Id {
     every parent: Id {
-      @joins(child, parent) == before.joins_merged(duplicate, kept, child, parent)
+      @joins(child, parent) == before.joins_merged(from, to, child, parent)
     }
   }
 }

@@ -175,46 +175,42 @@ fn Dag.sort_parents(edit self, child: Id, order: [Id], edit backup: DagBackup) {
   @links.sort_parents(child, order)
 }
 
-fn Dag.move_links(edit self, duplicate: Id, kept: Id, edit backup: DagBackup) {
-  proved require @has(duplicate) and @has(kept) and duplicate != kept and backup.covers(self)
-  proved require not has_detour(self, duplicate, kept) and not has_detour(self, kept, duplicate)
+// Gives all of one id's links to another. In a reversed merge, `from` is the kept node's id.
+fn Dag.move_links(edit self, from: Id, to: Id, edit backup: DagBackup) {
+  proved require @has(from) and @has(to) and from != to and backup.covers(self)
+  proved require not has_detour(self, from, to) and not has_detour(self, to, from)
   claim @depths.size == old @depths.size and backup.covers(self)
-  claim @links.are_merged(old @links, duplicate, kept)
+  claim @links.are_merged(old @links, from, to)
 
-  // Once the kept node is in place, only the duplicate and what lies below either can move.
+  // Once `to` is in place, only `from` and what lies below either can move.
   spec before = self
   spec movable = range_list(0, @depths.size)
-    .map(node => node != kept and (before.reaches(node, duplicate) or before.reaches(node, kept)))
+    .map(node => node != to and (before.reaches(node, from) or before.reaches(node, to)))
   proof depths_are_small(self)
 
-  var stale = @links.children[duplicate].list().filter(child => child != kept) + [duplicate]
-  backup.keep_all_parents(self, stale + [kept])
-  @links.merge(duplicate, kept)
+  var stale = @links.children[from].list().filter(child => child != to) + [from]
+  backup.keep_all_parents(self, stale + [to])
+  @links.move_all(from, to)
 
-  // `settle` goes by the old depths, and by those the kept node may come after its new children. So
-  // it's moved first. Its own children may be a great many, and are left alone if it stays.
-  depth = depth_below(@links.parents[kept], @depths)
-  if depth != @depths[kept] {
-    _ = backup.depths.get_or_insert(kept, @depths[kept])
-    @depths[kept] = depth
-    stale = @links.children[kept].list() + [duplicate]
+  // `settle` goes by the old depths, and by those `to` may come after its new children. So it's
+  // moved first. Its own children may be a great many, and are left alone if it stays.
+  depth = depth_below(@links.parents[to], @depths)
+  if depth != @depths[to] {
+    _ = backup.depths.get_or_insert(to, @depths[to])
+    @depths[to] = depth
+    stale = @links.children[to].list() + [from]
   }
 
-  // Each stale node is the duplicate or was a child of one of the two, so it's movable.
-  prove every node in stale { node == duplicate or @links.joins(node, kept) }
+  // Each stale node is `from` or was a child of one of the two, so it's movable.
+  prove every node in stale { node == from or @links.joins(node, to) }
   prove every node in stale {
-    node != kept
-      and (node == duplicate
-        or before.links.joins(node, duplicate)
-        or before.links.joins(node, kept))
+    node != to and (node == from or before.links.joins(node, from) or before.links.joins(node, to))
   }
 
-  prove before.reaches(duplicate, duplicate) and before.reaches(kept, kept)
-  prove every node in stale {
-    before.reaches(node, duplicate) or before.reaches(node, kept)
-  }
+  prove before.reaches(from, from) and before.reaches(to, to)
+  prove every node in stale { before.reaches(node, from) or before.reaches(node, to) }
 
-  proof merged_links_are_ranked(before, duplicate, kept, @links, movable, @depths)
+  proof merged_links_are_ranked(before, from, to, @links, movable, @depths)
   settle(@links, stale, proof_only(movable), edit @depths, edit backup.depths, edit backup.budget)
 }
 
@@ -338,31 +334,30 @@ internal spec fn Dag.merges_into_cycle(self, nodes: [Id], duplicate: Id, kept: I
     }
 }
 
-// With no node between the two, none of the kept node's new parents lies below either.
+// With no node between the two, none of the new parents of `to` lies below either.
 proof fn merged_links_are_ranked(
   before: Dag,
-  duplicate: Id,
-  kept: Id,
+  from: Id,
+  to: Id,
   links: Links,
   movable: [Bool],
   depths: [Size],
 ) {
-  require before.has(duplicate), before.has(kept), duplicate != kept
-  require not has_detour(before, duplicate, kept), not has_detour(before, kept, duplicate)
+  require before.has(from), before.has(to), from != to
+  require not has_detour(before, from, to), not has_detour(before, to, from)
   require movable.size == depths.size == links.parents.size == before.depths.size
   require every lower: Id {
     every upper: Id {
-      links.joins(lower, upper) == before.links.joins_merged(duplicate, kept, lower, upper)
+      links.joins(lower, upper) == before.links.joins_merged(from, to, lower, upper)
     }
   }
 
   require every node in 0..depths.size {
-    movable[node]
-      == (node != kept and (before.reaches(node, duplicate) or before.reaches(node, kept)))
+    movable[node] == (node != to and (before.reaches(node, from) or before.reaches(node, to)))
   }
 
   require every node in 0..depths.size {
-    depths[node] < max_nodes and (node == kept or depths[node] == before.depths[node])
+    depths[node] < max_nodes and (node == to or depths[node] == before.depths[node])
   }
 
   claim are_ranked(links, movable, depths)
@@ -373,7 +368,7 @@ proof fn merged_links_are_ranked(
         and (not movable[parent] or movable[child] and depths[parent] < depths[child])
     }
   } by {
-    prove before.links.joins_merged(duplicate, kept, Id(child), parent)
+    prove before.links.joins_merged(from, to, Id(child), parent)
   }
 }
 

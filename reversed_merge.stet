@@ -14,16 +14,16 @@ internal fn plan_reversed_merge(links: Links, duplicate: Id, kept: Id) -> List<(
   }
 
   // Sorting a link costs a few times what moving one does.
-  var budget = links.children[duplicate].size() / 4 - links.parents[duplicate].size
-  if links.children[kept].size() >= budget { return none }
+  var most_to_sort = links.children[duplicate].size() / 4 - links.parents[duplicate].size
+  if links.children[kept].size() >= most_to_sort { return none }
 
   // A plain merge puts the kept node last, so a child that has the duplicate there is in order.
   misplaced =
     links.children[duplicate].list().filter(child => links.parents[child].last() != duplicate)
   unsorted = (misplaced + links.children[kept].list() + [kept]).filter(node => node != duplicate)
   for node in unsorted {
-    budget -= links.parents[node].size
-    if budget < 0 { return none }
+    most_to_sort -= links.parents[node].size
+    if most_to_sort < 0 { return none }
   }
 
   unsorted.map(node => order_after(links, duplicate, kept, node))
