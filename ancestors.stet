@@ -391,9 +391,7 @@ pub spec fn is_cycle<Node: Key + Copy + Owned>(nodes: [Node], links: [(Node, Nod
   nodes.size > 0
     and (every at in 1..nodes.size { links.has((nodes[at - 1], nodes[at])) })
     and links.has((nodes[nodes.size - 1], nodes[0]))
-    and every j in 0..nodes.size {
-      every i in 0..j { nodes[i] != nodes[j] }
-    }
+    and nodes.all_distinct(node => node)
 }
 
 // How many names come before the node's first: those in `nodes`, and then each child and its

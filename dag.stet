@@ -66,9 +66,7 @@ internal spec fn is_cycle_of(nodes: [Id], links: [(Int, Int)]) -> Bool {
   nodes.size > 0
     and (every at in 1..nodes.size { links.has((nodes[at - 1], nodes[at])) })
     and links.has((nodes[nodes.size - 1], nodes[0]))
-    and every j in 0..nodes.size {
-      every i in 0..j { nodes[i] != nodes[j] }
-    }
+    and nodes.all_distinct(node => node)
 }
 
 // The upper node is the lower one, or an ancestor of one of its parents.
@@ -92,10 +90,6 @@ internal spec fn Dag.reaches_all(self, lower: Int, uppers: [Id]) -> Bool {
 
 internal spec fn Dag.is_shared(self, sides: [List<Id>], upper: Int) -> Bool {
   every side in 0..sides.size { @any_reaches(sides[side], upper) }
-}
-
-internal spec fn Dag.has_link(self, child: Int, parent: Int) -> Bool {
-  @has(child) and any upper in @links.parents[child] { upper == parent }
 }
 
 internal spec fn Dag.has(self, node: Int) -> Bool { 0 <= node < @depths.size }

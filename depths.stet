@@ -112,9 +112,7 @@ internal spec fn is_cycle(nodes: [Id], parents: [List<Id>]) -> Bool {
     and (every node in nodes { node < parents.size })
     and (every at in 1..nodes.size { parents[nodes[at - 1]].has(nodes[at]) })
     and parents[nodes[nodes.size - 1]].has(nodes[0])
-    and every j in 0..nodes.size {
-      every i in 0..j { nodes[i] != nodes[j] }
-    }
+    and nodes.all_distinct(node => node)
 }
 
 internal spec fn are_nodes(parents: [List<Id>]) -> Bool {

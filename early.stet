@@ -23,9 +23,10 @@ internal spec fn is_floor(dag: Dag, sides: [List<Id>], side: Int, floor: Int) ->
 }
 
 internal spec fn is_undecided(dag: Dag, sides: [List<Id>], side: Int, node: Int) -> Bool {
-  is_on_side(sides, side, node) or any child in 0..dag.depths.size {
-    dag.has_link(child, node) and is_unshared(dag, sides, side, child)
-  }
+  is_on_side(sides, side, node)
+    or dag.has(node) and any child in 0..dag.depths.size {
+      dag.links.joins(Id(child), Id(node)) and is_unshared(dag, sides, side, child)
+    }
 }
 
 internal spec fn is_on_side(sides: [List<Id>], side: Int, node: Int) -> Bool {
@@ -42,9 +43,12 @@ internal spec fn nodes_near(dag: Dag, sides: [List<Id>], floor: Int) -> [Int] {
 }
 
 spec fn is_near(dag: Dag, sides: [List<Id>], floor: Int, node: Int) -> Bool {
-  is_given(sides, node) or any child in 0..dag.depths.size {
-    dag.has_link(child, node) and is_reached(dag, sides, child) and dag.depths[child] >= floor
-  }
+  is_given(sides, node)
+    or dag.has(node) and any child in 0..dag.depths.size {
+      dag.links.joins(Id(child), Id(node))
+        and is_reached(dag, sides, child)
+        and dag.depths[child] >= floor
+    }
 }
 
 spec fn is_given(sides: [List<Id>], node: Int) -> Bool {
@@ -70,7 +74,8 @@ internal spec fn grew_from(dag: Dag, sides: [List<Id>], frontier: Frontier) -> B
 }
 
 spec fn has_source(dag: Dag, sides: [List<Id>], visited: [Id], node: Int) -> Bool {
-  is_given(sides, node) or any child in visited { dag.has_link(child, node) }
+  is_given(sides, node)
+    or dag.has(node) and any child in visited { dag.links.joins(child, Id(node)) }
 }
 
 // A node only waits with the side's mark, and without the other mark, if it's undecided.

@@ -512,9 +512,7 @@ pub spec fn Hierarchy.closes_cycle(self, nodes: [Node], child: Node, parent: Nod
       nodes[1] == parent and @has_link(nodes[nodes.size - 1], child)
     })
     and (every at in 2..nodes.size { @has_link(nodes[at - 1], nodes[at]) })
-    and every j in 0..nodes.size {
-      every i in 0..j { nodes[i] != nodes[j] }
-    }
+    and nodes.all_distinct(node => node)
 }
 
 // Merging the two would make these nodes a cycle, which starts with the kept one.
@@ -525,9 +523,7 @@ pub spec fn Hierarchy.merges_into_cycle(self, nodes: [Node], duplicate: Node, ke
       @has_link_after(:merge(duplicate, kept), nodes[at - 1], nodes[at])
     })
     and @has_link_after(:merge(duplicate, kept), nodes[nodes.size - 1], kept)
-    and every j in 0..nodes.size {
-      every i in 0..j { nodes[i] != nodes[j] }
-    }
+    and nodes.all_distinct(node => node)
 }
 
 // Each node of the pairs is in one of the two, and the shifts are just the pairs that differ.

@@ -316,9 +316,7 @@ internal spec fn Dag.closes_cycle(self, nodes: [Id], child: Id, parent: Id) -> B
       nodes[1] == parent and @links.joins(nodes[nodes.size - 1], child)
     })
     and (every at in 2..nodes.size { @links.joins(nodes[at - 1], nodes[at]) })
-    and every j in 0..nodes.size {
-      every i in 0..j { nodes[i] != nodes[j] }
-    }
+    and nodes.all_distinct(node => node)
 }
 
 // Merging the two would make these nodes a cycle, which starts with the kept one.
@@ -329,9 +327,7 @@ internal spec fn Dag.merges_into_cycle(self, nodes: [Id], duplicate: Id, kept: I
       @links.joins_merged(duplicate, kept, nodes[at - 1], nodes[at])
     })
     and @links.joins_merged(duplicate, kept, nodes[nodes.size - 1], kept)
-    and every j in 0..nodes.size {
-      every i in 0..j { nodes[i] != nodes[j] }
-    }
+    and nodes.all_distinct(node => node)
 }
 
 // With no node between the two, none of the new parents of `to` lies below either.

@@ -112,9 +112,7 @@ internal spec fn is_way(dag: Dag, way: [Id], lower: Id, upper: Id) -> Bool {
     and way[0] == lower
     and way[way.size - 1] == upper
     and (every at in 1..way.size { dag.links.joins(way[at - 1], way[at]) })
-    and every j in 0..way.size {
-      every i in 0..j { way[i] != way[j] }
-    }
+    and way.all_distinct(node => node)
 }
 
 // Some third node lies above `lower` and below `upper`.
