@@ -4,7 +4,7 @@
 
 part of dag
 
-internal fn Dag.bypass_all(edit self, nodes: [Id], edit backup: DagBackup) {
+internal fn Dag.bypass_all(edit self, nodes: [Id], edit backup: DagBackup, edit budget: Budget) {
   proved require @has_all(nodes) and backup.covers(self)
   claim @depths.size == old @depths.size and backup.covers(self)
   claim (old self).leaves_links(nodes, @links)
@@ -19,7 +19,7 @@ internal fn Dag.bypass_all(edit self, nodes: [Id], edit backup: DagBackup) {
     proof_only(@depths.map(_ => true)),
     edit @depths,
     edit backup.depths,
-    edit backup.budget,
+    edit budget,
   )
 }
 

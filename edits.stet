@@ -11,6 +11,8 @@ pub type Edit<Node: Owned> =
   | remove(Node)
   | merge(Node, Node)
 
+internal fn Edit.only_adds(self) -> Bool { self is :add(_) | :link(_, _) }
+
 // A pair whose nearest common ancestors would change. It has none while one of its nodes is absent.
 pub data Shift<Node: Owned> { pair: (Node, Node), before: List<Node>, after: List<Node> }
 
@@ -55,9 +57,10 @@ pub fn Hierarchy.change(edit self, edits: [Edit<Node>]) fails RefusedEdit<Node> 
 
   var backup = Backup {
     names: NamesBackup<Node>.new(proof_only(@names)),
-    dag: DagBackup.new(proof_only(@dag), Budget.new(@steps_for(edits))),
+    dag: DagBackup.new(proof_only(@dag)),
   }
 
+  var budget = Budget.new(@names.id_count(), edits.size)
   var position: Size = 0
   while position < edits.size {
     decreases edits.size - position
@@ -73,7 +76,7 @@ pub fn Hierarchy.change(edit self, edits: [Edit<Node>]) fails RefusedEdit<Node> 
       and identical(backup.dag.original, old @dag)
 
     spec before = self
-    made = @apply_next(edits[position..], edit backup) catch reason {
+    made = @apply_next(edits[position..], edit backup, edit budget) catch reason {
       @restore(backup, proof_only(old self))
       fail RefusedEdit { position, reason }
     }
@@ -142,8 +145,12 @@ fn have_same_members<Node: Key + Copy + Owned>(first: [Node], second: [Node]) ->
 }
 
 // Makes the first of the edits, or a whole run of them if the budget is spent. It returns how many.
-fn Hierarchy.apply_next(edit self, edits: [Edit<Node>], edit backup: Backup<Node>) -> Size
-    fails Refusal<Node> {
+fn Hierarchy.apply_next(
+  edit self,
+  edits: [Edit<Node>],
+  edit backup: Backup<Node>,
+  edit budget: Budget,
+) -> Size fails Refusal<Node> {
   require edits.size > 0
   proved require backup.covers(self)
   claim backup.covers(self) and backup.starts_as(old backup)
@@ -153,28 +160,18 @@ fn Hierarchy.apply_next(edit self, edits: [Edit<Node>], edit backup: Backup<Node
 
   claim if fails reason { (old self).is_reason(edits[0], reason) }
 
-  // Linking at once goes through all the links, but removing doesn't.
-  if backup.dag.budget.is_spent() and edits[0].only_adds() {
-    backup.dag.budget.count_links(@dag.links)
-  }
+  made = @apply_at_once(edits, edit backup, edit budget)
+  if made > 0 { return made }
 
-  if backup.dag.budget.is_spent() {
-    backup.dag.budget.refill(@steps_for(edits))
-    made = @apply_run(edits, edit backup)
-    if made > 0 { return made }
-  }
-
-  @apply(edits[0], edit backup)
+  @apply(edits[0], edit backup, edit budget)
   proof one_edit_leads_to(old self, edits[..1], self)
-  if edits.size > 1 and not edits[1].continues(edits[0]) {
-    backup.dag.budget.refill(@steps_for(edits))
-  }
-
+  budget.finish_edit(edits, @dag.links)
   1
 }
 
 // A refused edit may leave new nodes behind, which the backup covers.
-fn Hierarchy.apply(edit self, step: Edit<Node>, edit backup: Backup<Node>) fails Refusal<Node> {
+fn Hierarchy.apply(edit self, step: Edit<Node>, edit backup: Backup<Node>, edit budget: Budget)
+    fails Refusal<Node> {
   proved require backup.covers(self)
   claim backup.covers(self)
   claim if succeeds { (old self).becomes(step, self) }
@@ -182,10 +179,10 @@ fn Hierarchy.apply(edit self, step: Edit<Node>, edit backup: Backup<Node>) fails
 
   match step {
     :add(node) => _ = @add(node, edit backup)
-    :link(child, parent) => @link(child, parent, edit backup)
-    :unlink(child, parent) => @unlink(child, parent, edit backup)
-    :remove(node) => @remove(node, edit backup)
-    :merge(duplicate, kept) => @merge(duplicate, kept, edit backup)
+    :link(child, parent) => @link(child, parent, edit backup, edit budget)
+    :unlink(child, parent) => @unlink(child, parent, edit backup, edit budget)
+    :remove(node) => @remove(node, edit backup, edit budget)
+    :merge(duplicate, kept) => @merge(duplicate, kept, edit backup, edit budget)
   }
 }
 
@@ -200,8 +197,13 @@ fn Hierarchy.add(edit self, node: Node, edit backup: Backup<Node>) -> Id {
   id
 }
 
-fn Hierarchy.link(edit self, child: Node, parent: Node, edit backup: Backup<Node>)
-    fails Refusal<Node> {
+fn Hierarchy.link(
+  edit self,
+  child: Node,
+  parent: Node,
+  edit backup: Backup<Node>,
+  edit budget: Budget,
+) fails Refusal<Node> {
   proved require backup.covers(self)
   claim backup.covers(self)
   claim if succeeds { (old self).becomes(:link(child, parent), self) }
@@ -218,11 +220,16 @@ fn Hierarchy.link(edit self, child: Node, parent: Node, edit backup: Backup<Node
   }
 
   prove @names.node(lower) == child and @names.node(upper) == parent
-  @link_ids(lower, upper, edit backup)
+  @link_ids(lower, upper, edit backup, edit budget)
 }
 
-fn Hierarchy.link_ids(edit self, lower: Id, upper: Id, edit backup: Backup<Node>)
-    fails Refusal<Node> {
+fn Hierarchy.link_ids(
+  edit self,
+  lower: Id,
+  upper: Id,
+  edit backup: Backup<Node>,
+  edit budget: Budget,
+) fails Refusal<Node> {
   proved require backup.covers(self) and @names.is_used(lower) and @names.is_used(upper)
   spec child = (old @names).node(lower)
   spec parent = (old @names).node(upper)
@@ -230,15 +237,20 @@ fn Hierarchy.link_ids(edit self, lower: Id, upper: Id, edit backup: Backup<Node>
   claim if succeeds { (old self).becomes(:link(child, parent), self) }
   claim if fails reason { (old self).is_reason(:link(child, parent), reason) }
 
-  @dag.link(lower, upper, edit backup.dag) catch depths.Cycle(cycle) {
+  @dag.link(lower, upper, edit backup.dag, edit budget) catch depths.Cycle(cycle) {
     nodes = @names.nodes(cycle.nodes)
     proof closed_cycle_is_named(old self, cycle.nodes, nodes, child, parent)
     fail :cycle(Cycle { nodes })
   }
 }
 
-fn Hierarchy.unlink(edit self, child: Node, parent: Node, edit backup: Backup<Node>)
-    fails Refusal<Node> {
+fn Hierarchy.unlink(
+  edit self,
+  child: Node,
+  parent: Node,
+  edit backup: Backup<Node>,
+  edit budget: Budget,
+) fails Refusal<Node> {
   proved require backup.covers(self)
   claim backup.covers(self)
   claim if succeeds { (old self).becomes(:unlink(child, parent), self) }
@@ -247,22 +259,28 @@ fn Hierarchy.unlink(edit self, child: Node, parent: Node, edit backup: Backup<No
   lower = @id_to_edit(child)
   upper = @id_to_edit(parent)
   if not @dag.links.has(lower, upper) { fail :no_such_link(NoSuchLink { child, parent }) }
-  @dag.unlink(lower, upper, edit backup.dag)
+  @dag.unlink(lower, upper, edit backup.dag, edit budget)
 }
 
-fn Hierarchy.remove(edit self, node: Node, edit backup: Backup<Node>) fails Refusal<Node> {
+fn Hierarchy.remove(edit self, node: Node, edit backup: Backup<Node>, edit budget: Budget)
+    fails Refusal<Node> {
   proved require backup.covers(self)
   claim backup.covers(self)
   claim if succeeds { (old self).becomes(:remove(node), self) }
   claim if fails reason { (old self).is_reason(:remove(node), reason) }
 
   id = @id_to_edit(node)
-  @dag.bypass(id, edit backup.dag)
+  @dag.bypass(id, edit backup.dag, edit budget)
   @names.remove(id, edit backup.names)
 }
 
-fn Hierarchy.merge(edit self, duplicate: Node, kept: Node, edit backup: Backup<Node>)
-    fails Refusal<Node> {
+fn Hierarchy.merge(
+  edit self,
+  duplicate: Node,
+  kept: Node,
+  edit backup: Backup<Node>,
+  edit budget: Budget,
+) fails Refusal<Node> {
   proved require backup.covers(self)
   claim backup.covers(self)
   claim if succeeds { (old self).becomes(:merge(duplicate, kept), self) }
@@ -271,7 +289,12 @@ fn Hierarchy.merge(edit self, duplicate: Node, kept: Node, edit backup: Backup<N
   duplicate_id = @id_to_edit(duplicate)
   kept_id = @id_to_edit(kept)
   if duplicate_id == kept_id { return }
-  merged_id = @dag.merge(duplicate_id, kept_id, edit backup.dag) catch depths.Cycle(cycle) {
+  merged_id = @dag.merge(
+    duplicate_id,
+    kept_id,
+    edit backup.dag,
+    edit budget,
+  ) catch depths.Cycle(cycle) {
     proof merged_cycle_has_nodes(old self, cycle.nodes, duplicate_id, kept_id)
     nodes = @names.nodes(cycle.nodes)
     proof merged_cycle_is_named(old self, cycle.nodes, nodes, duplicate, kept)

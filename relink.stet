@@ -3,18 +3,17 @@
 part of dag
 
 // The parents and the depths that nodes had, from before a change first overwrote them. So it's as
-// large as the change, and not as the graph. It also carries the change's budget to each edit.
+// large as the change, and not as the graph.
 internal type DagBackup {
   parents: Map<Id, List<Id>>,
   depths: Map<Id, Size>,
-  pub budget: Budget,
   pub readonly original: ProofOnly<Dag>,
 }
 
-internal fn DagBackup.new(take original: ProofOnly<Dag>, budget: Budget) -> DagBackup {
+internal fn DagBackup.new(take original: ProofOnly<Dag>) -> DagBackup {
   claim result.covers(original) and identical(result.original, original)
 
-  DagBackup { parents: Map(), depths: Map(), budget, original }
+  DagBackup { parents: Map(), depths: Map(), original }
 }
 
 // Adds a node that has no links. Its id is the next one.
@@ -30,7 +29,8 @@ internal fn Dag.add_node(edit self) {
 }
 
 // Does nothing if the link is there already, or if it fails.
-internal fn Dag.link(edit self, child: Id, parent: Id, edit backup: DagBackup) fails Cycle {
+internal fn Dag.link(edit self, child: Id, parent: Id, edit backup: DagBackup, edit budget: Budget)
+    fails Cycle {
   proved require @has(child) and @has(parent) and backup.covers(self)
   claim @depths.size == old @depths.size and backup.covers(self)
   claim if fails Cycle(cycle) { @closes_cycle(cycle.nodes, child, parent) }
@@ -45,7 +45,7 @@ internal fn Dag.link(edit self, child: Id, parent: Id, edit backup: DagBackup) f
   }
 
   if @links.has(child, parent) { return }
-  if way_up(self, parent, child, edit backup.budget) is some(way) {
+  if way_up(self, parent, child, edit budget) is some(way) {
     fail Cycle { nodes: [child] + way[..way.size - 1] }
   }
 
@@ -57,14 +57,7 @@ internal fn Dag.link(edit self, child: Id, parent: Id, edit backup: DagBackup) f
   backup.keep_parents(self, child)
   @links.add(child, parent)
   if @depths[parent] >= @depths[child] {
-    settle(
-      @links,
-      [child],
-      proof_only(movable),
-      edit @depths,
-      edit backup.depths,
-      edit backup.budget,
-    )
+    settle(@links, [child], proof_only(movable), edit @depths, edit backup.depths, edit budget)
   }
 }
 
@@ -83,7 +76,13 @@ internal fn Dag.link_all(edit self, pairs: [(Id, Id)], edit backup: DagBackup) -
   true
 }
 
-internal fn Dag.unlink(edit self, child: Id, parent: Id, edit backup: DagBackup) {
+internal fn Dag.unlink(
+  edit self,
+  child: Id,
+  parent: Id,
+  edit backup: DagBackup,
+  edit budget: Budget,
+) {
   proved require @has(child) and @has(parent) and backup.covers(self)
   claim @depths.size == old @depths.size and backup.covers(self)
   claim every lower: Id {
@@ -102,12 +101,12 @@ internal fn Dag.unlink(edit self, child: Id, parent: Id, edit backup: DagBackup)
     proof_only(@depths.map(_ => true)),
     edit @depths,
     edit backup.depths,
-    edit backup.budget,
+    edit budget,
   )
 }
 
 // Links each of the node's children to each of its parents, and leaves it with no links.
-internal fn Dag.bypass(edit self, node: Id, edit backup: DagBackup) {
+internal fn Dag.bypass(edit self, node: Id, edit backup: DagBackup, edit budget: Budget) {
   proved require @has(node) and backup.covers(self)
   claim @depths.size == old @depths.size and backup.covers(self)
   claim every lower: Id {
@@ -119,7 +118,7 @@ internal fn Dag.bypass(edit self, node: Id, edit backup: DagBackup) {
   proof depths_are_small(self)
   relinked = @links.children[node].list() + [node]
   backup.keep_all_parents(self, relinked)
-  for _ in relinked { backup.budget.spend(@links.parents[node].size) }
+  for _ in relinked { budget.spend(@links.parents[node].size) }
 
   @links.bypass(node)
   settle(
@@ -128,15 +127,20 @@ internal fn Dag.bypass(edit self, node: Id, edit backup: DagBackup) {
     proof_only(@depths.map(_ => true)),
     edit @depths,
     edit backup.depths,
-    edit backup.budget,
+    edit budget,
   )
 }
 
 // Gives one of the two ids the links of both, and returns it. The other is left with none. It
 // fails, and does nothing, if a third node lies between the two, since that would be both above and
 // below.
-internal fn Dag.merge(edit self, duplicate: Id, kept: Id, edit backup: DagBackup) -> Id
-    fails Cycle {
+internal fn Dag.merge(
+  edit self,
+  duplicate: Id,
+  kept: Id,
+  edit backup: DagBackup,
+  edit budget: Budget,
+) -> Id fails Cycle {
   proved require @has(duplicate) and @has(kept) and duplicate != kept and backup.covers(self)
   claim @depths.size == old @depths.size and backup.covers(self)
   claim if fails Cycle(cycle) { @merges_into_cycle(cycle.nodes, duplicate, kept) }
@@ -152,16 +156,16 @@ internal fn Dag.merge(edit self, duplicate: Id, kept: Id, edit backup: DagBackup
     (kept, duplicate)
   }
 
-  if detour(self, deeper, shallower, edit backup.budget) is some(way) {
+  if detour(self, deeper, shallower, edit budget) is some(way) {
     fail Cycle { nodes: [kept] + way[1..way.size - 1] }
   }
 
   orders = plan_reversed_merge(@links, duplicate, kept) else {
-    @move_links(duplicate, kept, edit backup)
+    @move_links(duplicate, kept, edit backup, edit budget)
     return kept
   }
 
-  @move_links(kept, duplicate, edit backup)
+  @move_links(kept, duplicate, edit backup, edit budget)
   for (child, order) in orders { @sort_parents(child, order, edit backup) }
 
   duplicate
@@ -176,7 +180,7 @@ fn Dag.sort_parents(edit self, child: Id, order: [Id], edit backup: DagBackup) {
 }
 
 // Gives all of one id's links to another. In a reversed merge, `from` is the kept node's id.
-fn Dag.move_links(edit self, from: Id, to: Id, edit backup: DagBackup) {
+fn Dag.move_links(edit self, from: Id, to: Id, edit backup: DagBackup, edit budget: Budget) {
   proved require @has(from) and @has(to) and from != to and backup.covers(self)
   proved require not has_detour(self, from, to) and not has_detour(self, to, from)
   claim @depths.size == old @depths.size and backup.covers(self)
@@ -211,7 +215,7 @@ fn Dag.move_links(edit self, from: Id, to: Id, edit backup: DagBackup) {
   prove every node in stale { before.reaches(node, from) or before.reaches(node, to) }
 
   proof merged_links_are_ranked(before, from, to, @links, movable, @depths)
-  settle(@links, stale, proof_only(movable), edit @depths, edit backup.depths, edit backup.budget)
+  settle(@links, stale, proof_only(movable), edit @depths, edit backup.depths, edit budget)
 }
 
 // Undoes all the edits that were given this backup. Nodes that were added stay, with no links.

@@ -1,16 +1,16 @@
-// Making a run of edits at once. One at a time, each has to bring depths up to date, so a run may
-// move the same nodes over and over. At once, it may cost a pass over the whole hierarchy. So
-// that's only done to the rest of a run that has already cost far more.
+// Making a run of edits at once. budget.stet decides when.
 
 part of ancestors
 
-fn Hierarchy.steps_for(self, edits: [Edit<Node>]) -> Size {
-  passes * (@names.id_count() + edits.size)
-}
-
-// Makes some or all of the run that the edits start with, and returns how many it made. It stops
-// short of one that would be refused, which is left to give its own reason.
-fn Hierarchy.apply_run(edit self, edits: [Edit<Node>], edit backup: Backup<Node>) -> Size {
+// Makes as many of the edits as the budget calls for, which is usually none, and returns how many.
+// It stops short of one that would be refused, which is left to give its own reason.
+fn Hierarchy.apply_at_once(
+  edit self,
+  edits: [Edit<Node>],
+  edit backup: Backup<Node>,
+  edit budget: Budget,
+) -> Size {
+  require edits.size > 0
   proved require backup.covers(self)
   claim backup.covers(self) and backup.starts_as(old backup)
   claim result <= edits.size and (old self).leads_to(edits[..result], self)
@@ -19,20 +19,22 @@ fn Hierarchy.apply_run(edit self, edits: [Edit<Node>], edit backup: Backup<Node>
   // A spent budget only pays for one pass, even if that finds a cycle.
   claim Hierarchy.try_to_link.calls.size <= 1
 
-  if edits is [:remove(_), ..] { return @remove_up_to_unknown(edits, edit backup) }
-  @link_up_to_cycle(edits, edit backup)
-}
-
-fn Edit.only_adds(self) -> Bool { self is :add(_) | :link(_, _) }
-
-fn Edit.continues(self, earlier: Edit<Node>) -> Bool {
-  @only_adds() and earlier.only_adds() or self is :remove(_) and earlier is :remove(_)
+  match budget.plan(edits, @dag.links) {
+    :singly => 0
+    :remove_at_once => @remove_up_to_unknown(edits, edit backup, edit budget)
+    :link_at_once(count) => {
+      if @try_to_link(edits[..count], edit backup) { return count }
+      budget.close_in_on_cycle(count)
+      0
+    }
+  }
 }
 
 fn Hierarchy.remove_up_to_unknown(
   edit self,
   edits: [Edit<Node>],
   edit backup: Backup<Node>,
+  edit budget: Budget,
 ) -> Size {
   proved require backup.covers(self)
   claim backup.covers(self) and backup.starts_as(old backup)
@@ -53,24 +55,9 @@ fn Hierarchy.remove_up_to_unknown(
 
   proof removals_go_around(old self, edits[..ids.size], ids)
   if ids.is_empty() { return 0 }
-  @dag.bypass_all(ids, edit backup.dag)
+  @dag.bypass_all(ids, edit backup.dag, edit budget)
   proof ways_around_join_nodes(old self, ids)
   ids.size
-}
-
-// Once it has found a cycle, each call closes in on that by trying half as many edits as the last.
-fn Hierarchy.link_up_to_cycle(edit self, edits: [Edit<Node>], edit backup: Backup<Node>) -> Size {
-  proved require backup.covers(self)
-  claim backup.covers(self) and backup.starts_as(old backup)
-  claim result <= edits.size and (old self).leads_to(edits[..result], self)
-  claim result > 0 or identical(self, old self)
-
-  end = edits.find_where(step => not step.only_adds()) else edits.size
-  tried = min(end, backup.dag.budget.most_at_once)
-  if tried < passes { return 0 }
-  is_made = @try_to_link(edits[..tried], edit backup)
-  if not is_made or tried < end { backup.dag.budget.most_at_once = tried / 2 }
-  if is_made { tried } else { 0 }
 }
 
 // Returns false, and changes nothing, if the run would close a cycle.
