@@ -13,27 +13,7 @@ internal fn Dag.bypass_all(edit self, nodes: [Id], edit backup: DagBackup, edit 
   relinked = @with_children(nodes)
   backup.keep_all_parents(self, relinked)
   bypass_ends_first(edit @links, nodes, @depths, proof_only(old self))
-  settle(
-    @links,
-    relinked,
-    proof_only(@depths.map(_ => true)),
-    edit @depths,
-    edit backup.depths,
-    edit budget,
-  )
-}
-
-fn Dag.with_children(self, nodes: [Id]) -> List<Id> {
-  proved require @has_all(nodes)
-  claim @has_all(result) and every id: Id { result.has(id) == @is_relinked(nodes, id) }
-
-  var found = List<Id>()
-  for node in nodes {
-    found.push(node)
-    found.append(@links.children[node].list())
-  }
-
-  found
+  settle_upward(@links, relinked, edit @depths, edit backup, edit budget)
 }
 
 // Bypassing a leaf or a root makes no links, and may leave another. The rest go in the order given,
@@ -109,10 +89,6 @@ internal spec fn Dag.leaves_links(self, gone: [Id], links: Links) -> Bool {
       links.joins(child, parent) == @joins_around(gone, child, parent)
     }
   }
-}
-
-spec fn Dag.is_relinked(self, gone: [Id], node: Id) -> Bool {
-  any id in gone { node == id or @links.joins(node, id) }
 }
 
 spec fn Dag.is_bypassed(self, gone: [Id], links: Links) -> Bool {

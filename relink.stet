@@ -49,7 +49,8 @@ internal fn Dag.link(edit self, child: Id, parent: Id, edit backup: DagBackup, e
     fail Cycle { nodes: [child] + way[..way.size - 1] }
   }
 
-  // Only the child and what lies below it can move.
+  // The new link may not lead upward by the old depths. But only the child and what lies below it
+  // can move, and the links among those do.
   spec before = self
   spec movable = range_list(0, @depths.size).map(node => before.reaches(node, child))
   proof depths_are_small(self)
@@ -95,14 +96,7 @@ internal fn Dag.unlink(
   proof depths_are_small(self)
   backup.keep_parents(self, child)
   @links.drop(child, parent)
-  settle(
-    @links,
-    [child],
-    proof_only(@depths.map(_ => true)),
-    edit @depths,
-    edit backup.depths,
-    edit budget,
-  )
+  settle_upward(@links, [child], edit @depths, edit backup, edit budget)
 }
 
 // Links each of the node's children to each of its parents, and leaves it with no links.
@@ -116,19 +110,41 @@ internal fn Dag.bypass(edit self, node: Id, edit backup: DagBackup, edit budget:
   }
 
   proof depths_are_small(self)
-  relinked = @links.children[node].list() + [node]
+  relinked = @with_children([node])
   backup.keep_all_parents(self, relinked)
-  for _ in relinked { budget.spend(@links.parents[node].size) }
 
+  // Each child gains a link to each of the parents, and the node loses one.
+  budget.spend(relinked.size.saturating_mul(@links.parents[node].size))
   @links.bypass(node)
-  settle(
-    @links,
-    relinked,
-    proof_only(@depths.map(_ => true)),
-    edit @depths,
-    edit backup.depths,
-    edit budget,
-  )
+  settle_upward(@links, relinked, edit @depths, edit backup, edit budget)
+}
+
+// The nodes whose parents change if these are bypassed. One may be listed twice.
+fn Dag.with_children(self, nodes: [Id]) -> List<Id> {
+  proved require @has_all(nodes)
+  claim @has_all(result) and every id: Id { result.has(id) == @is_relinked(nodes, id) }
+
+  var found = List<Id>()
+  for node in nodes {
+    found.push(node)
+    found.append(@links.children[node].list())
+  }
+
+  found
+}
+
+// Brings depths up to date after links have only been dropped or bypassed. Each link that's left
+// still leads upward by the old depths, so every node can count as movable. It's inline so that
+// each caller's proof sees `settle` itself.
+inline fn settle_upward(
+  links: Links,
+  stale: [Id],
+  edit depths: List<Size>,
+  edit backup: DagBackup,
+  edit budget: Budget,
+) {
+  spec movable = depths.map(_ => true)
+  settle(links, stale, proof_only(movable), edit depths, edit backup.depths, edit budget)
 }
 
 // Gives one of the two ids the links of both, and returns it. The other is left with none. It
@@ -292,6 +308,10 @@ spec fn DagBackup.covers_parents(self, links: Links) -> Bool {
       node >= links.parents.size or links.parents[node] == @original.parents_or_none(node)
     }
   }
+}
+
+spec fn Dag.is_relinked(self, gone: [Id], node: Id) -> Bool {
+  any id in gone { node == id or @links.joins(node, id) }
 }
 
 spec fn Dag.parents_or_none(self, node: Id) -> [Id] {

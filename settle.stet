@@ -12,6 +12,9 @@ type Queue = SortedMap<(Size, Id), ()>
 
 // The stale nodes are those whose depths may no longer fit their parents'. `saved` gets each depth
 // that's overwritten, unless it already has one for that node.
+//
+// `movable` is only for the proof. It marks the nodes that may be visited, among which the old
+// depths still have to put each node after its parents.
 internal fn settle(
   links: Links,
   stale: [Id],
