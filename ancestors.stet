@@ -2,7 +2,7 @@
 
 pub module
 
-part edit_laws, edits, laws, preview, run_laws, runs
+part edit_laws, edits, laws, preview, run_laws, runs, single_edits
 
 import ./budget { Budget }
 import ./dag { Dag, DagBackup, Id, one_more_is_bypassed, reaching_is_transitive }
