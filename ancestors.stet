@@ -2,7 +2,8 @@
 
 pub module
 
-part edit_laws, edits, laws, preview, run_laws, runs, single_edits
+part change_spec, edit_laws, edits, laws, preview, run_laws, runs
+part single_edit_spec, single_edits
 
 import ./budget { Budget }
 import ./dag { Dag, DagBackup, Id, one_more_is_bypassed, reaching_is_transitive }

@@ -43,7 +43,8 @@ RefusedEdit<Node: Owned + Shown + Copy> is Shown {
 // All that a change has overwritten so far.
 data Backup<Node: Key + Copy + Owned> { names: NamesBackup<Node>, dag: DagBackup }
 
-// Makes the edits in order. If one is refused, none of them takes effect.
+// Makes the edits in order. If one is refused, none of them takes effect. The words of its claims
+// are in change_spec.stet.
 pub fn Hierarchy.change(edit self, edits: [Edit<Node>]) fails RefusedEdit<Node> {
   claim terminates
   claim never panics except [names.out_of_ranks]
@@ -118,235 +119,7 @@ fn Hierarchy.restore(edit self, backup: Backup<Node>, original: ProofOnly<Hierar
   @dag.restore(backup.dag)
 }
 
-// The claims are written in these words, which are never compiled.
-
-// The two have the same nodes, met in the same order, and the same links.
-pub spec fn Hierarchy.is_like(self, other: Hierarchy<Node>) -> Bool {
-  (every node: Node { @has(node) == other.has(node) }) and every first: Node {
-    every second: Node {
-      @met_before(first, second) == other.met_before(first, second)
-        and @has_link(first, second) == other.has_link(first, second)
-    }
-  }
-}
-
-// The edits can be made in order, and `after` has just what they call for.
-pub spec fn Hierarchy.leads_to(self, edits: [Edit<Node>], after: Hierarchy<Node>) -> Bool {
-  opaque
-
-  @allows(edits) and @gives_nodes(edits, after) and every child: Node {
-    every parent: Node {
-      after.has_link(child, parent) == @has_link_after_all(edits, child, parent)
-    }
-  }
-}
-
-pub spec fn Hierarchy.gives_nodes(self, edits: [Edit<Node>], after: Hierarchy<Node>) -> Bool {
-  (every node: Node { after.has(node) == @has_after_all(edits, node) }) and every first: Node {
-    every second: Node {
-      after.met_before(first, second) == @met_before_after_all(edits, first, second)
-    }
-  }
-}
-
-// Each edit has something to act on, and there's no cycle at any point.
-pub spec fn Hierarchy.allows(self, edits: [Edit<Node>]) -> Bool {
-  decreases edits.size
-
-  last = edits.last() else return true
-  earlier = edits[..edits.size - 1]
-  can_act = match last {
-    :add(_) | :link(_, _) => true
-    :unlink(child, parent) => @has_link_after_all(earlier, child, parent)
-    :remove(node) => @has_after_all(earlier, node)
-    :merge(duplicate, kept) => @has_after_all(earlier, duplicate) and @has_after_all(earlier, kept)
-  }
-
-  @allows(earlier) and can_act and every ring: List<Node> { not @is_cycle_after_all(edits, ring) }
-}
-
-pub spec fn Hierarchy.is_cycle_after_all(self, edits: [Edit<Node>], ring: [Node]) -> Bool {
-  ring.size > 0
-    and (every at in 1..ring.size { @has_link_after_all(edits, ring[at - 1], ring[at]) })
-    and @has_link_after_all(edits, ring[ring.size - 1], ring[0])
-}
-
-// These three take the rules of `becomes` through a list of edits. They name no hierarchy along the
-// way, since a run that's made at once never builds those.
-pub spec fn Hierarchy.has_after_all(self, edits: [Edit<Node>], node: Node) -> Bool {
-  decreases edits.size
-
-  last = edits.last() else return @has(node)
-  had = @has_after_all(edits[..edits.size - 1], node)
-  match last {
-    :add(added) => had or node == added
-    :link(child, parent) => had or node == child or node == parent
-    :unlink(_, _) => had
-    :remove(removed) => had and node != removed
-    :merge(duplicate, kept) => had and (node != duplicate or node == kept)
-  }
-}
-
-pub spec fn Hierarchy.has_link_after_all(
-  self,
-  edits: [Edit<Node>],
-  child: Node,
-  parent: Node,
-) -> Bool {
-  decreases edits.size
-
-  last = edits.last() else return @has_link(child, parent)
-  earlier = edits[..edits.size - 1]
-  had = @has_link_after_all(earlier, child, parent)
-  match last {
-    :add(_) => had
-    :link(lower, upper) => had or child == lower and parent == upper
-    :unlink(lower, upper) => had and not (child == lower and parent == upper)
-    :remove(node) => child != node
-      and parent != node
-      and (had
-        or @has_link_after_all(earlier, child, node) and @has_link_after_all(earlier, node, parent))
-    :merge(duplicate, kept) => if duplicate == kept {
-      had
-    } else {
-      child != duplicate
-        and parent != duplicate
-        and (had
-          or child == kept and parent != kept and @has_link_after_all(earlier, duplicate, parent)
-          or parent == kept and child != kept and @has_link_after_all(earlier, child, duplicate))
-    }
-  }
-}
-
-pub spec fn Hierarchy.met_before_after_all(
-  self,
-  edits: [Edit<Node>],
-  first: Node,
-  second: Node,
-) -> Bool {
-  decreases edits.size
-
-  last = edits.last() else return @met_before(first, second)
-  earlier = edits[..edits.size - 1]
-  if not @has_after_all(edits, first) or not @has_after_all(edits, second) { return false }
-  if @has_after_all(earlier, second) { return @met_before_after_all(earlier, first, second) }
-  @has_after_all(earlier, first)
-    or last is :link(child, parent) and first == child and second == parent and child != parent
-}
-
-// The edits before this position can be made, and then the reason is true of the next.
-pub spec fn Hierarchy.refuses(self, edits: [Edit<Node>], refused: RefusedEdit<Node>) -> Bool {
-  refused.position < edits.size and any reached: Hierarchy<Node> {
-    @leads_to(edits[..refused.position], reached)
-      and reached.is_reason(edits[refused.position], refused.reason)
-  }
-}
-
-// The edit has something to act on, and `after` has just what it calls for.
-pub spec fn Hierarchy.becomes(self, step: Edit<Node>, after: Hierarchy<Node>) -> Bool {
-  (if step is :unlink(child, parent) { @has_link(child, parent) } else { true })
-    and (if step is :remove(node) { @has(node) } else { true })
-    and (if step is :merge(duplicate, kept) { @has(duplicate) and @has(kept) } else { true })
-    and (every node: Node { after.has(node) == @has_after(step, node) })
-    and (every child: Node {
-      every parent: Node {
-        after.has_link(child, parent) == @has_link_after(step, child, parent)
-      }
-    })
-    and every first: Node {
-      every second: Node {
-        after.met_before(first, second) == @met_before_after(step, first, second)
-      }
-    }
-}
-
-pub spec fn Hierarchy.has_after(self, step: Edit<Node>, node: Node) -> Bool {
-  match step {
-    :add(added) => @has(node) or node == added
-    :link(child, parent) => @has(node) or node == child or node == parent
-    :unlink(_, _) => @has(node)
-    :remove(removed) => @has(node) and node != removed
-    :merge(duplicate, kept) => @has(node) and (node != duplicate or node == kept)
-  }
-}
-
-pub spec fn Hierarchy.has_link_after(self, step: Edit<Node>, child: Node, parent: Node) -> Bool {
-  match step {
-    :add(_) => @has_link(child, parent)
-    :link(lower, upper) => @has_link(child, parent) or child == lower and parent == upper
-    :unlink(lower, upper) => @has_link(child, parent) and not (child == lower and parent == upper)
-    :remove(node) => child != node
-      and parent != node
-      and (@has_link(child, parent) or @has_link(child, node) and @has_link(node, parent))
-    :merge(duplicate, kept) => if duplicate == kept {
-      @has_link(child, parent)
-    } else {
-      child != duplicate
-        and parent != duplicate
-        and (@has_link(child, parent)
-          or child == kept and parent != kept and @has_link(duplicate, parent)
-          or parent == kept and child != kept and @has_link(child, duplicate))
-    }
-  }
-}
-
-// A new node comes after all the older ones, and a new child before its new parent.
-pub spec fn Hierarchy.met_before_after(self, step: Edit<Node>, first: Node, second: Node) -> Bool {
-  if not @has_after(step, first) or not @has_after(step, second) { return false }
-  if @has(second) { return @met_before(first, second) }
-  @has(first)
-    or step is :link(child, parent) and first == child and second == parent and child != parent
-}
-
-pub spec fn Hierarchy.is_reason(self, step: Edit<Node>, reason: Refusal<Node>) -> Bool {
-  match step {
-    :add(_) => false
-    :link(child, parent) => reason is :cycle(cycle) and @closes_cycle(cycle.nodes, child, parent)
-    :unlink(child, parent) => match reason {
-      :cycle(_) => false
-      :unknown_node(unknown) => not @has(unknown.node)
-        and unknown.node == if @has(child) { parent } else { child }
-      :no_such_link(link) => link.child == child
-        and link.parent == parent
-        and @has(child)
-        and @has(parent)
-        and not @has_link(child, parent)
-    }
-    :remove(node) => reason is :unknown_node(unknown) and unknown.node == node and not @has(node)
-    :merge(duplicate, kept) => match reason {
-      :cycle(cycle) =>
-        @has(duplicate) and @has(kept) and @merges_into_cycle(cycle.nodes, duplicate, kept)
-      :unknown_node(unknown) => not @has(unknown.node)
-        and unknown.node == if @has(duplicate) { kept } else { duplicate }
-      :no_such_link(_) => false
-    }
-  }
-}
-
-// A link from the child to the parent would make these nodes a cycle, which starts with that link.
-pub spec fn Hierarchy.closes_cycle(self, nodes: [Node], child: Node, parent: Node) -> Bool {
-  nodes.size > 0
-    and nodes[0] == child
-    and (if nodes.size == 1 {
-      parent == child
-    } else {
-      nodes[1] == parent and @has_link(nodes[nodes.size - 1], child)
-    })
-    and (every at in 2..nodes.size { @has_link(nodes[at - 1], nodes[at]) })
-    and nodes.all_distinct(node => node)
-}
-
-// Merging the two would make these nodes a cycle, which starts with the kept one.
-pub spec fn Hierarchy.merges_into_cycle(self, nodes: [Node], duplicate: Node, kept: Node) -> Bool {
-  nodes.size > 1
-    and nodes[0] == kept
-    and (every at in 1..nodes.size {
-      @has_link_after(:merge(duplicate, kept), nodes[at - 1], nodes[at])
-    })
-    and @has_link_after(:merge(duplicate, kept), nodes[nodes.size - 1], kept)
-    and nodes.all_distinct(node => node)
-}
-
+// Putting back what's been saved would undo the change so far.
 spec fn Backup.covers(self, hierarchy: Hierarchy<Node>) -> Bool {
   @names.covers(hierarchy.names) and @dag.covers(hierarchy.dag)
 }

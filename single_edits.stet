@@ -1,4 +1,4 @@
-// Making each kind of edit by itself.
+// Making each kind of edit by itself. The words of these claims are in single_edit_spec.stet.
 
 part of ancestors
 
