@@ -2,7 +2,7 @@
 
 pub module
 
-part change_spec, edit_laws, edits, laws, preview, run_laws, runs
+part change_spec, edit_laws, edits, id_laws, laws, preview, run_laws, runs
 part single_edit_spec, single_edits
 
 import ./budget { Budget }

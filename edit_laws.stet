@@ -80,17 +80,6 @@ pub proof fn edits_have_one_outcome<Node: Key + Copy + Owned>(
   claim first.is_like(second)
 }
 
-// What's read back has no cycle, so `new` accepts it.
-pub proof fn own_links_have_no_cycle<Node: Key + Copy + Owned>(
-  hierarchy: Hierarchy<Node>,
-  links: [(Node, Node)],
-) {
-  require every link in links { hierarchy.has_link(link.0, link.1) }
-  claim every ring: List<Node> { not is_cycle(ring, links) } by {
-    no_cycle_is_kept(hierarchy, links, ring)
-  }
-}
-
 // Nodes, their order and links settle all that a query's claims speak of.
 pub proof fn likes_agree<Node: Key + Copy + Owned>(
   first: Hierarchy<Node>,
@@ -215,150 +204,4 @@ proof fn likes_climb_alike<Node: Key + Copy + Owned>(
       likes_climb_alike(first, second, parent, links - 1)
     }
   }
-}
-
-// These take edits from ids to nodes. Each is small, so that it's proved for each kind of node.
-proof fn closed_cycle_is_named<Node: Key + Copy + Owned>(
-  hierarchy: Hierarchy<Node>,
-  ids: [Id],
-  nodes: [Node],
-  child: Node,
-  parent: Node,
-) {
-  require hierarchy.are_ids(ids, nodes)
-  require hierarchy.names.id(child) is some(lower)
-    and hierarchy.names.id(parent) is some(upper)
-    and hierarchy.dag.closes_cycle(ids, lower, upper)
-
-  claim hierarchy.closes_cycle(nodes, child, parent)
-
-  prove nodes[0] == child
-  prove every j in 0..nodes.size {
-    every i in 0..j { nodes[i] != nodes[j] }
-  } by {
-    prove hierarchy.names.id(nodes[i]) != hierarchy.names.id(nodes[j])
-  }
-
-  prove every at in 2..nodes.size { hierarchy.has_link(nodes[at - 1], nodes[at]) }
-}
-
-proof fn merged_cycle_has_nodes<Node: Key + Copy + Owned>(
-  hierarchy: Hierarchy<Node>,
-  ids: [Id],
-  duplicate: Id,
-  kept: Id,
-) {
-  require hierarchy.names.is_used(kept), hierarchy.dag.merges_into_cycle(ids, duplicate, kept)
-  claim every at in 0..ids.size { hierarchy.names.is_used(ids[at]) }
-}
-
-proof fn merged_cycle_is_named<Node: Key + Copy + Owned>(
-  hierarchy: Hierarchy<Node>,
-  ids: [Id],
-  nodes: [Node],
-  duplicate: Node,
-  kept: Node,
-) {
-  require hierarchy.are_ids(ids, nodes)
-  require hierarchy.names.id(duplicate) is some(duplicate_id)
-    and hierarchy.names.id(kept) is some(kept_id)
-    and duplicate_id != kept_id
-    and hierarchy.dag.merges_into_cycle(ids, duplicate_id, kept_id)
-
-  claim hierarchy.merges_into_cycle(nodes, duplicate, kept)
-
-  prove nodes[0] == kept
-
-  prove every at in 1..nodes.size {
-    hierarchy.has_link_after(:merge(duplicate, kept), nodes[at - 1], nodes[at])
-  }
-}
-
-proof fn merged_link_is_named<Node: Key + Copy + Owned>(
-  hierarchy: Hierarchy<Node>,
-  duplicate: Node,
-  kept: Node,
-  child: Node,
-  parent: Node,
-) {
-  require hierarchy.has(duplicate), hierarchy.has(kept), duplicate != kept
-  claim hierarchy.has_link_after(:merge(duplicate, kept), child, parent)
-    == (hierarchy.names.id(duplicate) is some(duplicate_id)
-      and hierarchy.names.id(kept) is some(kept_id)
-      and hierarchy.names.id(child) is some(lower)
-      and hierarchy.names.id(parent) is some(upper)
-      and hierarchy.dag.links.joins_merged(duplicate_id, kept_id, lower, upper))
-}
-
-proof fn only_merged_nodes_are_linked<Node: Key + Copy + Owned>(
-  before: Hierarchy<Node>,
-  duplicate: Id,
-  kept: Id,
-  merged: Id,
-  known: Names<Node>,
-  built: Dag,
-) {
-  require before.has_merged_ids(duplicate, kept, merged, known, built)
-  claim every child: Id {
-    every parent: Id {
-      if built.links.joins(child, parent) { known.is_used(child) and known.is_used(parent) }
-    }
-  }
-}
-
-proof fn merged_ids_merge_nodes<Node: Key + Copy + Owned>(
-  before: Hierarchy<Node>,
-  duplicate: Node,
-  kept: Node,
-  after: Hierarchy<Node>,
-) {
-  require before.names.id(duplicate) is some(duplicate_id)
-    and before.names.id(kept) is some(kept_id)
-    and after.names.id(kept) is some(merged)
-    and before.has_merged_ids(duplicate_id, kept_id, merged, after.names, after.dag)
-
-  claim before.becomes(:merge(duplicate, kept), after)
-
-  prove every node: Node {
-    node == kept
-      or after.names.id(node) == if node == duplicate { none } else { before.names.id(node) }
-  }
-
-  prove every node: Node {
-    after.has(node) == before.has_after(:merge(duplicate, kept), node)
-  }
-
-  prove every child: Node {
-    every parent: Node {
-      after.has_link(child, parent) == before.has_link_after(:merge(duplicate, kept), child, parent)
-    }
-  } by {
-    merged_link_is_named(before, duplicate, kept, child, parent)
-    prove after.has_link(child, parent)
-        == before.has_link_after(:merge(duplicate, kept), child, parent) by {
-      cases after.names.id(kept) == before.names.id(kept)
-    }
-  }
-
-  prove every first: Node {
-    every second: Node {
-      after.met_before(first, second)
-        == before.met_before_after(:merge(duplicate, kept), first, second)
-    }
-  }
-}
-
-// One of the two ids is left with the kept node, and with the links of both.
-spec fn Hierarchy.has_merged_ids(
-  self,
-  duplicate: Id,
-  kept: Id,
-  merged: Id,
-  known: Names<Node>,
-  built: Dag,
-) -> Bool {
-  duplicate != kept
-    and @names.merges(duplicate, kept, merged, known)
-    and (merged == kept and built.links.are_merged(@dag.links, duplicate, kept)
-      or merged == duplicate and built.links.are_merged(@dag.links, kept, duplicate))
 }

@@ -1,4 +1,4 @@
-// Proofs about the package as a whole. None of this is compiled.
+// Proofs about one hierarchy and its answers. None of this is compiled.
 
 part of ancestors
 
@@ -59,6 +59,17 @@ pub proof fn order_never_matters<Node: Key + Copy + Owned>(
   }
 
   same_members_sorted(answers, others, (a, b) => hierarchy.comes_before(a, b))
+}
+
+// What's read back has no cycle, so `new` accepts it.
+pub proof fn own_links_have_no_cycle<Node: Key + Copy + Owned>(
+  hierarchy: Hierarchy<Node>,
+  links: [(Node, Node)],
+) {
+  require every link in links { hierarchy.has_link(link.0, link.1) }
+  claim every ring: List<Node> { not is_cycle(ring, links) } by {
+    no_cycle_is_kept(hierarchy, links, ring)
+  }
 }
 
 // Each link leads to a shallower node, so the last of a cycle couldn't lead back to the first.
@@ -179,151 +190,4 @@ proof fn ancestry_is_transitive<Node: Key + Copy + Owned>(
   if names.id(lower) is some(a) and names.id(middle) is some(b) and names.id(upper) is some(c) {
     reaching_is_transitive(hierarchy.dag, a, b, c)
   }
-}
-
-// A search that starts from nodes never comes to a vacant id.
-proof fn ancestors_are_nodes<Node: Key + Copy + Owned>(hierarchy: Hierarchy<Node>) {
-  claim every lower in 0..hierarchy.dag.depths.size {
-    every upper in 0..hierarchy.dag.depths.size {
-      if hierarchy.names.is_used(lower) and hierarchy.dag.reaches(lower, upper) {
-        hierarchy.names.is_used(upper)
-          and hierarchy.names.id(hierarchy.names.node(Id(upper))) == upper
-      }
-    }
-  } by {
-    if lower != upper and not hierarchy.names.is_used(upper) {
-      only_parents_are_reached(hierarchy.dag, Id(lower), Id(upper))
-    }
-  }
-}
-
-proof fn answers_cover_as_ids_do<Node: Key + Copy + Owned>(
-  hierarchy: Hierarchy<Node>,
-  ids: [Id],
-  query: [Node],
-  found: [Id],
-  answers: [Node],
-) {
-  require hierarchy.are_ids(ids, query), query.size > 0
-  require every id in found {
-    hierarchy.names.is_used(id) and answers.has(hierarchy.names.node(id))
-  }
-
-  require every upper: Id {
-    if (every id in ids { hierarchy.dag.reaches(id, upper) }) {
-      hierarchy.dag.any_reaches(found, upper)
-    }
-  }
-
-  claim every ancestor: Node {
-    if hierarchy.is_shared(ancestor, query) { hierarchy.is_ancestor_of_any(ancestor, answers) }
-  } by {
-    if hierarchy.is_shared(ancestor, query) and hierarchy.names.id(ancestor) is some(upper) {
-      prove every at in 0..ids.size { hierarchy.dag.reaches(ids[at], upper) } by {
-        prove hierarchy.is_ancestor(ancestor, query[at])
-      }
-
-      if found.first_where(id => hierarchy.dag.reaches(id, upper)) is some(lower) {
-        prove hierarchy.is_ancestor(ancestor, hierarchy.names.node(lower))
-      }
-    }
-  }
-}
-
-proof fn ids_stand_for_side<Node: Key + Copy + Owned>(
-  hierarchy: Hierarchy<Node>,
-  ids: [Id],
-  side: [Node],
-) {
-  require hierarchy.are_ids(ids, side)
-  claim every id: Id {
-    if hierarchy.dag.any_reaches(ids, id) { hierarchy.names.is_used(id) }
-  }
-
-  claim every node: Node {
-    hierarchy.is_ancestor_of_any(node, side)
-      == (hierarchy.names.id(node) is some(id) and hierarchy.dag.any_reaches(ids, id))
-  }
-
-  ancestors_are_nodes(hierarchy)
-}
-
-proof fn only_nodes_are_linked<Node: Key + Copy + Owned>(
-  known: Names<Node>,
-  links: [(Node, Node)],
-  numbered: [(Int, Int)],
-  built: Dag,
-) {
-  require are_numbered(known, links, numbered), dag.lists_links(built.links.parents, numbered)
-  claim every child: Id {
-    every parent: Id {
-      if built.links.joins(child, parent) { known.is_used(child) and known.is_used(parent) }
-    }
-  } by {
-    // Each link was given, so its ids are those of two nodes. Bytes as nodes need this said.
-    if numbered.find((child, parent)) is some(at) {
-      prove known.id(links[at].0) == child and known.id(links[at].1) == parent
-    }
-  }
-}
-
-proof fn given_links_are_kept<Node: Key + Copy + Owned>(
-  hierarchy: Hierarchy<Node>,
-  links: [(Node, Node)],
-  numbered: [(Int, Int)],
-) {
-  require are_numbered(hierarchy.names, links, numbered)
-  require dag.lists_links(hierarchy.dag.links.parents, numbered)
-  claim every link in links { hierarchy.has_link(link.0, link.1) }
-  claim every child: Node {
-    every parent: Node {
-      hierarchy.has_link(child, parent) == links.has((child, parent))
-    }
-  }
-}
-
-proof fn cycle_has_nodes<Node: Key + Copy + Owned>(
-  known: Names<Node>,
-  links: [(Node, Node)],
-  numbered: [(Int, Int)],
-  ids: [Id],
-) {
-  require are_numbered(known, links, numbered), dag.is_cycle_of(ids, numbered)
-  claim every at in 0..ids.size { known.is_used(ids[at]) } by {
-    next = if at + 1 < ids.size { ids[at + 1] } else { ids[0] }
-    prove numbered.has((ids[at], next))
-  }
-}
-
-proof fn cycle_keeps_its_links<Node: Key + Copy + Owned>(
-  known: Names<Node>,
-  links: [(Node, Node)],
-  numbered: [(Int, Int)],
-  ids: [Id],
-  nodes: [Node],
-) {
-  require are_numbered(known, links, numbered), dag.is_cycle_of(ids, numbered)
-  require nodes.size == ids.size, every at in 0..ids.size { known.id(nodes[at]) == ids[at] }
-  claim is_cycle(nodes, links)
-
-  prove every i in 0..ids.size {
-    every j in 0..ids.size {
-      if numbered.has((ids[i], ids[j])) { links.has((nodes[i], nodes[j])) }
-    }
-  } by {
-    if numbered.find((ids[i], ids[j])) is some(at) {
-      one_node_has_an_id(known, links[at].0, nodes[i])
-      one_node_has_an_id(known, links[at].1, nodes[j])
-      prove links[at] == (nodes[i], nodes[j])
-    }
-  }
-}
-
-proof fn one_node_has_an_id<Node: Key + Copy + Owned>(
-  known: Names<Node>,
-  first: Node,
-  second: Node,
-) {
-  require known.id(first) is some(id) and known.id(second) == id
-  claim first == second
 }
