@@ -24,27 +24,14 @@ proof fn edits_follow_on<Node: Key + Copy + Owned>(
   after: Hierarchy<Node>,
 ) {
   require 0 <= from <= to <= edits.size
-  require start.leads_to(edits[..from], middle), middle.leads_to(edits[from..to], after)
-  claim start.leads_to(edits[..to], after)
-
-  later_edits_agree(start, edits, from, middle, to)
-}
-
-proof fn later_edits_agree<Node: Key + Copy + Owned>(
-  start: Hierarchy<Node>,
-  edits: [Edit<Node>],
-  from: Int,
-  middle: Hierarchy<Node>,
-  to: Int,
-) {
-  require 0 <= from <= to <= edits.size
   require start.leads_to(edits[..from], middle), middle.allows(edits[from..to])
   decreases to - from
   claim start.allows(edits[..to]) and start.ends_like(edits[..to], middle, edits[from..to])
+  claim if middle.leads_to(edits[from..to], after) { start.leads_to(edits[..to], after) }
 
   if from < to {
     (all, later) = (edits[..to], edits[from..to])
-    later_edits_agree(start, edits, from, middle, to - 1)
+    edits_follow_on(start, edits, from, middle, to - 1, after)
     last_edits_agree(start, all, middle, later)
   }
 }
