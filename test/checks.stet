@@ -3,15 +3,19 @@
 import ancestors { Edit, Hierarchy }
 import tasks
 
-// Each is 30 to 50 times what the slowest check that has it takes.
-pub const for_long_climbs = 20s
-pub const for_short_climbs = 2s
+// Limits on CPU time. These two are each 30 to 50 times what the slowest query that has it takes.
+pub const for_slow_checks = 20s
+pub const for_quick_checks = 2s
 
-// The owner's limit is a few seconds. This leaves room for a slow machine, but not for minutes.
+// A long run of edits should take a few seconds. This leaves room for a slow machine, but not for
+// minutes.
 pub const for_long_runs = 10s
 
-// For runs that are harder than the owner's. Unoptimized, as in the gate, these take up to 7 s.
+// For the hardest runs. Unoptimized, as in `stet test --scripts`, these take up to 7 s.
 pub const for_worst_runs = 25s
+
+// The most memory that a long run of merges or removals may take.
+pub const max_run_bytes = 200_000_000
 
 pub data Wrong { what: Text }
 pub data Stopped { what: Text, report: tasks.StopReport }
@@ -19,7 +23,7 @@ pub data Stopped { what: Text, report: tasks.StopReport }
 pub fn check<E: Copy>(
   what: Str,
   is_right: fn() -> Bool fails E,
-  limit: Duration = for_long_climbs,
+  limit: Duration = for_slow_checks,
   memory: Int = Size.max_items(),
 ) {
   start = Clock.monotonic()
@@ -79,7 +83,7 @@ pub fn check_advised_orders(whole: Hierarchy<Int>) {
     for step in removing(leaves_up) { edited.change([step]) }
 
     edited.nodes().is_empty()
-  }, for_short_climbs)
+  }, for_quick_checks)
 }
 
 fn depth_in(hierarchy: Hierarchy<Int>, node: Int) -> Int {

@@ -2,9 +2,9 @@
 
 import ancestors { Edit, Hierarchy }
 import random
-import ./checks { check, check_advised_orders, for_worst_runs, is_as_rebuilt, numbers, removing }
-
-const most_bytes = 200_000_000
+import ./checks {
+  check, check_advised_orders, for_worst_runs, is_as_rebuilt, max_run_bytes, numbers, removing,
+}
 
 // The categories share a root and come in any order, and each entry has other parents too.
 fn check_drawn_merges(edit rng: random.Rng) {
@@ -22,7 +22,7 @@ fn check_drawn_merges(edit rng: random.Rng) {
     for at in 1..order.size { merged.change([:merge(order[at - 1], order[at])]) }
 
     merged.children(order[order.size - 1]).size == 30_000 and is_as_rebuilt(merged, [])
-  }, for_worst_runs, most_bytes)
+  }, for_worst_runs, max_run_bytes)
 }
 
 // Each node has one to three parents, drawn from the `reach` nodes before it.
@@ -53,7 +53,7 @@ fn check_removed(what: Str, links: [(Int, Int)], nodes: [Int]) {
     left = history.links().filter(link => not gone.has(link.0) and not gone.has(link.1))
     history.change(removing(nodes))
     history.links() == left and is_as_rebuilt(history, [])
-  }, for_worst_runs, most_bytes)
+  }, for_worst_runs, max_run_bytes)
 }
 
 fn check_drawn_history(edit rng: random.Rng, reach: Int) {

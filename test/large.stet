@@ -3,11 +3,11 @@
 
 import ancestors { Edit, Hierarchy }
 import random
-import ./checks { build, check, for_short_climbs, is_as_rebuilt, is_refused, numbers }
+import ./checks { build, check, for_quick_checks, is_as_rebuilt, is_refused, numbers }
 
 const size = 1_000_000
 
-// The owner's limit for 10,000 changes is a few seconds.
+// 10,000 changes should take a few seconds at most.
 const for_small_changes = 5s
 
 // Each level has two nodes, and both are children of both above. So the ways up double each level.
@@ -23,24 +23,24 @@ fn check_ladder() {
   check(
     "  100,000 pairs audited",
     () => ladder.audit(siblings).ambiguous.size == levels.size,
-    for_short_climbs,
+    for_quick_checks,
   )
   check(
     "  100,000 pairs trimmed",
     () => levels.all(level => ladder.most_specific([2 * level, 2 * level - 2]) == [2 * level]),
-    for_short_climbs,
+    for_quick_checks,
   )
   check(
     "  100,000 pairs compared",
     () => levels.all(level => ladder.one_sided([2 * level], [2 * level + 1]).left == [2 * level]),
-    for_short_climbs,
+    for_quick_checks,
   )
   check(
     "  100 large queries of nearby nodes",
     () => levels[..100].all(
       level => ladder.nearest(numbers(2 * level - 1000, 2 * level)).size == 2
     ),
-    for_short_climbs,
+    for_quick_checks,
   )
 
   check("  all depths", () => numbers(0, size).all(node => ladder.depth(node) == node / 2))
@@ -72,7 +72,7 @@ fn check_paths() {
   check(
     "  100,000 pairs queried",
     () => numbers(11, 100_011).all(entry => catalog.nearest([entry, entry + 1]) == [0]),
-    for_short_climbs,
+    for_quick_checks,
   )
 }
 
@@ -85,7 +85,7 @@ fn check_fork() {
   check(
     "  100,000 short climbs",
     () => numbers(0, 100_000).all(_ => fork.nearest([size, size - 1]) == [size - 1]),
-    for_short_climbs,
+    for_quick_checks,
   )
 
   // Here every climb goes all the way.
@@ -170,7 +170,7 @@ fn merge_subjects(edit rng: random.Rng, edit subjects: Hierarchy<Int>) -> Bool {
   below.all(child => subjects.nearest([child, kept]) == [kept])
 }
 
-// A classification as the owner describes it, with 1.5 parents for each node.
+// A subject classification of 350,000 nodes, with 1.5 parents for each node.
 fn check_classification(edit rng: random.Rng) {
   var links = List<(Int, Int)>()
   for level in 1..12 {
@@ -184,7 +184,7 @@ fn check_classification(edit rng: random.Rng) {
   check(
     "  a preview",
     () => subjects.preview([:remove(pairs[0].0)], pairs)[0].pair == pairs[0],
-    for_short_climbs,
+    for_quick_checks,
   )
   check("  12,500 changes with queries, and a rebuild to compare", () => {
     var edited = copy subjects, draws = random.new(2)

@@ -4,12 +4,9 @@
 import ancestors { Edit, Hierarchy }
 import random
 import ./checks {
-  build, check, check_advised_orders, for_long_runs, for_short_climbs, for_worst_runs, is_refused,
-  linking, numbers, removing,
+  build, check, check_advised_orders, for_long_runs, for_quick_checks, for_worst_runs, is_refused,
+  linking, max_run_bytes, numbers, removing,
 }
-
-// The owner's limit for merging 30,000 categories, in bytes.
-const for_merged_categories = 200_000_000
 
 fn entry_of(category: Int) -> Int { 30_000 + category }
 
@@ -31,14 +28,14 @@ fn check_merge_runs() {
     var merged = categories()
     merged.change(onward)
     are_merged(merged)
-  }, for_long_runs, for_merged_categories)
+  }, for_long_runs, max_run_bytes)
 
   check("  the same, in a change for each", () => {
     var merged = categories()
     for step in onward { merged.change([step]) }
 
     are_merged(merged)
-  }, for_long_runs, for_merged_categories)
+  }, for_long_runs, max_run_bytes)
 
   check("  the same, in one change that's refused", () => {
     var kept = categories()
@@ -52,30 +49,20 @@ fn check_merge_runs() {
     }
 
     false
-  }, for_long_runs, for_merged_categories)
+  }, for_long_runs, max_run_bytes)
 
-  check(
-    "  each merged straight into the last",
-    () => {
-      var merged = categories()
-      for category in 0..29_999 { merged.change([:merge(category, 29_999)]) }
+  check("  each merged straight into the last", () => {
+    var merged = categories()
+    for category in 0..29_999 { merged.change([:merge(category, 29_999)]) }
 
-      are_merged(merged)
-    },
-    for_short_climbs,
-    for_merged_categories,
-  )
+    are_merged(merged)
+  }, for_quick_checks, max_run_bytes)
 
-  check(
-    "  the same, in one change",
-    () => {
-      var merged = categories()
-      merged.change(numbers(0, 29_999).map(category => Edit<Int>.merge(category, 29_999)))
-      are_merged(merged)
-    },
-    for_short_climbs,
-    for_merged_categories,
-  )
+  check("  the same, in one change", () => {
+    var merged = categories()
+    merged.change(numbers(0, 29_999).map(category => Edit<Int>.merge(category, 29_999)))
+    are_merged(merged)
+  }, for_quick_checks, max_run_bytes)
 
   check_advised_orders(categories())
 }
@@ -119,9 +106,9 @@ fn check_link_runs() {
     for step in linking(links.sorted()) { history.change([step]) }
 
     is_whole_history(history)
-  }, for_short_climbs)
+  }, for_quick_checks)
 
-  check("  given to `new`", () => is_whole_history(Hierarchy<Int>.new(links)), for_short_climbs)
+  check("  given to `new`", () => is_whole_history(Hierarchy<Int>.new(links)), for_quick_checks)
   check_advised_orders(Hierarchy<Int>.new(links))
 }
 
@@ -137,7 +124,7 @@ fn check_run_beside_links() {
     var edited = copy dense
     edited.change(linking(numbers(5000, 5500).map(node => (node, node + 1))))
     edited.depth(5000) == 500
-  }, for_short_climbs, 24_000_000)
+  }, for_quick_checks, 24_000_000)
 }
 
 fn is_cut_short(chain: Hierarchy<Int>) -> Bool {
@@ -158,7 +145,7 @@ fn check_dropping_oldest() {
     for node in reverse 0..20_000 { edited.change([:remove(node)]) }
 
     is_cut_short(edited)
-  }, for_short_climbs)
+  }, for_quick_checks)
 
   check_advised_orders(chain)
 }
@@ -179,7 +166,7 @@ fn check_emptying() {
     var edited = copy pedigree
     edited.change(removing(numbers(0, 100_000).map(k => 61_803 * k % 100_000)))
     edited.nodes().is_empty() and edited.links().is_empty()
-  }, for_long_runs, 200_000_000)
+  }, for_long_runs, max_run_bytes)
 
   check_advised_orders(pedigree)
 }
@@ -192,13 +179,13 @@ fn check_hollowing() {
     var edited = Hierarchy<Int>.new(pedigree_links() + highest.map(node => (node, top)))
     edited.change(removing(numbers(0, 95_000)))
     edited.links() == lowest.map(node => (node, top))
-  }, for_long_runs, 200_000_000)
+  }, for_long_runs, max_run_bytes)
 
   check("  all but its highest level removed from above one node, from the bottom up", () => {
     var edited = Hierarchy<Int>.new(pedigree_links() + lowest.map(node => (foot, node)))
     edited.change(removing(numbers(5000, 100_000).reversed()))
     edited.links().sorted() == highest.map(node => (foot, node))
-  }, for_worst_runs, 200_000_000)
+  }, for_worst_runs, max_run_bytes)
 }
 
 // A crowd of nodes are all children of one hub, or all its parents. Hubs are numbered from 0, and
