@@ -126,8 +126,8 @@ fn Dag.with_children(self, nodes: [Id]) -> List<Id> {
 
   var found = List<Id>()
   for node in nodes {
-    found.push(node)
     found.append(@links.children[node].list())
+    found.push(node)
   }
 
   found
