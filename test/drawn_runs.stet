@@ -71,6 +71,11 @@ fn check_drawn_history(edit rng: random.Rng, reach: Int) {
 
   rng.shuffle(edit links)
   check_linked("  linked in a drawn order", links)
+  check("  a preview of removing the oldest half, oldest first", () => {
+    shifts = Hierarchy<Int>.new(links).preview(removing(numbers(0, 50_000)), [(0, 99_999)])
+    shifts.size == 1 and shifts[0].before == [0] and shifts[0].after.is_empty()
+  }, for_worst_runs)
+
   for (from, to) in [(0, 50_000), (50_000, 100_000), (0, 100_000)] {
     var nodes = numbers(from, to)
     check_removed("  {from} up to {to} removed, oldest first", links, nodes)

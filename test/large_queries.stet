@@ -40,6 +40,10 @@ fn check_ladder() {
     for_quick_checks,
   )
 
+  check("  100,000 pairs previewed", () => {
+    ladder.preview([:remove(size - 1)], siblings).map(shift => shift.pair) == [(size - 2, size - 1)]
+  })
+
   check("  all depths", () => numbers(0, size).all(node => ladder.depth(node) == node / 2))
   check("  bottom and top", () => ladder.nearest([size - 1, 0]) == [0])
   check("  all nodes queried", () => ladder.nearest(numbers(2, size)).sorted() == [0, 1])

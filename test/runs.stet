@@ -89,6 +89,11 @@ fn check_link_runs() {
     is_whole_history(history)
   }, for_long_runs)
 
+  check("  the same, previewed", () => {
+    shifts = Hierarchy<Int>.new([]).preview(linking(links), [(99_998, 99_997)])
+    shifts.map(shift => shift.after) == [[99_997]]
+  }, for_long_runs)
+
   check("  the same, with a link near its end that closes a cycle", () => {
     var history = Hierarchy<Int>.new([])
     history.change(linking(links[..149_000] + [(0, 4)] + links[149_000..])) catch refused {
