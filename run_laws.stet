@@ -58,6 +58,7 @@ proof fn last_edits_agree<Node: Key + Copy + Owned>(
 
   // So a cycle of one would be a cycle of the other. Optional nodes need this spelled out.
   prove every ring: List<Node> { not start.is_cycle_after_all(all, ring) } by {
+    // The later edits are allowed, so they leave none.
     prove not middle.is_cycle_after_all(later, ring)
   }
 }
@@ -90,6 +91,7 @@ proof fn rising_links_have_no_cycle<Node: Key + Copy + Owned>(
   require start.links_rise_in(edits, other)
   claim every ring: List<Node> { not start.is_cycle_after_all(edits, ring) } by {
     if start.is_cycle_after_all(edits, ring) {
+      // Each node of the ring is shallower than the one before.
       prove every at in 1..ring.size { other.depth_of(ring[at]) < other.depth_of(ring[at - 1]) }
 
       // So the last can't be a child of the first.

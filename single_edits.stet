@@ -128,6 +128,7 @@ fn Hierarchy.merge(
     edit backup.dag,
     edit budget,
   ) catch depths.Cycle(cycle) {
+    // Each id on the cycle is in use, so it has a node to name.
     proof merged_cycle_has_nodes(old self, cycle.nodes, duplicate_id, kept_id)
     nodes = @names.nodes(cycle.nodes)
     proof merged_cycle_is_named(old self, cycle.nodes, nodes, duplicate, kept)
@@ -135,6 +136,8 @@ fn Hierarchy.merge(
   }
 
   @names.merge(duplicate_id, kept_id, merged_id, edit backup.names)
+
+  // The id that's now vacant has no links left.
   proof only_merged_nodes_are_linked(old self, duplicate_id, kept_id, merged_id, @names, @dag)
   proof merged_ids_merge_nodes(old self, duplicate, kept, self)
 }
